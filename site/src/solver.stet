@@ -1,0 +1,112 @@
+// Finds every answer for a set of pieces.
+//
+// Trying each way to join four pieces would take tens of millions of tries. So the solver holds the
+// first piece still and guesses the mirror line. Any square that lacks a twin then marks a spot
+// that one of the other pieces has to cover, which leaves few choices.
+import ./grid { Cell, border, origin }
+import ./mirror { Mirror, Slant }
+import ./patch { Patch }
+import ./pose { Facing, Pose, facings, is_same_shape }
+import ./verdict { judge, merged }
+
+// A symmetric shape, and a pose for each piece that's one way to make it.
+pub data Answer { shape: List<Cell>, poses: List<Pose> }
+
+// Returns none as soon as it's plain that there are more than `limit` answers.
+pub fn solve(pieces: [List<Cell>], limit: Int) -> List<Answer>? {
+  require pieces.size > 0
+
+  var search = Search(pieces)
+  for mirror in possible_mirrors(pieces[0], search.squares_left) {
+    search.complete(mirror)
+    if search.answers.size > limit { return none }
+  }
+
+  search.answers
+}
+
+// A line can miss the first piece by only so much, since the other pieces have to make that piece's
+// reflection and also bridge the gap to it.
+fn possible_mirrors(first: [Cell], squares_left: Int) -> List<Mirror> {
+  bridge = max(squares_left - first.size, 0)
+  var mirrors = List<Mirror>()
+  for slant in Slant.all {
+    reach = if slant is :upright | :level { bridge + 1 } else { (bridge + 1) / 2 }
+    measures = first.map(cell => slant.measure(cell))
+    (low, high) = (measures.min() else 0, measures.max() else 0)
+    for offset in (low - reach)..=(high + reach) { mirrors.push(Mirror { slant, offset }) }
+  }
+
+  mirrors
+}
+
+type Search {
+  // For each piece, its squares in each of `facings`. The first of those leaves it as it is.
+  faced: List<List<List<Cell>>>,
+  // These are none for the pieces that aren't yet placed.
+  poses: List<Pose?>,
+  placed: Patch,
+  squares_left: Int,
+  answers: List<Answer> = [],
+}
+
+fn Search.new(pieces: [List<Cell>]) -> Search {
+  area = pieces.sum(piece => piece.size)
+
+  // The line passes within `area` of the first piece. The pieces, laid end to end, get no more than
+  // `area` farther from that point, and a reflection gets no farther at all.
+  var placed = Patch(pieces[0][0], 3 * area)
+  placed.add(pieces[0], origin)
+  var poses: List<Pose?> = List.filled_by(pieces.size, _ => none)
+  poses[0] = Pose { facing: Facing {}, at: origin }
+
+  faced = pieces.map(piece => facings.map(facing => Pose { facing, at: origin }.lay(piece)))
+  Search { faced, poses, placed, squares_left: area - pieces[0].size }
+}
+
+fn Search.complete(edit self, mirror: Mirror) {
+  (gaps, first_gap) = @placed.missing_twins(mirror, @squares_left)
+  if gaps > @squares_left { return }
+  if @squares_left == 0 {
+    @record()
+  } else if first_gap is some(gap) {
+    @cover(gap, mirror)
+  } else {
+    // What's placed is symmetric already, so all that's known is that another piece touches it.
+    for spot in border(@placed.cells) { @cover(spot, mirror) }
+  }
+}
+
+// Tries every way for a piece that's left to cover this spot.
+fn Search.cover(edit self, spot: Cell, mirror: Mirror) {
+  for index in 0..@poses.size {
+    if @poses[index] is not none { continue }
+    for way, cells in copy @faced[index] {
+      for cell in cells {
+        at = spot.minus(cell)
+        if not @placed.has_room(cells, at) { continue }
+        @try_piece(index, cells, Pose { facing: facings[way], at }, mirror)
+      }
+    }
+  }
+}
+
+fn Search.try_piece(edit self, index: Int, cells: [Cell], pose: Pose, mirror: Mirror) {
+  @placed.add(cells, pose.at)
+  @poses[index] = pose
+  @squares_left -= cells.size
+  @complete(mirror)
+  @squares_left += cells.size
+  @poses[index] = none
+  @placed.remove_last(cells.size)
+}
+
+// The search only proposes. The same judge that players face decides.
+fn Search.record(edit self) {
+  poses = @poses.filter_map(pose => pose)
+  laid = List.filled_by(poses.size, index => poses[index].lay(@faced[index][0]))
+  shape = merged(laid)
+  if judge(laid) is :twins(_) and not @answers.any(answer => is_same_shape(answer.shape, shape)) {
+    @answers.push(Answer { shape, poses })
+  }
+}
