@@ -1,6 +1,9 @@
 // The squares of the grid.
 import json { Json }
 
+// The board that pieces are pushed around on is this many squares each way.
+pub const board_size = 14
+
 // As on the screen, x grows to the right and y grows downward.
 pub data Cell { x: Int, y: Int }
 Cell is Json
@@ -10,6 +13,10 @@ pub const origin = Cell { x: 0, y: 0 }
 pub fn Cell.plus(self, step: Cell) -> Cell { Cell { x: @x + step.x, y: @y + step.y } }
 
 pub fn Cell.minus(self, step: Cell) -> Cell { Cell { x: @x - step.x, y: @y - step.y } }
+
+pub fn Cell.squared_distance(self, other: Cell) -> Int {
+  (@x - other.x).pow(2) + (@y - other.y).pow(2)
+}
 
 pub fn Cell.shares_edge(self, other: Cell) -> Bool {
   // Squares that meet only at a corner don't count.
@@ -42,31 +49,8 @@ pub fn bounds(cells: [Cell]) -> Bounds {
   Bounds { corner, width: right - corner.x + 1, height: bottom - corner.y + 1 }
 }
 
-// Reads a drawing such as "##./.##", where # is a square and a slash begins the next row.
-pub fn drawn(drawing: Str) -> List<Cell> {
-  var cells = List<Cell>()
-  for y, row in drawing.split('/').list() {
-    for x, mark in row.bytes {
-      if mark == '#' { cells.push(Cell { x, y }) }
-    }
-  }
-
-  cells
+// Moves a piece so that the square it turns about is the one nearest its middle.
+pub fn centered(piece: [Cell]) -> List<Cell> {
+  pivot = piece.min_by(cell => piece.sum(other => cell.squared_distance(other))) else origin
+  piece.map(cell => cell.minus(pivot))
 }
-
-pub fn drawing_of(cells: [Cell]) -> Text {
-  box = bounds(cells)
-  var drawing = ""
-  for y in 0..box.height {
-    if y > 0 { drawing.push('/') }
-    for x in 0..box.width {
-      drawing.push(if cells.has(box.corner.plus(Cell { x, y })) { '#' } else { '.' })
-    }
-  }
-
-  drawing
-}
-
-expect drawing_of(drawn("..../.##./..##")) == "##./.##"
-expect drawing_of(border(drawn("##"))) == ".##./#..#/.##."
-expect drawn(".#/#") == [Cell { x: 1, y: 0 }, Cell { x: 0, y: 1 }]

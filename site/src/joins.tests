@@ -1,4 +1,4 @@
-import ./sketches { sketched }
+import ./sketch { sketched }
 
 test "a piece can be joined through a later one" {
   expect group_of(0, sketched("acdb")) == [0, 2, 3, 1]

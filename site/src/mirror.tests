@@ -1,4 +1,4 @@
-import ./grid { drawn }
+import ./sketch { drawn }
 
 test "a line can run through squares or between them, in any of four directions" {
   expect line_of_symmetry(drawn("###/.#.")) == Mirror { slant: :upright, offset: 2 }

@@ -42,6 +42,8 @@ pub fn Facing.apply(self, cell: Cell) -> Cell {
 pub data Pose { facing: Facing, at: Cell }
 Pose is Json
 
+pub const unmoved = Pose { facing: Facing {}, at: origin }
+
 spec fn carries(pose: Pose, from: Cell, to: Cell) -> Bool {
   x = if pose.facing.is_flipped { pose.at.x - to.x } else { to.x - pose.at.x }
   y = to.y - pose.at.y
@@ -92,15 +94,22 @@ fn Pose.matches(self, shape: [Cell], other: [Cell]) -> Bool {
     and other.all(to => shape.any(from => @apply(from) == to))
 }
 
+// A pose that makes one shape into the other, if there is one.
+pub fn pose_onto(shape: [Cell], other: [Cell]) -> Pose? {
+  claim if result is some(pose) { covers_exactly(pose, shape, other) }
+  claim if result is none { not are_congruent(shape, other) }
+
+  // The first square has to land somewhere, so there are only so many poses to try.
+  first = shape.first() else return if other.is_empty() { unmoved } else { none }
+  facing =
+    try facings.first_where(way => other.any(to => way.pinning(first, to).matches(shape, other)))
+  to = try other.first_where(cell => facing.pinning(first, cell).matches(shape, other))
+  facing.pinning(first, to)
+}
+
 // Whether sliding, turning and flipping can make one shape into the other.
 pub fn is_same_shape(shape: [Cell], other: [Cell]) -> Bool {
   claim result == are_congruent(shape, other)
 
-  // The first square has to land somewhere, so there are only so many poses to try.
-  first = shape.first() else {
-    prove covers_exactly(Pose { facing: Facing {}, at: origin }, shape, other) == other.is_empty()
-    return other.is_empty()
-  }
-
-  facings.any(facing => other.any(to => facing.pinning(first, to).matches(shape, other)))
+  pose_onto(shape, other) is not none
 }

@@ -1,4 +1,4 @@
-import ./grid { drawing_of, drawn }
+import ./sketch { drawing_of, drawn }
 
 const boot = "#./#./##"
 

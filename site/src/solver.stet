@@ -6,7 +6,7 @@
 import ./grid { Cell, border, origin }
 import ./mirror { Mirror, Slant }
 import ./patch { Patch }
-import ./pose { Facing, Pose, facings, is_same_shape }
+import ./pose { Pose, facings, is_same_shape, unmoved }
 import ./verdict { judge, merged }
 
 // A symmetric shape, and a pose for each piece that's one way to make it.
@@ -58,7 +58,7 @@ fn Search.new(pieces: [List<Cell>]) -> Search {
   var placed = Patch(pieces[0][0], 3 * area)
   placed.add(pieces[0], origin)
   var poses: List<Pose?> = List.filled_by(pieces.size, _ => none)
-  poses[0] = Pose { facing: Facing {}, at: origin }
+  poses[0] = unmoved
 
   faced = pieces.map(piece => facings.map(facing => Pose { facing, at: origin }.lay(piece)))
   Search { faced, poses, placed, squares_left: area - pieces[0].size }

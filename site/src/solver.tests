@@ -1,4 +1,5 @@
-import ./grid { bounds, drawn }
+import ./grid { bounds }
+import ./sketch { drawn }
 
 // A slow model, which knows nothing of mirror lines. It joins three pieces in every possible way,
 // and keeps each shape that a flip leaves looking the same.

@@ -1,4 +1,4 @@
-import ./sketches { sketched }
+import ./sketch { sketched }
 
 test "seams are ignored" { expect judge(sketched("aaab/abbb")) is :twins(_) }
 

@@ -1,0 +1,47 @@
+// A set of pieces, with all of its answers.
+import ./grid { Cell, centered }
+import ./pose { Pose, is_same_shape, pose_onto }
+import ./sketch { drawing_of, drawn, sketch_of, sketched }
+import ./solver { Answer }
+import ./verdict { merged }
+
+pub type Puzzle { pub readonly pieces: List<List<Cell>>, pub readonly answers: List<Answer> }
+  claim 3 <= @pieces.size <= 4
+  claim 1 <= @answers.size <= 3
+
+pub fn Puzzle.of(take pieces: List<List<Cell>>, take answers: List<Answer>) -> Puzzle? {
+  if pieces.size is 3..=4 and answers.size is 1..=3 { Puzzle { pieces, answers } } else { none }
+}
+
+// Progress is saved under this, so it follows the pieces and not their place in the catalog.
+pub fn Puzzle.id(self) -> Text { @pieces.map(piece => drawing_of(piece)).join(" ") }
+
+pub fn Puzzle.pieces_shared_with(self, other: Puzzle) -> Int {
+  @pieces.count(own => other.pieces.any(piece => is_same_shape(own, piece)))
+}
+
+// A drawing of each piece, a colon, and then a sketch of each answer.
+pub fn Puzzle.line(self) -> Text {
+  sketches = @answers.map(answer => {
+    sketch_of(List.filled_by(@pieces.size, index => answer.poses[index].lay(@pieces[index])))
+  })
+
+  "{@id()}: {sketches.join(" ")}"
+}
+
+pub fn Puzzle.from_line(line: Str) -> Puzzle? {
+  (drawings, some(sketches)) = line.cut(':') else return none
+  pieces = drawings.words().list().map(drawing => centered(drawn(drawing)))
+  var answers = List<Answer>()
+  for sketch in sketches.words() { answers.push(try answer_from(sketched(sketch), pieces)) }
+
+  Puzzle.of(pieces, answers)
+}
+
+fn answer_from(laid: [List<Cell>], pieces: [List<Cell>]) -> Answer? {
+  if laid.size != pieces.size { return none }
+  var poses = List<Pose>()
+  for index, piece in pieces { poses.push(try pose_onto(piece, laid[index])) }
+
+  Answer { shape: merged(laid), poses }
+}
