@@ -16,16 +16,17 @@ pub fn Puzzle.of(take pieces: List<List<Cell>>, take answers: List<Answer>) -> P
 // Progress is saved under this, so it follows the pieces and not their place in the catalog.
 pub fn Puzzle.id(self) -> Text { @pieces.map(piece => drawing_of(piece)).join(" ") }
 
-pub fn Puzzle.pieces_shared_with(self, other: Puzzle) -> Int {
-  @pieces.count(own => other.pieces.any(piece => is_same_shape(own, piece)))
+pub fn Puzzle.pieces_shared_with(self, others: [List<Cell>]) -> Int {
+  @pieces.count(own => others.any(piece => is_same_shape(own, piece)))
+}
+
+pub fn Puzzle.laid_as(self, answer: Answer) -> List<List<Cell>> {
+  List.filled_by(@pieces.size, index => answer.poses[index].lay(@pieces[index]))
 }
 
 // A drawing of each piece, a colon, and then a sketch of each answer.
 pub fn Puzzle.line(self) -> Text {
-  sketches = @answers.map(answer => {
-    sketch_of(List.filled_by(@pieces.size, index => answer.poses[index].lay(@pieces[index])))
-  })
-
+  sketches = @answers.map(answer => sketch_of(@laid_as(answer)))
   "{@id()}: {sketches.join(" ")}"
 }
 

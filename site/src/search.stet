@@ -8,19 +8,15 @@ import ./solver { solve }
 
 const longest_piece = 5
 
-// What to search for: the number of squares in each piece, and the number of answers.
-pub data Recipe { sizes: List<Int>, fewest_answers: Int, most_answers: Int }
-
-// Solves one random set, and returns it if it fits the recipe.
-pub fn try_a_set(recipe: Recipe, edit rng: Rng) -> Puzzle? {
-  pieces = mismatched_pieces(recipe.sizes, edit rng)
-  answers = try solve(pieces, recipe.most_answers)
-  if answers.size < recipe.fewest_answers { return none }
+// Solves a set of pieces, and keeps it if it has an answer, but no more than `most_answers`.
+pub fn sift(pieces: [List<Cell>], most_answers: Int) -> Puzzle? {
+  answers = try solve(pieces, most_answers)
   if not answers.all(answer => fits(answer.shape, board_size)) { return none }
   Puzzle.of(pieces, answers)
 }
 
-fn mismatched_pieces(sizes: [Int], edit rng: Rng) -> List<List<Cell>> {
+// Random pieces with these numbers of squares. None is symmetric, and no two are alike.
+pub fn mismatched_pieces(sizes: [Int], edit rng: Rng) -> List<List<Cell>> {
   var pieces = List<List<Cell>>()
   while pieces.size < sizes.size {
     piece = centered(grown(sizes[pieces.size], edit rng))

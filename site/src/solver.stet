@@ -16,7 +16,8 @@ pub data Answer { shape: List<Cell>, poses: List<Pose> }
 pub fn solve(pieces: [List<Cell>], limit: Int) -> List<Answer>? {
   require pieces.size > 0
 
-  var search = Search(pieces)
+  faced = pieces.map(piece => facings.map(facing => Pose { facing, at: origin }.lay(piece)))
+  var search = Search(faced)
   for mirror in possible_mirrors(pieces[0], search.squares_left) {
     search.complete(mirror)
     if search.answers.size > limit { return none }
@@ -42,7 +43,7 @@ fn possible_mirrors(first: [Cell], squares_left: Int) -> List<Mirror> {
 
 type Search {
   // For each piece, its squares in each of `facings`. The first of those leaves it as it is.
-  faced: List<List<List<Cell>>>,
+  faced: [List<List<Cell>>],
   // These are none for the pieces that aren't yet placed.
   poses: List<Pose?>,
   placed: Patch,
@@ -50,18 +51,17 @@ type Search {
   answers: List<Answer> = [],
 }
 
-fn Search.new(pieces: [List<Cell>]) -> Search {
-  area = pieces.sum(piece => piece.size)
+fn Search.new(faced: [List<List<Cell>>]) -> Search {
+  first = faced[0][0]
+  area = faced.sum(piece => piece[0].size)
 
   // The line passes within `area` of the first piece. The pieces, laid end to end, get no more than
   // `area` farther from that point, and a reflection gets no farther at all.
-  var placed = Patch(pieces[0][0], 3 * area)
-  placed.add(pieces[0], origin)
-  var poses: List<Pose?> = List.filled_by(pieces.size, _ => none)
+  var placed = Patch(first[0], 3 * area)
+  placed.add(first, origin)
+  var poses: List<Pose?> = List.filled_by(faced.size, _ => none)
   poses[0] = unmoved
-
-  faced = pieces.map(piece => facings.map(facing => Pose { facing, at: origin }.lay(piece)))
-  Search { faced, poses, placed, squares_left: area - pieces[0].size }
+  Search { faced, poses, placed, squares_left: area - first.size }
 }
 
 fn Search.complete(edit self, mirror: Mirror) {
@@ -79,9 +79,10 @@ fn Search.complete(edit self, mirror: Mirror) {
 
 // Tries every way for a piece that's left to cover this spot.
 fn Search.cover(edit self, spot: Cell, mirror: Mirror) {
-  for index in 0..@poses.size {
+  faced = @faced
+  for index, piece in faced {
     if @poses[index] is not none { continue }
-    for way, cells in copy @faced[index] {
+    for way, cells in piece {
       for cell in cells {
         at = spot.minus(cell)
         if not @placed.has_room(cells, at) { continue }
