@@ -4,6 +4,9 @@ import json { Json }
 // The board that pieces are pushed around on is this many squares each way.
 pub const board_size = 14
 
+// A piece this long can't reach into two corners of that size, so one is always free for a fourth.
+pub const longest_piece = 5
+
 // As on the screen, x grows to the right and y grows downward.
 pub data Cell { x: Int, y: Int }
 Cell is Json
@@ -47,6 +50,11 @@ pub fn bounds(cells: [Cell]) -> Bounds {
   corner = Cell { x: xs.min() else 0, y: ys.min() else 0 }
   (right, bottom) = (xs.max() else -1, ys.max() else -1)
   Bounds { corner, width: right - corner.x + 1, height: bottom - corner.y + 1 }
+}
+
+pub fn fits_within(shape: [Cell], side: Int) -> Bool {
+  box = bounds(shape)
+  box.width <= side and box.height <= side
 }
 
 // Moves a piece so that the square it turns about is the one nearest its middle.

@@ -55,7 +55,7 @@ spec fn carries(pose: Pose, from: Cell, to: Cell) -> Bool {
   }
 }
 
-spec fn covers_exactly(pose: Pose, shape: [Cell], other: [Cell]) -> Bool {
+pub spec fn covers_exactly(pose: Pose, shape: [Cell], other: [Cell]) -> Bool {
   (every from in shape {
     any to in other { carries(pose, from, to) }
   })
@@ -83,7 +83,11 @@ pub fn Pose.apply(self, cell: Cell) -> Cell {
   @facing.apply(cell).plus(@at)
 }
 
-pub fn Pose.lay(self, shape: [Cell]) -> List<Cell> { shape.map(cell => @apply(cell)) }
+pub fn Pose.lay(self, shape: [Cell]) -> List<Cell> {
+  claim covers_exactly(self, shape, result)
+
+  shape.map(cell => @apply(cell))
+}
 
 pub fn Pose.moved(self, step: Cell) -> Pose { Pose { ..self, at: @at.plus(step) } }
 

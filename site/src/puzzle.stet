@@ -1,5 +1,5 @@
 // A set of pieces, with all of its answers.
-import ./grid { Cell, centered }
+import ./grid { Cell, board_size, centered, fits_within, longest_piece }
 import ./pose { Pose, is_same_shape, pose_onto }
 import ./sketch { drawing_of, drawn, sketch_of, sketched }
 import ./solver { Answer }
@@ -10,6 +10,8 @@ pub type Puzzle { pub readonly pieces: List<List<Cell>>, pub readonly answers: L
   claim 1 <= @answers.size <= 3
 
 pub fn Puzzle.of(take pieces: List<List<Cell>>, take answers: List<Answer>) -> Puzzle? {
+  if pieces.any(piece => not fits_within(piece, longest_piece)) { return none }
+  if answers.any(answer => not fits_within(answer.shape, board_size)) { return none }
   if pieces.size is 3..=4 and answers.size is 1..=3 { Puzzle { pieces, answers } } else { none }
 }
 

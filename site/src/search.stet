@@ -1,18 +1,14 @@
 // Sifts random sets of pieces for those with very few answers.
 import random { Rng }
-import ./grid { Cell, board_size, border, bounds, centered, origin }
+import ./grid { Cell, border, centered, fits_within, longest_piece, origin }
 import ./mirror { line_of_symmetry }
 import ./pose { is_same_shape }
 import ./puzzle { Puzzle }
 import ./solver { solve }
 
-const longest_piece = 5
-
 // Solves a set of pieces, and keeps it if it has an answer, but no more than `most_answers`.
 pub fn sift(pieces: [List<Cell>], most_answers: Int) -> Puzzle? {
-  answers = try solve(pieces, most_answers)
-  if not answers.all(answer => fits(answer.shape, board_size)) { return none }
-  Puzzle.of(pieces, answers)
+  Puzzle.of(pieces, try solve(pieces, most_answers))
 }
 
 // Random pieces with these numbers of squares. None is symmetric, and no two are alike.
@@ -22,7 +18,7 @@ pub fn mismatched_pieces(sizes: [Int], edit rng: Rng) -> List<List<Cell>> {
     piece = centered(grown(sizes[pieces.size], edit rng))
     is_lopsided = line_of_symmetry(piece) is none
     is_new = not pieces.any(other => is_same_shape(other, piece))
-    if is_lopsided and is_new and fits(piece, longest_piece) { pieces.push(piece) }
+    if is_lopsided and is_new and fits_within(piece, longest_piece) { pieces.push(piece) }
   }
 
   pieces
@@ -35,9 +31,4 @@ fn grown(size: Int, edit rng: Rng) -> List<Cell> {
   }
 
   cells
-}
-
-fn fits(shape: [Cell], side: Int) -> Bool {
-  box = bounds(shape)
-  box.width <= side and box.height <= side
 }

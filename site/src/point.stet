@@ -1,0 +1,12 @@
+// A place that needn't be on the grid, measured in squares. A cell's middle is at whole numbers.
+import ./grid { Cell }
+
+pub data Point { x: F64, y: F64 }
+
+pub fn Point.of(cell: Cell) -> Point { Point { x: F64(cell.x), y: F64(cell.y) } }
+
+pub fn Point.plus(self, other: Point) -> Point { Point { x: @x + other.x, y: @y + other.y } }
+
+pub fn Point.minus(self, other: Point) -> Point { Point { x: @x - other.x, y: @y - other.y } }
+
+pub fn Point.length(self) -> F64 { (@x * @x + @y * @y).sqrt() }
