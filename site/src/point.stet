@@ -10,3 +10,10 @@ pub fn Point.plus(self, other: Point) -> Point { Point { x: @x + other.x, y: @y 
 pub fn Point.minus(self, other: Point) -> Point { Point { x: @x - other.x, y: @y - other.y } }
 
 pub fn Point.length(self) -> F64 { (@x * @x + @y * @y).sqrt() }
+
+pub fn Point.toward(self, step: Cell, distance: F64) -> Point {
+  Point { x: @x + F64(step.x) * distance, y: @y + F64(step.y) * distance }
+}
+
+// As it's written in an SVG path.
+pub fn Point.text(self) -> Text { "{@x.to_fixed(2)},{@y.to_fixed(2)}" }

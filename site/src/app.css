@@ -1,0 +1,55 @@
+main {
+  --side: 22.5rem;
+  display: grid;
+  grid-template:
+    "table title" auto
+    "table picker" auto
+    "table finds" 1fr
+    "table status" auto
+    "table tools" auto
+    / min(max(100dvh - 3rem, 32rem), 100vw - var(--side) - 6rem, 56rem) var(--side);
+  gap: 1.1rem 2.5rem;
+  justify-content: center;
+  padding: 1.5rem;
+}
+
+header { grid-area: title; }
+
+h1 {
+  margin: 0;
+  font-size: 2rem;
+  font-weight: 400;
+  line-height: 1.1;
+}
+
+h1 em { color: var(--gold); }
+
+header p {
+  margin: 0.6rem 0 0;
+  color: var(--faint);
+}
+
+.table {
+  grid-area: table;
+  align-self: start;
+  position: relative;
+  overflow: hidden;
+  padding: 0.6rem;
+  border: 1px solid var(--line);
+  border-radius: 1.1rem;
+  background: radial-gradient(circle at 50% 42%, #1d3a40, #132529 78%);
+  box-shadow: 0 1.5rem 4rem rgb(0 0 0 / 0.4);
+}
+
+@media (max-width: 52rem) {
+  main {
+    grid-template: "title" "picker" "table" "status" "tools" "finds" / minmax(0, min(36rem, max(62dvh, 23rem)));
+    gap: 0.65rem;
+    padding: 0.8rem 0.6rem 1.5rem;
+  }
+
+  header { text-align: center; }
+  h1 { font-size: 1.5rem; }
+  header p { margin-top: 0.25rem; font-size: 0.82rem; }
+  .table { padding: 0.25rem; border-radius: 0.7rem; }
+}
