@@ -1,7 +1,17 @@
+import widgets/shortcuts
 import ./board { Board }
+import ./commands
+import ./tools { Tools }
 
 view Page() {
-  <main class="dark">
+  var keys = shortcuts.Listener()
+
+  <main
+    class="dark"
+    on.keydown={
+      if @keys.press(event, commands.available) is some(command) { commands.run(command) }
+    }
+  >
     <header>
       <h1>"Make Both Sides " <em>"Twins"</em></h1>
       <p>
@@ -9,5 +19,6 @@ view Page() {
       </p>
     </header>
     <div class="table"><Board/></div>
+    <Tools/>
   </main>
 }

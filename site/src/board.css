@@ -2,11 +2,21 @@
   position: relative;
   isolation: isolate;
   aspect-ratio: 1;
+  touch-action: none;
+  user-select: none;
+  -webkit-user-select: none;
+  -webkit-tap-highlight-color: transparent;
 }
+
+.carrying { cursor: grabbing; }
 
 .grid {
   stroke: rgb(190 230 225 / 0.075);
   stroke-width: 0.025px;
 }
 
-.piece { filter: drop-shadow(0 2px 2px rgb(0 0 0 / 0.35)); }
+.landing {
+  fill: rgb(255 255 255 / 0.1);
+  stroke: rgb(255 255 255 / 0.4);
+  stroke-width: 0.03px;
+}

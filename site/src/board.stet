@@ -2,18 +2,42 @@
 import ./game
 import ./grid { board_size }
 import ./layer { Layer }
-import ./layout { Piece }
-import ./tile { Tile, Tint }
+import ./hand
+import ./outline { outline }
+import ./piece_view { PieceOnBoard }
+import ./point { Point }
 
 pub view Board() {
-  <div class="board" role="group" aria-label="Board">
-    <Layer aria-hidden="true"><path class="grid" d={grid_lines()}/></Layer>
+  <div
+    class="board"
+    class.carrying={hand.carried is not none}
+    role="group"
+    aria-label="Board"
+    on.pointerdown={press(event)}
+    on.pointermove={hand.drag(event.id, point_of(event))}
+    on.pointerup={hand.release(event.id)}
+    on.pointercancel={hand.interrupt(event.id)}
+    on.contextmenu={event.prevent_default()}
+  >
+    <Layer aria-hidden="true">
+      <path class="grid" d={grid_lines()}/>
+      if hand.carried is some(grip) {
+        landing = game.layout.landing(grip.index, grip.facing, grip.piece_at)
+        <path class="landing" d={outline(landing.cells)}/>
+      }
+    </Layer>
     for index, piece in game.layout.pieces key index { <PieceOnBoard index={index} piece={piece}/> }
   </div>
 }
 
-view PieceOnBoard(index: Int, piece: Piece) {
-  <Layer class="piece"><Tile cells={piece.cells} tint={Tint.all[index]}/></Layer>
+fn press(event: PointerEvent) {
+  if event.button == 0 { hand.press(event.id, point_of(event)) }
+  if event.button == 2 { hand.flip_at(point_of(event)) }
+}
+
+fn point_of(event: PointerEvent) -> Point {
+  scale = F64(board_size) / event.width
+  Point { x: event.x * scale - 0.5, y: event.y * scale - 0.5 }
 }
 
 fn grid_lines() -> Text {

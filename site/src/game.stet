@@ -1,7 +1,37 @@
 // The puzzle that's open, and everything that the player can do to it.
+import extra/undo { History }
 import ./catalog
 import ./deal
+import ./grid { Cell }
+import ./layout { Layout }
+import ./point { Point }
+import ./pose { Facing }
 
 pub var number = 0
 pub live puzzle = catalog.puzzles[@number]
 pub var layout = deal.scattered(catalog.puzzles[0])
+pub var history = History<Layout>.new()
+
+pub fn put_down(index: Int, facing: Facing, point: Point) {
+  var next = @layout
+  next.put_down(index, facing, point)
+  move_to(next)
+}
+
+pub fn slide(index: Int, step: Cell) {
+  var next = @layout
+  next.slide(index, step)
+  move_to(next)
+}
+
+pub fn scatter() { move_to(deal.scattered(@puzzle)) }
+
+pub fn undo() { @history.undo(edit @layout) }
+
+pub fn redo() { @history.redo(edit @layout) }
+
+fn move_to(take next: Layout) {
+  if next == @layout { return }
+  @history.record(@layout)
+  @layout = next
+}

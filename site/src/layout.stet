@@ -15,6 +15,10 @@ pub fn Piece.new(shape: [Cell], pose: Pose) -> Piece {
   Piece { shape, pose, cells: pose.lay(shape) }
 }
 
+fn Piece.distance_to(self, point: Point) -> F64 {
+  @cells.map(cell => Point.of(cell).minus(point).length()).min() else F64(board_size)
+}
+
 spec fn lies_on_board(piece: Piece) -> Bool {
   every cell in piece.cells { 0 <= cell.x < board_size and 0 <= cell.y < board_size }
 }
@@ -48,6 +52,13 @@ pub fn Layout.new(shapes: [List<Cell>], wanted: [Pose]) -> Layout {
 pub fn Layout.laid(self) -> List<List<Cell>> { @pieces.map(piece => piece.cells) }
 
 pub fn Layout.poses(self) -> List<Pose> { @pieces.map(piece => piece.pose) }
+
+// The piece under a point. A finger is blunt, so a near miss counts.
+pub fn Layout.piece_near(self, point: Point) -> Int? {
+  distances = @pieces.map(piece => piece.distance_to(point))
+  nearest = try distances.min()
+  if nearest <= 0.9 { distances.find(nearest) } else { none }
+}
 
 // Where a piece would come to rest if it were dropped at this point.
 pub fn Layout.landing(self, index: Int, facing: Facing, point: Point) -> Piece {

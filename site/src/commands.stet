@@ -1,0 +1,57 @@
+// What the buttons and the keys do.
+import widgets/shortcuts
+import ./game
+import ./grid { Cell, steps }
+import ./hand
+
+pub table Command | label: Str      | keys: Str {
+  turn_right      | "Turn right"    | "r"
+  turn_left       | "Turn left"     | "e"
+  flip            | "Flip"          | "f"
+  move_left       | "Move left"     | "left"
+  move_right      | "Move right"    | "right"
+  move_up         | "Move up"       | "up"
+  move_down       | "Move down"     | "down"
+  undo            | "Undo"          | "mod+z"
+  redo            | "Redo"          | "mod+shift+z"
+  scatter         | "Scatter"       | "s"
+  cancel          | "Cancel a drag" | "escape"
+}
+
+// Until a piece is selected, the arrow keys are left to scroll the page.
+pub live available = Command.all.filter(command => can_run(command)).map(shortcut)
+
+pub fn shortcut(command: Command) -> shortcuts.Command<Command> {
+  shortcuts.Command { id: command, label: command.label, keys: command.keys }
+}
+
+pub fn can_run(command: Command) -> Bool {
+  match command {
+    :undo => game.history.can_undo()
+    :redo => game.history.can_redo()
+    :scatter | :cancel => true
+    else => hand.selected is not none
+  }
+}
+
+pub fn run(command: Command) {
+  // Only these make sense with a piece in the air.
+  if command is not (:turn_right | :turn_left | :flip) { hand.let_go() }
+  match command {
+    :turn_right => hand.turn(1)
+    :turn_left => hand.turn(-1)
+    :flip => hand.flip()
+    :move_right => slide(steps[0])
+    :move_down => slide(steps[1])
+    :move_left => slide(steps[2])
+    :move_up => slide(steps[3])
+    :undo => game.undo()
+    :redo => game.redo()
+    :scatter => game.scatter()
+    :cancel => return
+  }
+}
+
+fn slide(step: Cell) {
+  if hand.selected is some(index) { game.slide(index, step) }
+}

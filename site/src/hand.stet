@@ -1,0 +1,90 @@
+// Which piece is selected, and the one that's being dragged. A drag changes nothing on the board
+// until it ends, so one that's interrupted leaves no trace.
+import ./game
+import ./point { Point }
+import ./pose { Facing }
+
+// A press that strays less than this many squares is a tap.
+const tap_slack = 0.22
+
+pub data Grip {
+  pointer: Int,
+  index: Int,
+  facing: Facing,
+  pressed_at: Point,
+  piece_at: Point,
+  was_selected: Bool,
+  is_lifted: Bool = false,
+}
+
+pub var selected: Int? = none
+var grip: Grip? = none
+
+pub live carried: Grip? = if @grip is some(grip) and grip.is_lifted { grip } else { none }
+
+pub fn select(index: Int?) { @selected = index }
+
+pub fn press(pointer: Int, point: Point) {
+  // A second finger mustn't snatch the piece from the first.
+  if @grip is some(grip) and grip.pointer != pointer { return }
+  before = @selected
+  @grip = none
+  @selected = game.layout.piece_near(point)
+  index = @selected else return
+  pose = game.layout.pieces[index].pose
+  @grip = Grip {
+    pointer,
+    index,
+    facing: pose.facing,
+    pressed_at: point,
+    piece_at: Point.of(pose.at),
+    was_selected: before == index,
+  }
+}
+
+pub fn drag(pointer: Int, point: Point) {
+  held = held_by(pointer) else return
+  travel = point.minus(held.pressed_at)
+  start = Point.of(game.layout.pieces[held.index].pose.at)
+  is_lifted = held.is_lifted or travel.length() > tap_slack
+  @grip = Grip { ..held, piece_at: start.plus(travel), is_lifted }
+}
+
+pub fn release(pointer: Int) {
+  held = held_by(pointer) else return
+  @grip = none
+  if held.is_lifted {
+    game.put_down(held.index, held.facing, held.piece_at)
+  } else if held.was_selected {
+    turn(1)
+  }
+}
+
+pub fn interrupt(pointer: Int) {
+  if held_by(pointer) is not none { let_go() }
+}
+
+pub fn let_go() { @grip = none }
+
+fn held_by(pointer: Int) -> Grip? {
+  if @grip is some(grip) and grip.pointer == pointer { grip } else { none }
+}
+
+pub fn turn(quarters: Int) { reface(facing => facing.turned(quarters)) }
+
+pub fn flip() { reface(facing => facing.flipped()) }
+
+pub fn flip_at(point: Point) {
+  @selected = game.layout.piece_near(point)
+  flip()
+}
+
+// A piece that's held turns in the hand, and one that's only selected turns where it lies.
+fn reface(change: fn(Facing) -> Facing) {
+  if @grip is some(grip) {
+    @grip = Grip { ..grip, facing: change(grip.facing), is_lifted: true }
+  } else if @selected is some(index) {
+    pose = game.layout.pieces[index].pose
+    game.put_down(index, change(pose.facing), Point.of(pose.at))
+  }
+}

@@ -1,0 +1,87 @@
+import test_tabs { css, open_tab, wait }
+import ./player { board, drop_at, pick_up, pixels, play, point, squares }
+
+with test_tabs
+
+const dealt = "C4 D4 D5 E5 F5"
+const turned_right = "E4 D5 E5 D6 D7"
+const flipped = "D4 E4 B5 C5 D5"
+
+test "a dragged piece snaps to the grid, and Undo and Redo retrace it" {
+  tab = open_tab("/")
+  expect squares(tab, "Coral") == dealt and tab.is_disabled("Undo")
+  pick_up(tab, 5.0, 4.0)
+  drop_at(tab, 6.3, 6.7)
+  expect squares(tab, "Coral") == "D7 E7 E8 F8 G8"
+  tab.click("Undo")
+  expect squares(tab, "Coral") == dealt and tab.is_disabled("Undo")
+  tab.click("Redo")
+  expect squares(tab, "Coral") == "D7 E7 E8 F8 G8"
+  tab.click("Scatter")
+  expect squares(tab, "Coral") == dealt
+}
+
+test "a first tap selects, a second turns, and a right click flips" {
+  tab = open_tab("/")
+  expect tab.is_disabled("Flip")
+  pick_up(tab, 3.0, 4.0)
+  drop_at(tab, 3.1, 4.0)
+  expect squares(tab, "Coral") == dealt and tab.is_enabled("Flip")
+  pick_up(tab, 3.0, 4.0)
+  drop_at(tab, 3.1, 4.0)
+  expect squares(tab, "Coral") == turned_right
+  tab.click("Turn left")
+  point(tab, 3.0, 4.0)
+  tab.right_click(board)
+  expect squares(tab, "Coral") == flipped
+}
+
+test "a piece is drawn on the squares that it's judged on" {
+  tab = open_tab("/")
+  play(tab, "Coral", "r r r r r f down")
+  expect squares(tab, "Coral") == "C5 C6 D6 D7 D8"
+  wait(1s)
+  frame = tab.bounding_box(board)
+  face = tab.bounding_box(css(".board .tint-coral"))
+  expect (face.x + face.width / 2.0 - frame.x - pixels(tab, 2.5)).abs() < 1.0
+  expect (face.y + face.height / 2.0 - frame.y - pixels(tab, 5.5)).abs() < 1.0
+}
+
+test "a piece turns in the hand, and the whole drag is one step" {
+  tab = open_tab("/")
+  pick_up(tab, 3.0, 4.0)
+  point(tab, 1.0, 4.0)
+  tab.press("r")
+  tab.pointer_up()
+  expect squares(tab, "Coral") == "C4 B5 C5 B6 B7"
+  tab.click("Undo")
+  expect squares(tab, "Coral") == dealt
+}
+
+test "Escape puts back a piece that's in the air" {
+  tab = open_tab("/")
+  pick_up(tab, 3.0, 4.0)
+  point(tab, 3.0, 7.0)
+  expect tab.count(css(".landing")) == 1
+  tab.press("escape")
+  expect tab.count(css(".landing")) == 0
+  drop_at(tab, 3.0, 8.0)
+  expect squares(tab, "Coral") == dealt and tab.is_disabled("Undo")
+}
+
+test "a second finger doesn't disturb a drag, and an interrupted one moves nothing" {
+  tab = open_tab("/")
+  tab.finger_down(board, pixels(tab, 3.0), pixels(tab, 4.0))
+  tab.finger_move(board, pixels(tab, 3.0), pixels(tab, 7.0))
+  tab.cancel_touch()
+  expect squares(tab, "Coral") == dealt and tab.count(css(".lifted")) == 0
+
+  tab.finger_down(board, pixels(tab, 3.0), pixels(tab, 4.0))
+  tab.finger_down(board, pixels(tab, 10.0), pixels(tab, 4.0), finger: 2)
+  tab.finger_move(board, pixels(tab, 10.0), pixels(tab, 1.0), finger: 2)
+  tab.finger_up(finger: 2)
+  tab.finger_move(board, pixels(tab, 3.0), pixels(tab, 2.0))
+  tab.finger_up()
+  expect squares(tab, "Coral") == "C2 D2 D3 E3 F3"
+  expect squares(tab, "Gold") == "I5 J5 K5 L5 K6"
+}

@@ -1,0 +1,31 @@
+// What a player does, for the page tests. Columns and rows count from 0.
+import test_tabs { BrowserTab, css }
+
+pub const board = css(".board")
+
+pub fn pixels(tab: BrowserTab, square: F64) -> F64 {
+  (square + 0.5) * tab.bounding_box(board).width / 14.0
+}
+
+pub fn point(tab: BrowserTab, x: F64, y: F64) {
+  tab.point_at(board, pixels(tab, x), pixels(tab, y))
+}
+
+pub fn pick_up(tab: BrowserTab, x: F64, y: F64) {
+  point(tab, x, y)
+  tab.pointer_down()
+}
+
+pub fn drop_at(tab: BrowserTab, x: F64, y: F64) {
+  point(tab, x, y)
+  tab.pointer_up()
+}
+
+pub fn squares(tab: BrowserTab, tint: Str) -> Text {
+  tab.attribute("{tint} piece", "aria-description") else ""
+}
+
+pub fn play(tab: BrowserTab, tint: Str, keys: Str) {
+  tab.focus("{tint} piece")
+  for key in keys.words() { tab.press(key) }
+}

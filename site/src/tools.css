@@ -1,0 +1,32 @@
+.tools {
+  grid-area: tools;
+  display: grid;
+  grid-template-columns: repeat(6, minmax(0, 1fr));
+  gap: 0.4rem;
+}
+
+button {
+  grid-column: span 2;
+  min-height: 2.75rem;
+  padding: 0.3rem 0;
+  border: 1px solid var(--line);
+  background: var(--felt);
+  color: var(--cream);
+  white-space: nowrap;
+  touch-action: manipulation;
+}
+
+button:enabled:hover { border-color: var(--faint); }
+
+@media (max-width: 52rem) {
+  .tools { gap: 0.3rem; }
+
+  button {
+    grid-column: span 1;
+    flex-direction: column;
+    gap: 0.15rem;
+    font-size: 0.68rem;
+  }
+
+  button :global(svg) { width: 1.15rem; height: 1.15rem; }
+}

@@ -1,0 +1,20 @@
+import icons { Icon }
+import ./commands { Command }
+
+pub view Tools() {
+  <div class="tools" role="group" aria-label="Tools">
+    <Tool command={:turn_left}><Icon name={icons.rotate_ccw}/></Tool>
+    <Tool command={:turn_right}><Icon name={icons.rotate_cw}/></Tool>
+    <Tool command={:flip}><Icon name={icons.flip_horizontal_2}/></Tool>
+    <Tool command={:undo}><Icon name={icons.undo_2}/></Tool>
+    <Tool command={:redo}><Icon name={icons.redo_2}/></Tool>
+    <Tool command={:scatter}><Icon name={icons.expand}/></Tool>
+  </div>
+}
+
+view Tool(command: Command, children: view(), ...button) {
+  <button disabled={not commands.can_run(command)} on.click={commands.run(command)} ...>
+    children()
+    {command.label}
+  </button>
+}
