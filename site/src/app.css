@@ -11,6 +11,8 @@ main {
   gap: 1.1rem 2.5rem;
   justify-content: center;
   padding: 1.5rem;
+  background: none;
+  color: var(--cream);
 }
 
 header { grid-area: title; }

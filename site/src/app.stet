@@ -1,6 +1,7 @@
 import widgets/shortcuts
 import ./board { Board }
 import ./commands
+import ./status { Status }
 import ./tools { Tools }
 
 view Page() {
@@ -19,6 +20,7 @@ view Page() {
       </p>
     </header>
     <div class="table"><Board/></div>
+    <Status/>
     <Tools/>
   </main>
 }

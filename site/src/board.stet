@@ -3,6 +3,7 @@ import ./game
 import ./grid { board_size }
 import ./layer { Layer }
 import ./hand
+import ./mirror_view { MirrorOverlay }
 import ./outline { outline }
 import ./piece_view { PieceOnBoard }
 import ./point { Point }
@@ -27,6 +28,7 @@ pub view Board() {
       }
     </Layer>
     for index, piece in game.layout.pieces key index { <PieceOnBoard index={index} piece={piece}/> }
+    if hand.hint is some(hint) { <MirrorOverlay hint={hint}/> }
   </div>
 }
 

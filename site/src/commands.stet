@@ -12,6 +12,7 @@ pub table Command | label: Str      | keys: Str {
   move_right      | "Move right"    | "right"
   move_up         | "Move up"       | "up"
   move_down       | "Move down"     | "down"
+  mirror          | "Mirror line"   | "m"
   undo            | "Undo"          | "mod+z"
   redo            | "Redo"          | "mod+shift+z"
   scatter         | "Scatter"       | "s"
@@ -29,14 +30,14 @@ pub fn can_run(command: Command) -> Bool {
   match command {
     :undo => game.history.can_undo()
     :redo => game.history.can_redo()
-    :scatter | :cancel => true
+    :mirror | :scatter | :cancel => true
     else => hand.selected is not none
   }
 }
 
 pub fn run(command: Command) {
   // Only these make sense with a piece in the air.
-  if command is not (:turn_right | :turn_left | :flip) { hand.let_go() }
+  if command is not (:turn_right | :turn_left | :flip | :mirror) { hand.let_go() }
   match command {
     :turn_right => hand.turn(1)
     :turn_left => hand.turn(-1)
@@ -45,6 +46,7 @@ pub fn run(command: Command) {
     :move_down => slide(steps[1])
     :move_left => slide(steps[2])
     :move_up => slide(steps[3])
+    :mirror => game.toggle_mirror()
     :undo => game.undo()
     :redo => game.redo()
     :scatter => game.scatter()

@@ -6,11 +6,16 @@ import ./grid { Cell }
 import ./layout { Layout }
 import ./point { Point }
 import ./pose { Facing }
+import ./verdict { judge }
 
 pub var number = 0
 pub live puzzle = catalog.puzzles[@number]
 pub var layout = deal.scattered(catalog.puzzles[0])
 pub var history = History<Layout>.new()
+pub var shows_mirror = false
+pub live verdict = judge(@layout.laid())
+
+pub fn toggle_mirror() { @shows_mirror = not @shows_mirror }
 
 pub fn put_down(index: Int, facing: Facing, point: Point) {
   var next = @layout

@@ -1,6 +1,7 @@
 // Which piece is selected, and the one that's being dragged. A drag changes nothing on the board
 // until it ends, so one that's interrupted leaves no trace.
 import ./game
+import ./hint { Hint, hint_for }
 import ./point { Point }
 import ./pose { Facing }
 
@@ -21,6 +22,12 @@ pub var selected: Int? = none
 var grip: Grip? = none
 
 pub live carried: Grip? = if @grip is some(grip) and grip.is_lifted { grip } else { none }
+
+pub live hint: Hint? = if game.shows_mirror {
+  hint_for(game.layout.laid(), lifted: @carried?.index)
+} else {
+  none
+}
 
 pub fn select(index: Int?) { @selected = index }
 

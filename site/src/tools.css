@@ -18,6 +18,18 @@ button {
 
 button:enabled:hover { border-color: var(--faint); }
 
+button.aid {
+  grid-column: span 3;
+  flex-direction: row;
+  gap: 0.45rem;
+  font-size: 0.95rem;
+}
+
+button[aria-pressed="true"] {
+  background: var(--glass);
+  color: var(--night);
+}
+
 @media (max-width: 52rem) {
   .tools { gap: 0.3rem; }
 

@@ -1,5 +1,6 @@
 import icons { Icon }
 import ./commands { Command }
+import ./game
 
 pub view Tools() {
   <div class="tools" role="group" aria-label="Tools">
@@ -9,6 +10,9 @@ pub view Tools() {
     <Tool command={:undo}><Icon name={icons.undo_2}/></Tool>
     <Tool command={:redo}><Icon name={icons.redo_2}/></Tool>
     <Tool command={:scatter}><Icon name={icons.expand}/></Tool>
+    <Tool command={:mirror} class="aid" aria-pressed={game.shows_mirror}>
+      <Icon name={icons.square_split_horizontal}/>
+    </Tool>
   </div>
 }
 
