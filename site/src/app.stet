@@ -1,6 +1,7 @@
 import widgets/shortcuts
 import ./board { Board }
 import ./commands
+import ./finds { Finds }
 import ./status { Status }
 import ./tools { Tools }
 
@@ -22,5 +23,6 @@ view Page() {
     <div class="table"><Board/></div>
     <Status/>
     <Tools/>
+    <Finds/>
   </main>
 }

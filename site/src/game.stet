@@ -1,12 +1,15 @@
 // The puzzle that's open, and everything that the player can do to it.
+import storage
 import extra/undo { History }
 import ./catalog
 import ./deal
 import ./grid { Cell }
 import ./layout { Layout }
+import ./notebook { Notebook }
 import ./point { Point }
 import ./pose { Facing }
-import ./verdict { judge }
+import ./puzzle { Puzzle }
+import ./verdict { judge, merged }
 
 pub var number = 0
 pub live puzzle = catalog.puzzles[@number]
@@ -14,6 +17,9 @@ pub var layout = deal.scattered(catalog.puzzles[0])
 pub var history = History<Layout>.new()
 pub var shows_mirror = false
 pub live verdict = judge(@layout.laid())
+
+live notebook = storage.slot("notebook", Notebook {})
+pub live found = @notebook.value.discoveries(@puzzle)
 
 pub fn toggle_mirror() { @shows_mirror = not @shows_mirror }
 
@@ -39,4 +45,7 @@ fn move_to(take next: Layout) {
   if next == @layout { return }
   @history.record(@layout)
   @layout = next
+  if @verdict is :twins(_) { discover(@puzzle, merged(@layout.laid())) }
 }
+
+fn discover(solved: Puzzle, shape: [Cell]) { _ = @notebook.change(it => it.record(solved, shape)) }

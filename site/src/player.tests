@@ -29,3 +29,12 @@ pub fn play(tab: BrowserTab, tint: Str, keys: Str) {
   tab.focus("{tint} piece")
   for key in keys.words() { tab.press(key) }
 }
+
+// From the first puzzle's opening layout, this makes an answer whose line is level.
+//     .gggg...
+//     cc.gmmmm
+//     .cccm...
+pub fn solve_first(tab: BrowserTab) {
+  play(tab, "Gold", "up up left left left left left")
+  play(tab, "Mint", "r r up up up up up up up")
+}

@@ -1,0 +1,29 @@
+import test_tabs { css, open_tab }
+import ./player { play, solve_first }
+
+with test_tabs
+
+test "an answer is counted once, and another with its hole elsewhere is a second" {
+  tab = open_tab("/")
+  expect tab.texts(css(".finds h3")) == ["0 of 3 answers found"]
+  solve_first(tab)
+  expect tab.is_visible("Both sides are twins!")
+  expect tab.texts(css(".finds h3")) == ["1 of 3 answers found"]
+
+  for tint in ["Gold", "Coral", "Mint"] { play(tab, tint, "up") }
+
+  expect tab.is_visible("Both sides are twins!")
+  expect tab.texts(css(".finds h3")) == ["1 of 3 answers found"]
+  play(tab, "Gold", "f left")
+  expect tab.texts(css(".finds h3")) == ["2 of 3 answers found"]
+  expect tab.count(css(".unknown")) == 1
+}
+
+test "two tabs keep each other's discoveries, and so does a reload" {
+  (tab, other) = (open_tab("/"), open_tab("/"))
+  solve_first(tab)
+  play(other, "Gold", "up up f left left left left left left")
+  play(other, "Mint", "r r up up up up up up up")
+  tab.reload()
+  expect tab.texts(css(".finds h3")) == ["2 of 3 answers found"]
+}

@@ -1,0 +1,36 @@
+.finds { grid-area: finds; }
+
+h3 {
+  margin: 0 0 0.6rem;
+  color: var(--faint);
+  font: 0.75rem var(--font-sans);
+  letter-spacing: 0.1em;
+  text-align: center;
+  text-transform: uppercase;
+}
+
+ul {
+  display: flex;
+  justify-content: center;
+  gap: 0.4rem;
+  margin: 0;
+  padding: 0;
+  list-style: none;
+}
+
+li { width: calc((100% - 0.8rem) / 3); margin: 0; }
+
+.frame {
+  display: grid;
+  place-items: center;
+  width: 100%;
+  height: 8.75rem;
+  border: 1px solid var(--line);
+  border-radius: 0.6rem;
+}
+
+.unknown {
+  border-style: dashed;
+  color: #5c7c81;
+  font: italic 2.2rem var(--font-heading);
+}
