@@ -22,6 +22,14 @@ body {
   color: var(--cream);
 }
 
+h2 { font-family: var(--font-heading); font-weight: 400; }
+
+button.primary {
+  border-color: var(--gold);
+  background: var(--gold);
+  color: var(--night);
+}
+
 @media (max-width: 52rem) {
   body { align-content: start; }
 }

@@ -2,6 +2,8 @@ import widgets/shortcuts
 import ./board { Board }
 import ./commands
 import ./finds { Finds }
+import ./game
+import ./hatching { Hatching }
 import ./status { Status }
 import ./tools { Tools }
 
@@ -20,7 +22,12 @@ view Page() {
         "Join all the pieces into one shape whose halves mirror each other. There’s no outline to fill."
       </p>
     </header>
-    <div class="table"><Board/></div>
+    <div class="table">
+      <div inert={game.hatchling is not none}><Board/></div>
+      if game.hatchling is some(hatchling) {
+        <Hatching key={hatchling.shape} hatchling={hatchling}/>
+      }
+    </div>
     <Status/>
     <Tools/>
     <Finds/>

@@ -31,7 +31,7 @@ pub fn can_run(command: Command) -> Bool {
     :undo => game.history.can_undo()
     :redo => game.history.can_redo()
     :mirror | :scatter | :cancel => true
-    else => hand.selected is not none
+    else => hand.selected is not none and game.hatchling is none
   }
 }
 
@@ -50,7 +50,7 @@ pub fn run(command: Command) {
     :undo => game.undo()
     :redo => game.redo()
     :scatter => game.scatter()
-    :cancel => return
+    :cancel => game.dismiss_moth()
   }
 }
 

@@ -9,11 +9,16 @@ test "an answer is counted once, and another with its hole elsewhere is a second
   solve_first(tab)
   expect tab.is_visible("Both sides are twins!")
   expect tab.texts(css(".finds h3")) == ["1 of 3 answers found"]
+  expect tab.texts(css(".caption p")) == ["A new discovery! These pieces hide 2 more."]
+  expect tab.texts(css(".caption h2")) == tab.texts(css(".frame span"))
+  tab.click("Keep looking")
 
   for tint in ["Gold", "Coral", "Mint"] { play(tab, tint, "up") }
 
   expect tab.is_visible("Both sides are twins!")
   expect tab.texts(css(".finds h3")) == ["1 of 3 answers found"]
+  expect tab.texts(css(".caption p")) == ["You have this one. Turned or mirrored, it counts once."]
+  tab.click("Keep looking")
   play(tab, "Gold", "f left")
   expect tab.texts(css(".finds h3")) == ["2 of 3 answers found"]
   expect tab.count(css(".unknown")) == 1
@@ -26,4 +31,14 @@ test "two tabs keep each other's discoveries, and so does a reload" {
   play(other, "Mint", "r r up up up up up up up")
   tab.reload()
   expect tab.texts(css(".finds h3")) == ["2 of 3 answers found"]
+}
+
+test "a key that's still repeating doesn't break up a new moth, but Undo does" {
+  tab = open_tab("/")
+  solve_first(tab)
+  tab.press("up")
+  expect tab.count(css(".hatching")) == 1 and tab.is_focused("Keep looking")
+  tab.click("Undo")
+  expect tab.count(css(".hatching")) == 0
+  expect tab.texts(css(".finds h3")) == ["1 of 3 answers found"]
 }

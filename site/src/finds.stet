@@ -1,7 +1,7 @@
 // A frame for each of the puzzle's answers. An empty one gives nothing away.
 import ./game
-import ./grid { bounds }
-import ./outline { outline }
+import ./moth { Moth }
+import ./moth_view { Specimen }
 
 pub view Finds() {
   live total = game.puzzle.answers.size
@@ -12,15 +12,9 @@ pub view Finds() {
       for slot in 0..@total {
         <li>
           if game.found.shapes.get(slot) is some(shape) {
-            box = bounds(shape)
-            <svg
-              class="frame"
-              viewBox="-1 -1 {box.width + 1} {box.height + 1}"
-              role="img"
-              aria-label="Found"
-            >
-              <path d={outline(shape)} fill="currentColor"/>
-            </svg>
+            <div class="frame">
+              <Specimen shape={shape} aria-hidden="true"/><span>{Moth(shape).name}</span>
+            </div>
           } else {
             <div class="frame unknown" role="img" aria-label="Not found yet">"?"</div>
           }

@@ -11,11 +11,15 @@ import ./pose { Facing }
 import ./puzzle { Puzzle }
 import ./verdict { judge, merged }
 
+// An answer that has just been made, as it lies on the board.
+pub data Hatchling { shape: List<Cell>, is_new: Bool }
+
 pub var number = 0
 pub live puzzle = catalog.puzzles[@number]
 pub var layout = deal.scattered(catalog.puzzles[0])
 pub var history = History<Layout>.new()
 pub var shows_mirror = false
+pub var hatchling: Hatchling? = none
 pub live verdict = judge(@layout.laid())
 
 live notebook = storage.slot("notebook", Notebook {})
@@ -37,15 +41,27 @@ pub fn slide(index: Int, step: Cell) {
 
 pub fn scatter() { move_to(deal.scattered(@puzzle)) }
 
-pub fn undo() { @history.undo(edit @layout) }
+pub fn undo() {
+  dismiss_moth()
+  @history.undo(edit @layout)
+}
 
-pub fn redo() { @history.redo(edit @layout) }
+pub fn redo() {
+  dismiss_moth()
+  @history.redo(edit @layout)
+}
+
+pub fn dismiss_moth() { @hatchling = none }
 
 fn move_to(take next: Layout) {
   if next == @layout { return }
+  dismiss_moth()
   @history.record(@layout)
   @layout = next
   if @verdict is :twins(_) { discover(@puzzle, merged(@layout.laid())) }
 }
 
-fn discover(solved: Puzzle, shape: [Cell]) { _ = @notebook.change(it => it.record(solved, shape)) }
+fn discover(solved: Puzzle, shape: [Cell]) {
+  is_new = @notebook.change(it => it.record(solved, shape))
+  @hatchling = Hatchling { shape, is_new }
+}
