@@ -24,6 +24,14 @@ body {
 
 h2 { font-family: var(--font-heading); font-weight: 400; }
 
+button {
+  border: 1px solid var(--line);
+  background: var(--felt);
+  color: var(--cream);
+}
+
+button:enabled:hover { border-color: var(--faint); }
+
 button.primary {
   border-color: var(--gold);
   background: var(--gold);

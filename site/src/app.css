@@ -4,7 +4,8 @@ main {
   grid-template:
     "table title" auto
     "table picker" auto
-    "table finds" 1fr
+    "table finds" auto
+    "table links" 1fr
     "table status" auto
     "table tools" auto
     / min(max(100dvh - 3rem, 32rem), 100vw - var(--side) - 6rem, 56rem) var(--side);
@@ -43,9 +44,20 @@ header p {
   box-shadow: 0 1.5rem 4rem rgb(0 0 0 / 0.4);
 }
 
+footer {
+  grid-area: links;
+  display: flex;
+  align-items: start;
+  justify-content: center;
+  gap: 0.4rem;
+}
+
+footer button { border-color: transparent; background: none; }
+footer small { color: var(--gold); }
+
 @media (max-width: 52rem) {
   main {
-    grid-template: "title" "picker" "table" "status" "tools" "finds" / minmax(0, min(36rem, max(62dvh, 23rem)));
+    grid-template: "title" "picker" "table" "status" "tools" "finds" "links" / minmax(0, min(36rem, max(62dvh, 23rem)));
     gap: 0.65rem;
     padding: 0.8rem 0.6rem 1.5rem;
   }

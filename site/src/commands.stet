@@ -54,6 +54,12 @@ pub fn run(command: Command) {
   }
 }
 
+pub fn open(number: Int) {
+  hand.let_go()
+  hand.select(none)
+  game.open(number)
+}
+
 fn slide(step: Cell) {
   if hand.selected is some(index) { game.slide(index, step) }
 }

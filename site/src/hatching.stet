@@ -1,8 +1,10 @@
 // The moment of discovery: the seams melt, and the shape stands up on its mirror line as a moth.
+import ./commands
 import ./game { Hatchling }
 import ./layer { Layer }
 import ./moth { Moth }
 import ./moth_view { MothArt }
+import ./progress
 
 pub view Hatching(hatchling: Hatchling) {
   live moth = Moth(hatchling.shape)
@@ -30,6 +32,9 @@ pub view Hatching(hatchling: Hatchling) {
         <button class.primary={@left > 0} autofocus on.click={game.dismiss_moth()}>
           if @left > 0 { "Keep looking" } else { "See the pieces" }
         </button>
+        if progress.next_unfinished(game.number) is some(next) {
+          <button class.primary={@left == 0} on.click={commands.open(next)}>"Next puzzle"</button>
+        }
       </div>
     </div>
   </section>

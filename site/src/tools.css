@@ -9,14 +9,9 @@ button {
   grid-column: span 2;
   min-height: 2.75rem;
   padding: 0.3rem 0;
-  border: 1px solid var(--line);
-  background: var(--felt);
-  color: var(--cream);
   white-space: nowrap;
   touch-action: manipulation;
 }
-
-button:enabled:hover { border-color: var(--faint); }
 
 button.aid {
   grid-column: span 3;

@@ -1,0 +1,55 @@
+import test_tabs { css, open_tab }
+import ./player { play, solve_first, squares }
+
+with test_tabs
+
+const cabinet_button = css("footer button", showing: "Cabinet")
+
+test "the cabinet adds up the discoveries, and opens a puzzle" {
+  tab = open_tab("/")
+  solve_first(tab)
+  tab.click(cabinet_button)
+
+  // The drawers have 18, 12, 6 and 12 answers.
+  expect tab.is_visible("You’ve found 1 of 48 moths.")
+  expect tab.is_visible("Eye, 1 of 3 found") and tab.count(css(".case .moth")) == 1
+  tab.click("Rotator, 0 of 1 found")
+  expect tab.is_visible("Puzzle 24 of 24") and tab.is_disabled("Later puzzle")
+  expect tab.count(css(".piece")) == 4 and tab.count(css(".hatching")) == 0
+  expect tab.texts(css(".finds h3")) == ["0 of 1 answer found"]
+}
+
+test "each puzzle is as it was left, even after a reload, and Undo doesn't cross between them" {
+  tab = open_tab("/")
+  play(tab, "Coral", "up")
+  tab.click("Later puzzle")
+  expect tab.is_disabled("Undo") and tab.is_disabled("Flip")
+  play(tab, "Gold", "r f down")
+  left_at = squares(tab, "Gold")
+  tab.reload()
+  expect tab.is_visible("Noon") and squares(tab, "Gold") == left_at
+  tab.click("Earlier puzzle")
+  expect squares(tab, "Coral") == "C3 D3 D4 E4 F4"
+}
+
+test "a discovery offers the next puzzle" {
+  tab = open_tab("/")
+  solve_first(tab)
+  tab.click("Next puzzle")
+  expect tab.is_visible("Puzzle 2 of 24")
+}
+
+test "the page still opens if what was saved makes no sense" {
+  tab = open_tab("/")
+  tab.store(:local, "notebook", "[")
+  tab.store(:local, "desk", `{"open": -4, "poses": {"##../.### ####/..#. ...#/####": []}}`)
+  tab.reload()
+  expect squares(tab, "Coral") == "C4 D4 D5 E5 F5"
+}
+
+test "a discovery still counts for this visit if it can't be saved" {
+  tab = open_tab("/")
+  tab.set_storage_full(true)
+  solve_first(tab)
+  expect tab.texts(css(".finds h3")) == ["1 of 3 answers found"]
+}

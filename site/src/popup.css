@@ -1,0 +1,17 @@
+.popup {
+  width: var(--popup-width, 38rem);
+  max-width: calc(100vw - 1rem);
+  border: 1px solid var(--line);
+  background: #0e1c20;
+  color: var(--cream);
+}
+
+.popup::backdrop { background: rgb(3 8 10 / 0.75); }
+
+header {
+  display: flex;
+  align-items: center;
+  justify-content: space-between;
+}
+
+h2 { margin: 0; font-size: 1.8rem; }

@@ -1,0 +1,59 @@
+// What the browser keeps between visits: the discoveries, and the pieces as they were left.
+import json { Json }
+import storage
+import ./catalog
+import ./deal
+import ./grid { Cell }
+import ./layout { Layout }
+import ./notebook { Notebook }
+import ./pose { Pose }
+import ./puzzle { Puzzle }
+
+// The number of the open puzzle, and the poses of each puzzle's pieces by its id.
+data Desk { open: Int = 0, poses: Map<Text, List<Pose>> = Map() }
+Desk is Json
+
+live desk = storage.slot("desk", Desk {})
+live notebook = storage.slot("notebook", Notebook {})
+
+pub live puzzles: List<Puzzle> = catalog.puzzles
+pub live found = @puzzles.map(puzzle => @notebook.value.discoveries(puzzle))
+pub live found_count = @found.sum(discoveries => discoveries.shapes.size)
+pub live answer_count = @puzzles.sum(puzzle => puzzle.answers.size)
+
+pub fn name_of(number: Int) -> Text { catalog.names[number] }
+
+pub fn is_finished(number: Int) -> Bool {
+  @found[number].shapes.size == @puzzles[number].answers.size
+}
+
+// The first puzzle after this one that still hides an answer, going round from the last to the
+// first.
+pub fn next_unfinished(number: Int) -> Int? {
+  later = List.filled_by(@puzzles.size - 1, step => (number + step + 1) % @puzzles.size)
+  later.first_where(other => not is_finished(other))
+}
+
+// Returns whether the answer is new.
+pub fn record(puzzle: Puzzle, shape: [Cell]) -> Bool {
+  @notebook.change(it => it.record(puzzle, shape))
+}
+
+pub fn last_open() -> Int { @desk.value.open.clamp(0, @puzzles.size - 1) }
+
+pub fn layout_of(number: Int) -> Layout {
+  puzzle = @puzzles[number]
+  if @desk.value.poses.get(puzzle.id()) is some(poses) and poses.size == puzzle.pieces.size {
+    return Layout(puzzle.pieces, poses)
+  }
+
+  deal.scattered(puzzle)
+}
+
+pub fn keep_layout(number: Int, layout: Layout) {
+  id = @puzzles[number].id()
+  @desk.change(it => {
+    it.open = number
+    it.poses[id] = layout.poses()
+  })
+}
