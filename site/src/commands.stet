@@ -3,6 +3,7 @@ import widgets/shortcuts
 import ./game
 import ./grid { Cell, steps }
 import ./hand
+import ./progress
 
 pub table Command | label: Str      | keys: Str {
   turn_right      | "Turn right"    | "r"
@@ -13,6 +14,7 @@ pub table Command | label: Str      | keys: Str {
   move_up         | "Move up"       | "up"
   move_down       | "Move down"     | "down"
   mirror          | "Mirror line"   | "m"
+  nudge           | "Nudge me"      | "n"
   undo            | "Undo"          | "mod+z"
   redo            | "Redo"          | "mod+shift+z"
   scatter         | "Scatter"       | "s"
@@ -30,6 +32,7 @@ pub fn can_run(command: Command) -> Bool {
   match command {
     :undo => game.history.can_undo()
     :redo => game.history.can_redo()
+    :nudge => not progress.is_finished(game.number)
     :mirror | :scatter | :cancel => true
     else => hand.selected is not none and game.hatchling is none
   }
@@ -47,6 +50,7 @@ pub fn run(command: Command) {
     :move_left => slide(steps[2])
     :move_up => slide(steps[3])
     :mirror => game.toggle_mirror()
+    :nudge => game.nudge()
     :undo => game.undo()
     :redo => game.redo()
     :scatter => game.scatter()
@@ -58,6 +62,11 @@ pub fn open(number: Int) {
   hand.let_go()
   hand.select(none)
   game.open(number)
+}
+
+pub fn rebuild(shape: [Cell]) {
+  hand.let_go()
+  game.rebuild(shape)
 }
 
 fn slide(step: Cell) {

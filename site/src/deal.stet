@@ -1,8 +1,10 @@
 // The layouts that the page makes for the player.
-import ./grid { Cell }
+import ./grid { Cell, board_size, bounds }
+import ./joins { group_of }
 import ./layout { Layout }
-import ./pose { unmoved }
+import ./pose { Pose, unmoved }
 import ./puzzle { Puzzle }
+import ./solver { Answer }
 
 const three_spots = [Cell { x: 3, y: 4 }, Cell { x: 10, y: 4 }, Cell { x: 7, y: 10 }]
 
@@ -16,4 +18,32 @@ const four_spots = [
 pub fn scattered(puzzle: Puzzle) -> Layout {
   spots = if puzzle.pieces.size == 3 { three_spots[..] } else { four_spots[..] }
   Layout(puzzle.pieces, spots.map(spot => unmoved.moved(spot)))
+}
+
+// Some of an answer's pieces, posed so that the whole of it would lie in the middle of the board.
+pub type HeadStart { poses: Map<Int, Pose> }
+
+// The pieces are chosen so that they're joined to each other.
+pub fn HeadStart.new(puzzle: Puzzle, answer: Answer, count: Int) -> HeadStart {
+  box = bounds(answer.shape)
+  corner = Cell { x: (board_size - box.width) / 2, y: (board_size - box.height) / 2 }
+  order = group_of(0, puzzle.laid_as(answer))
+  shift = corner.minus(box.corner)
+  HeadStart { poses: Map.of(order[..count], index => (index, answer.poses[index].moved(shift))) }
+}
+
+pub fn HeadStart.count(self) -> Int { @poses.size }
+
+pub fn HeadStart.is_intact(self, layout: Layout) -> Bool {
+  @poses.all((index, pose) => layout.pieces[index].pose == pose)
+}
+
+// The other pieces wait in the corners.
+pub fn HeadStart.layout(self, puzzle: Puzzle) -> Layout {
+  poses = List.filled_by(puzzle.pieces.size, index => {
+    corner = Cell { x: index % 2 * board_size, y: index / 2 * board_size }
+    @poses.get(index) else unmoved.moved(corner)
+  })
+
+  Layout(puzzle.pieces, poses)
 }

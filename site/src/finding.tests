@@ -42,3 +42,23 @@ test "a key that's still repeating doesn't break up a new moth, but Undo does" {
   expect tab.count(css(".hatching")) == 0
   expect tab.texts(css(".finds h3")) == ["1 of 3 answers found"]
 }
+
+test "a moth that has been found can be put back on the board, and isn't counted again" {
+  tab = open_tab("/")
+  solve_first(tab)
+  tab.click("Scatter")
+  expect not tab.is_visible("Both sides are twins!")
+  tab.click("Amber Plume")
+  expect tab.is_visible("Both sides are twins!")
+  expect tab.texts(css(".finds h3")) == ["1 of 3 answers found"]
+}
+
+test "the last answer finishes the puzzle, and leaves nothing to nudge toward" {
+  tab = open_tab("/")
+  others = `[".####.../###.####/.####...", ".#.../####./.####/.##.#/..###"]`
+  tab.store(:local, "notebook", `{"drawings": {"##../.### ####/..#. ...#/####": ` + others + "}}")
+  expect tab.is_enabled("Nudge me")
+  solve_first(tab)
+  expect tab.is_visible("A new discovery, and these pieces hide no more.")
+  expect tab.is_disabled("Nudge me") and tab.count(css(".unknown")) == 0
+}

@@ -1,4 +1,5 @@
 // A frame for each of the puzzle's answers. An empty one gives nothing away.
+import ./commands
 import ./game
 import ./moth { Moth }
 import ./moth_view { Specimen }
@@ -12,9 +13,14 @@ pub view Finds() {
       for slot in 0..@total {
         <li>
           if game.found.shapes.get(slot) is some(shape) {
-            <div class="frame">
-              <Specimen shape={shape} aria-hidden="true"/><span>{Moth(shape).name}</span>
-            </div>
+            <button
+              class="frame"
+              title="Put it back on the board"
+              on.click={commands.rebuild(shape)}
+            >
+              <Specimen shape={shape} aria-hidden="true"/>
+              <span>{Moth(shape).name}</span>
+            </button>
           } else {
             <div class="frame unknown" role="img" aria-label="Not found yet">"?"</div>
           }

@@ -1,6 +1,6 @@
 // The puzzle that's open, and everything that the player can do to it.
 import extra/undo { History }
-import ./deal
+import ./deal { HeadStart }
 import ./grid { Cell }
 import ./layout { Layout }
 import ./point { Point }
@@ -16,16 +16,25 @@ pub var layout = progress.layout_of(progress.last_open())
 pub var history = History<Layout>.new()
 pub var shows_mirror = false
 pub var hatchling: Hatchling? = none
+var head_start: HeadStart? = none
 
 pub live puzzle = progress.puzzles[@number]
 pub live found = progress.found[@number]
 pub live verdict = judge(@layout.laid())
+
+// How many pieces still lie where the last nudge put them. It's 0 once any of them has moved.
+pub live nudged = if @head_start is some(start) and start.is_intact(@layout) {
+  start.count()
+} else {
+  0
+}
 
 pub fn open(chosen: Int) {
   if chosen == @number { return }
   @number = chosen
   @layout = progress.layout_of(chosen)
   @history.clear()
+  @head_start = none
   settle()
 }
 
@@ -43,6 +52,20 @@ pub fn slide(index: Int, step: Cell) {
 
 pub fn scatter() { move_to(deal.scattered(@puzzle)) }
 
+// Joins two pieces of an answer that's still hidden, or one more, but always leaves the last.
+pub fn nudge() {
+  answer = @puzzle.answers.first_where(it => not @found.has(it.shape)) else return
+  start = HeadStart(@puzzle, answer, (@nudged + 1).clamp(2, @puzzle.pieces.size - 1))
+  move_to(start.layout(@puzzle))
+  @head_start = start
+}
+
+// Puts an answer that has been found back on the board.
+pub fn rebuild(shape: [Cell]) {
+  answer = @puzzle.answer_like(shape) else return
+  lay_out(HeadStart(@puzzle, answer, @puzzle.pieces.size).layout(@puzzle))
+}
+
 pub fn undo() {
   if @history.undo(edit @layout) { settle() }
 }
@@ -57,14 +80,19 @@ pub fn dismiss_moth() { @hatchling = none }
 
 fn move_to(take next: Layout) {
   if next == @layout { return }
-  @history.record(@layout)
-  @layout = next
-  settle()
+  lay_out(next)
   if @verdict is :twins(_) {
     shape = merged(@layout.laid())
     is_new = progress.record(@puzzle, shape)
     @hatchling = Hatchling { shape, is_new }
+    @head_start = none
   }
+}
+
+fn lay_out(take next: Layout) {
+  if next != @layout { @history.record(@layout) }
+  @layout = next
+  settle()
 }
 
 // This follows every change of layout.

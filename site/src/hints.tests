@@ -1,5 +1,5 @@
 import test_tabs { BrowserTab, css, open_tab }
-import ./player { pick_up, play, point }
+import ./player { pick_up, play, point, squares }
 
 with test_tabs
 
@@ -45,4 +45,29 @@ test "lifting a piece shows the squares that it was covering for" {
 
   // Those are three of Coral's, and all five of Mint's.
   expect tab.is_visible("8 shaded squares lack a twin.")
+}
+
+test "a nudge joins two pieces of a hidden answer, which the last piece completes" {
+  tab = open_tab("/")
+  tab.click("Nudge me")
+  tab.click("Nudge me")
+  expect tab.is_visible("These 2 pieces belong together, just like this.")
+  expect squares(tab, "Coral") == "D7 E7 E8 F8 G8" and squares(tab, "Gold") == "E6 F6 G6 H6 G7"
+  play(tab, "Mint", "up r r" + " right".repeat(6) + " up".repeat(6))
+  expect tab.texts(css(".finds h3")) == ["1 of 3 answers found"]
+
+  tab.click("Nudge me")
+  expect squares(tab, "Gold") == "E6 F6 G6 H6 F7"
+  play(tab, "Gold", "f")
+  expect not tab.is_visible("These 2 pieces belong together, just like this.")
+}
+
+test "with four pieces, a second nudge adds a third piece, and no nudge adds the last" {
+  tab = open_tab("/")
+  tab.click(css("footer button", showing: "Cabinet"))
+  tab.click("Wow, 0 of 3 found")
+  for joined in [2, 3, 3] {
+    tab.click("Nudge me")
+    expect tab.is_visible("These {joined} pieces belong together, just like this.")
+  }
 }

@@ -14,7 +14,7 @@ pub fn Notebook.discoveries(self, puzzle: Puzzle) -> Discoveries {
   var found = Discoveries()
   drawings = @drawings.get(puzzle.id()) else return found
   for shape in drawings.map(drawing => drawn(drawing)) {
-    if puzzle.answers.any(answer => is_same_shape(answer.shape, shape)) { found.add(shape) }
+    if puzzle.answer_like(shape) is not none { found.add(shape) }
   }
 
   found

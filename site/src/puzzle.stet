@@ -22,6 +22,10 @@ pub fn Puzzle.pieces_shared_with(self, others: [List<Cell>]) -> Int {
   @pieces.count(own => others.any(piece => is_same_shape(own, piece)))
 }
 
+pub fn Puzzle.answer_like(self, shape: [Cell]) -> Answer? {
+  @answers.first_where(answer => is_same_shape(answer.shape, shape))
+}
+
 pub fn Puzzle.laid_as(self, answer: Answer) -> List<List<Cell>> {
   List.filled_by(@pieces.size, index => answer.poses[index].lay(@pieces[index]))
 }

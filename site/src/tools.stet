@@ -13,6 +13,7 @@ pub view Tools() {
     <Tool command={:mirror} class="aid" aria-pressed={game.shows_mirror}>
       <Icon name={icons.square_split_horizontal}/>
     </Tool>
+    <Tool command={:nudge} class="aid"><Icon name={icons.lightbulb}/></Tool>
   </div>
 }
 
