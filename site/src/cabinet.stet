@@ -8,31 +8,34 @@ import ./moth_view { Specimen }
 import ./popup { Popup }
 import ./progress
 import ./tile { Tile, Tint }
+import ./wild { WildSearch }
 
 pub view Cabinet(on.close) {
+  fn choose(number: Int) {
+    commands.open(number)
+    on.close()
+  }
+
   <Popup title="The cabinet" class="cabinet" on.close={on.close()}>
     <p class="total">"You’ve found {progress.found_count} of {progress.answer_count} moths."</p>
     for drawer in Drawer.all {
       first = Int(drawer) * drawer_size
       <section>
         <h3>{drawer.title} <small>{drawer.about}</small></h3>
-        <Cases from={first} to={first + drawer_size} on.choose={on.close()}/>
+        <Cases from={first} to={first + drawer_size} on.choose={choose(value)}/>
       </section>
     }
+    <section class="stack">
+      <h3>"Wild" <small>"New sets, found while you wait"</small></h3>
+      <WildSearch on.found={choose(value)}/>
+      <Cases from={catalog.puzzles.size} to={progress.puzzles.size} on.choose={choose(value)}/>
+    </section>
   </Popup>
 }
 
-view Cases(from: Int, to: Int, on.choose) {
+view Cases(from: Int, to: Int, on.choose: Int) {
   <div class="cases">
-    for number in from..to {
-      <Case
-        number={number}
-        on.click={
-          commands.open(number)
-          on.choose()
-        }
-      />
-    }
+    for number in from..to { <Case number={number} on.click={on.choose(number)}/> }
   </div>
 }
 

@@ -1,4 +1,4 @@
-import test_tabs { css, open_tab }
+import test_tabs { becomes_true, css, open_tab, wait }
 import ./player { play, solve_first, squares }
 
 with test_tabs
@@ -52,4 +52,28 @@ test "a discovery still counts for this visit if it can't be saved" {
   tab.set_storage_full(true)
   solve_first(tab)
   expect tab.texts(css(".finds h3")) == ["1 of 3 answers found"]
+}
+
+test "a search in the page finds a new puzzle, which is kept" {
+  tab = open_tab("/")
+  tab.click(cabinet_button)
+  tab.click("Search for three pieces")
+  expect becomes_true(30s, () => tab.is_visible("Puzzle 25 of 25"))
+  dealt = squares(tab, "Mint")
+  tab.reload()
+  expect tab.is_visible("Wild 1") and squares(tab, "Mint") == dealt
+
+  // If the site's data is cleared meanwhile, the page falls back on the catalog.
+  tab.store(:local, "wild", "[]")
+  expect tab.is_visible("Puzzle 1 of 24") and squares(tab, "Coral") == "C4 D4 D5 E5 F5"
+}
+
+test "closing the cabinet calls off a search" {
+  tab = open_tab("/")
+  tab.click(cabinet_button)
+  tab.click("Search for four pieces")
+  expect tab.is_visible("Solving set 1…")
+  tab.click("Close")
+  wait(30s)
+  expect tab.is_visible("Puzzle 1 of 24")
 }

@@ -11,13 +11,14 @@ import ./verdict { judge, merged }
 // An answer that has just been made, as it lies on the board.
 pub data Hatchling { shape: List<Cell>, is_new: Bool }
 
-pub var number = progress.last_open()
+var chosen = progress.last_open()
 pub var layout = progress.layout_of(progress.last_open())
 pub var history = History<Layout>.new()
 pub var shows_mirror = false
 pub var hatchling: Hatchling? = none
 var head_start: HeadStart? = none
 
+pub live number = if @chosen < progress.puzzles.size { @chosen } else { 0 }
 pub live puzzle = progress.puzzles[@number]
 pub live found = progress.found[@number]
 pub live verdict = judge(@layout.laid())
@@ -29,10 +30,17 @@ pub live nudged = if @head_start is some(start) and start.is_intact(@layout) {
   0
 }
 
-pub fn open(chosen: Int) {
-  if chosen == @number { return }
-  @number = chosen
-  @layout = progress.layout_of(chosen)
+// A wild puzzle vanishes if the browser's storage is cleared while it's open.
+task leave_vanished_puzzle {
+  run while @chosen != @number
+
+  open(@number)
+}
+
+pub fn open(wanted: Int) {
+  if wanted == @chosen { return }
+  @chosen = wanted
+  @layout = progress.layout_of(wanted)
   @history.clear()
   @head_start = none
   settle()

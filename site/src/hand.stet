@@ -18,8 +18,14 @@ pub data Grip {
   is_lifted: Bool = false,
 }
 
-pub var selected: Int? = none
+var last_touched: Int? = none
 var grip: Grip? = none
+
+pub live selected: Int? = if @last_touched is some(index) and index < game.layout.pieces.size {
+  index
+} else {
+  none
+}
 
 pub live carried: Grip? = if @grip is some(grip) and grip.is_lifted { grip } else { none }
 
@@ -29,14 +35,14 @@ pub live hint: Hint? = if game.shows_mirror {
   none
 }
 
-pub fn select(index: Int?) { @selected = index }
+pub fn select(index: Int?) { @last_touched = index }
 
 pub fn press(pointer: Int, point: Point) {
   // A second finger mustn't snatch the piece from the first.
   if @grip is some(grip) and grip.pointer != pointer { return }
   before = @selected
   @grip = none
-  @selected = game.layout.piece_near(point)
+  @last_touched = game.layout.piece_near(point)
   index = @selected else return
   pose = game.layout.pieces[index].pose
   @grip = Grip {
@@ -82,7 +88,7 @@ pub fn turn(quarters: Int) { reface(facing => facing.turned(quarters)) }
 pub fn flip() { reface(facing => facing.flipped()) }
 
 pub fn flip_at(point: Point) {
-  @selected = game.layout.piece_near(point)
+  @last_touched = game.layout.piece_near(point)
   flip()
 }
 

@@ -16,12 +16,27 @@ Desk is Json
 live desk = storage.slot("desk", Desk {})
 live notebook = storage.slot("notebook", Notebook {})
 
-pub live puzzles: List<Puzzle> = catalog.puzzles
+// The line of each puzzle that a search in this browser has found.
+live wild = storage.slot("wild", List<Text>())
+
+pub live puzzles = catalog.puzzles + @wild.value.filter_map(line => Puzzle.from_line(line))
 pub live found = @puzzles.map(puzzle => @notebook.value.discoveries(puzzle))
 pub live found_count = @found.sum(discoveries => discoveries.shapes.size)
 pub live answer_count = @puzzles.sum(puzzle => puzzle.answers.size)
 
-pub fn name_of(number: Int) -> Text { catalog.names[number] }
+pub fn name_of(number: Int) -> Text {
+  catalog.names.get(number) else "Wild {number - catalog.names.size + 1}"
+}
+
+// Returns the new puzzle's number, or none if there's already one with those pieces.
+pub fn add_wild(puzzle: Puzzle) -> Int? {
+  if @puzzles.any(known => known.pieces_shared_with(puzzle.pieces) == puzzle.pieces.size) {
+    return none
+  }
+
+  @wild.change(it => it.push(puzzle.line()))
+  @puzzles.size - 1
+}
 
 pub fn is_finished(number: Int) -> Bool {
   @found[number].shapes.size == @puzzles[number].answers.size

@@ -5,6 +5,8 @@ import ./sketch { drawing_of, drawn, sketch_of, sketched }
 import ./solver { Answer }
 import ./verdict { merged }
 
+pub const most_answers = 3
+
 pub type Puzzle { pub readonly pieces: List<List<Cell>>, pub readonly answers: List<Answer> }
   claim 3 <= @pieces.size <= 4
   claim 1 <= @answers.size <= 3
@@ -12,7 +14,11 @@ pub type Puzzle { pub readonly pieces: List<List<Cell>>, pub readonly answers: L
 pub fn Puzzle.of(take pieces: List<List<Cell>>, take answers: List<Answer>) -> Puzzle? {
   if pieces.any(piece => not fits_within(piece, longest_piece)) { return none }
   if answers.any(answer => not fits_within(answer.shape, board_size)) { return none }
-  if pieces.size is 3..=4 and answers.size is 1..=3 { Puzzle { pieces, answers } } else { none }
+  if pieces.size is 3..=4 and 1 <= answers.size <= most_answers {
+    Puzzle { pieces, answers }
+  } else {
+    none
+  }
 }
 
 // Progress is saved under this, so it follows the pieces and not their place in the catalog.

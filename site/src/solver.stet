@@ -14,16 +14,12 @@ pub data Answer { shape: List<Cell>, poses: List<Pose> }
 
 // Returns none as soon as it's plain that there are more than `limit` answers.
 pub fn solve(pieces: [List<Cell>], limit: Int) -> List<Answer>? {
-  require pieces.size > 0
-
-  faced = pieces.map(piece => facings.map(facing => Pose { facing, at: origin }.lay(piece)))
-  var search = Search(faced)
-  for mirror in possible_mirrors(pieces[0], search.squares_left) {
-    search.complete(mirror)
-    if search.answers.size > limit { return none }
+  var solver = Solver(pieces)
+  while solver.try_next_line() {
+    if solver.answers.size > limit { return none }
   }
 
-  search.answers
+  solver.answers
 }
 
 // A line can miss the first piece by only so much, since the other pieces have to make that piece's
@@ -41,30 +37,43 @@ fn possible_mirrors(first: [Cell], squares_left: Int) -> List<Mirror> {
   mirrors
 }
 
-type Search {
+// A solver works on one mirror line at a time, so that a page can draw in between.
+pub type Solver {
   // For each piece, its squares in each of `facings`. The first of those leaves it as it is.
-  faced: [List<List<Cell>>],
+  faced: Frozen<List<List<List<Cell>>>>,
+  untried: List<Mirror>,
   // These are none for the pieces that aren't yet placed.
   poses: List<Pose?>,
   placed: Patch,
   squares_left: Int,
-  answers: List<Answer> = [],
+  pub readonly answers: List<Answer> = [],
 }
 
-fn Search.new(faced: [List<List<Cell>>]) -> Search {
-  first = faced[0][0]
-  area = faced.sum(piece => piece[0].size)
+pub fn Solver.new(pieces: [List<Cell>]) -> Solver {
+  first = pieces[0]
+  area = pieces.sum(piece => piece.size)
+  squares_left = area - first.size
 
   // The line passes within `area` of the first piece. The pieces, laid end to end, get no more than
   // `area` farther from that point, and a reflection gets no farther at all.
   var placed = Patch(first[0], 3 * area)
   placed.add(first, origin)
-  var poses: List<Pose?> = List.filled_by(faced.size, _ => none)
+  var poses: List<Pose?> = List.filled_by(pieces.size, _ => none)
   poses[0] = unmoved
-  Search { faced, poses, placed, squares_left: area - first.size }
+
+  faced = pieces.map(piece => facings.map(facing => Pose { facing, at: origin }.lay(piece)))
+  untried = possible_mirrors(first, squares_left).reversed()
+  Solver { faced: Frozen.of(faced), untried, poses, placed, squares_left }
 }
 
-fn Search.complete(edit self, mirror: Mirror) {
+// Returns false once every line has been tried.
+pub fn Solver.try_next_line(edit self) -> Bool {
+  mirror = @untried.pop() else return false
+  @complete(mirror)
+  true
+}
+
+fn Solver.complete(edit self, mirror: Mirror) {
   (gaps, first_gap) = @placed.missing_twins(mirror, @squares_left)
   if gaps > @squares_left { return }
   if @squares_left == 0 {
@@ -78,8 +87,8 @@ fn Search.complete(edit self, mirror: Mirror) {
 }
 
 // Tries every way for a piece that's left to cover this spot.
-fn Search.cover(edit self, spot: Cell, mirror: Mirror) {
-  faced = @faced
+fn Solver.cover(edit self, spot: Cell, mirror: Mirror) {
+  faced = copy @faced
   for index, piece in faced {
     if @poses[index] is not none { continue }
     for way, cells in piece {
@@ -92,7 +101,7 @@ fn Search.cover(edit self, spot: Cell, mirror: Mirror) {
   }
 }
 
-fn Search.try_piece(edit self, index: Int, cells: [Cell], pose: Pose, mirror: Mirror) {
+fn Solver.try_piece(edit self, index: Int, cells: [Cell], pose: Pose, mirror: Mirror) {
   @placed.add(cells, pose.at)
   @poses[index] = pose
   @squares_left -= cells.size
@@ -103,7 +112,7 @@ fn Search.try_piece(edit self, index: Int, cells: [Cell], pose: Pose, mirror: Mi
 }
 
 // The search only proposes. The same judge that players face decides.
-fn Search.record(edit self) {
+fn Solver.record(edit self) {
   poses = @poses.filter_map(pose => pose)
   laid = List.filled_by(poses.size, index => poses[index].lay(@faced[index][0]))
   shape = merged(laid)

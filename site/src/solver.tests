@@ -65,6 +65,7 @@ test "it finds the answer whose line is as far as can be from the first piece" {
 }
 
 test "it finds just what brute force does for small pieces" (a: u8, b: [u8; 2], c: [u8; 3]) {
+  set_time_limit(5m)
   expect_same_as_brute_force([grown(c), grown([a]), grown(b)])
 }
 

@@ -1,0 +1,48 @@
+// Runs the search in the browser, for those who want more than the catalog has.
+import random
+import ./grid { Cell }
+import ./progress
+import ./puzzle { Puzzle, most_answers }
+import ./search { mismatched_pieces }
+import ./solver { Solver }
+
+// The search stops if this view goes away.
+pub view WildSearch(on.found: Int) {
+  var sizes: List<Int> = []
+  var tried = 0
+  live is_searching = not @sizes.is_empty()
+
+  task find {
+    run while @is_searching
+
+    var rng = random.new(Random.below(1_000_000_000))
+    loop {
+      @tried += 1
+      pieces = mismatched_pieces(@sizes, edit rng)
+      puzzle = await sift_with_pauses(pieces) else continue
+      number = progress.add_wild(puzzle) else continue
+      await on.found(number)
+      return
+    }
+  }
+
+  <div class="row">
+    <button disabled={@is_searching} on.click={@sizes = [6, 6, 5]}>
+      "Search for three pieces"
+    </button>
+    <button disabled={@is_searching} on.click={@sizes = [6, 6, 6, 6]}>
+      "Search for four pieces"
+    </button>
+    <span class="muted" role="status">
+      if @is_searching { "Solving set {@tried}…" }
+    </span>
+  </div>
+}
+
+// Four pieces take a second or so, and the pauses let the page draw and take clicks meanwhile.
+fn sift_with_pauses(take pieces: List<List<Cell>>) -> Puzzle? {
+  var solver = Solver(pieces)
+  while solver.answers.size <= most_answers and solver.try_next_line() { await sleep(1ms) }
+
+  Puzzle.of(pieces, solver.answers)
+}
