@@ -44,17 +44,6 @@ header p {
   box-shadow: 0 1.5rem 4rem rgb(0 0 0 / 0.4);
 }
 
-footer {
-  grid-area: links;
-  display: flex;
-  align-items: start;
-  justify-content: center;
-  gap: 0.4rem;
-}
-
-footer button { border-color: transparent; background: none; }
-footer small { color: var(--gold); }
-
 @media (max-width: 52rem) {
   main {
     grid-template: "title" "picker" "table" "status" "tools" "finds" "links" / minmax(0, min(36rem, max(62dvh, 23rem)));

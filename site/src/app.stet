@@ -1,19 +1,16 @@
-import icons { Icon }
 import widgets/shortcuts
 import ./board { Board }
-import ./cabinet { Cabinet }
 import ./commands
 import ./finds { Finds }
 import ./game
 import ./hatching { Hatching }
+import ./links { Links }
 import ./picker { Picker }
-import ./progress
 import ./status { Status }
 import ./tools { Tools }
 
 view Page() {
   var keys = shortcuts.Listener()
-  var shows_cabinet = false
 
   <main
     class="dark"
@@ -37,13 +34,6 @@ view Page() {
     <Status/>
     <Tools/>
     <Finds/>
-    <footer>
-      <button on.click={@shows_cabinet = true}>
-        <Icon name={icons.layout_grid}/>
-        "Cabinet"
-        <small>"{progress.found_count}/{progress.answer_count}"</small>
-      </button>
-    </footer>
-    if @shows_cabinet { <Cabinet on.close={@shows_cabinet = false}/> }
+    <Links/>
   </main>
 }

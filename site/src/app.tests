@@ -1,5 +1,31 @@
-import test_tabs { css, open_tab, wait }
+import test_tabs { css, open_tab }
 
-test "the page opens with the first puzzle's three pieces" with test_tabs {
-  expect open_tab("/").count(css(".piece")) == 3
+with test_tabs
+
+test "the page opens with the first puzzle's three pieces, and no picture of an answer" {
+  tab = open_tab("/")
+  expect tab.count(css(".piece")) == 3 and tab.count(css(".unknown")) == 3
+  expect tab.count(css(".moth")) == 0
+}
+
+test "the help shows two answers and a near miss, and keys don't reach the board behind it" {
+  tab = open_tab("/")
+  tab.click("How to play")
+  expect tab.count(css("figure")) == 3 and tab.count(css("figure .mirror-line")) == 2
+  tab.press("n")
+  tab.click("Close")
+  expect tab.is_disabled("Undo")
+}
+
+test "the board and its tools fit a phone's first screen" {
+  tab = open_tab("/")
+  tab.resize(360, 700)
+  expect not tab.overflows_horizontally(css("html"))
+  tools = tab.bounding_box(css(".tools"))
+  expect tools.y + tools.height <= 700.0
+}
+
+test "random clicking breaks nothing" {
+  set_time_limit(5m)
+  open_tab("/").run_random_steps(60)
 }

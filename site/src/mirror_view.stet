@@ -32,10 +32,14 @@ pub view MirrorOverlay(hint: Hint) {
       for i, cell in hint.wanted key i {
         <rect class="square wanted" x={cell.x} y={cell.y} width="0.82" height="0.82" rx="0.1"/>
       }
-      <path class="glow" d={line_path(hint.mirror)}/>
-      <path class="mirror-line" d={line_path(hint.mirror)}/>
+      <MirrorLine mirror={hint.mirror}/>
     </Layer>
   </div>
+}
+
+pub view MirrorLine(mirror: Mirror) {
+  <path class="glow" d={line_path(mirror)}/>
+  <path class="mirror-line" d={line_path(mirror)}/>
 }
 
 // The line runs on past the board's edges, where it's cut off.
