@@ -9,7 +9,7 @@ main {
     "table status" auto
     "table tools" auto
     / min(max(100dvh - 3rem, 32rem), 100vw - var(--side) - 6rem, 56rem) var(--side);
-  gap: 1.1rem 2.5rem;
+  gap: clamp(0.5rem, 8dvh - 2.6rem, 1.3rem) 2.5rem;
   justify-content: center;
   padding: 1.5rem;
   background: none;
@@ -54,5 +54,5 @@ header p {
   header { text-align: center; }
   h1 { font-size: 1.5rem; }
   header p { margin-top: 0.25rem; font-size: 0.82rem; }
-  .table { padding: 0.25rem; border-radius: 0.7rem; }
+  .table { padding: 0.25rem; border-radius: 0.7rem; box-shadow: none; }
 }

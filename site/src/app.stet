@@ -7,6 +7,7 @@ import ./hatching { Hatching }
 import ./links { Links }
 import ./picker { Picker }
 import ./status { Status }
+import ./teaser { Teaser }
 import ./tools { Tools }
 
 view Page() {
@@ -23,6 +24,7 @@ view Page() {
       <p>
         "Join all the pieces into one shape whose halves mirror each other. There’s no outline to fill."
       </p>
+      <Teaser/>
     </header>
     <Picker/>
     <div class="table">

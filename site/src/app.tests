@@ -5,7 +5,7 @@ with test_tabs
 test "the page opens with the first puzzle's three pieces, and no picture of an answer" {
   tab = open_tab("/")
   expect tab.count(css(".piece")) == 3 and tab.count(css(".unknown")) == 3
-  expect tab.count(css(".moth")) == 0
+  expect tab.count(css(".moth")) == 1 and tab.count(css(".teaser .moth")) == 1
 }
 
 test "the help shows two answers and a near miss, and keys don't reach the board behind it" {

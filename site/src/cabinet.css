@@ -2,6 +2,9 @@
 
 .total { margin: -0.9rem 0 0.9rem; color: var(--faint); }
 
+.stack { --gap: 0.5rem; }
+.stack h3 { margin: 0; }
+
 h3 {
   margin: 0 0 0.5rem;
   font: italic 1.3rem var(--font-heading);

@@ -28,7 +28,7 @@ li { width: calc((100% - 0.8rem) / 3); margin: 0; }
   height: 8.75rem;
   border: 1px solid var(--line);
   border-radius: 0.6rem;
-  padding: 0;
+  padding: 0.3rem 0 0;
   gap: 0;
   background: radial-gradient(circle at 50% 42%, #26444a, #112226 75%);
   color: var(--cream);

@@ -60,8 +60,9 @@ p {
   gap: 0.5rem;
 }
 
+/* The tap that made the answer mustn't land on a button that hasn't yet appeared. */
 @keyframes appear {
-  from { opacity: 0; }
+  from { opacity: 0; pointer-events: none; }
 }
 
 @keyframes rise {

@@ -6,7 +6,7 @@
 
 figure { margin: 0; }
 
-svg {
+figure :global(svg) {
   width: 100%;
   border-radius: 0.6rem;
   background: #1a3237;
@@ -20,7 +20,7 @@ figcaption { color: var(--cream); font-size: 0.82rem; text-align: center; }
   gap: 0.4rem 1rem;
 }
 
-dt { color: var(--gold); }
+dt { font-size: inherit; color: var(--gold); }
 dd { margin: 0; }
 
 .keys {

@@ -1,12 +1,8 @@
 // The rules, with a picture of each, and the controls.
 import widgets/shortcuts
 import ./commands { Command, shortcut }
-import ./grid { bounds }
-import ./mirror_view { MirrorLine }
+import ./figure { Figure }
 import ./popup { Popup }
-import ./sketch { sketched }
-import ./tile { Tile, Tint }
-import ./verdict { judge, merged }
 
 pub view Help(on.close) {
   <Popup title="How to play" on.close={on.close()}>
@@ -38,16 +34,6 @@ pub view Help(on.close) {
   </Popup>
 }
 
-// The game's own judge finds each picture's line, so the pictures can't disagree with it.
 view Example(sketch: Str, children: view()) {
-  pieces = sketched(sketch)
-  box = bounds(merged(pieces))
-
-  <figure>
-    <svg viewBox="{F64(box.width - 7) / 2.0} {F64(box.height - 6) / 2.0} 6 5" aria-hidden="true">
-      for index, piece in pieces key index { <Tile cells={piece} tint={Tint.all[index]}/> }
-      if judge(pieces) is :twins(mirror) { <MirrorLine mirror={mirror}/> }
-    </svg>
-    <figcaption>children()</figcaption>
-  </figure>
+  <figure><Figure sketch={sketch}/><figcaption>children()</figcaption></figure>
 }

@@ -20,9 +20,9 @@ fn with_a_pair() -> BrowserTab {
 test "the mirror appears on request, and shades just what lacks a twin" {
   tab = with_a_pair()
   expect tab.is_visible("2 of 3 pieces are joined along an edge.")
-  expect tab.count(css(".mirror-line")) == 0
+  expect tab.count(css(".board .mirror-line")) == 0
   tab.click("Mirror line")
-  expect tab.attribute(css(".mirror-line"), "d") == "M4.50,-1.00L4.50,14.00"
+  expect tab.attribute(css(".board .mirror-line"), "d") == "M4.50,-2.00L4.50,14.00"
   expect_marks(tab, ".unpaired", [(8, 9), (5, 10), (6, 10), (7, 10), (8, 10)])
   expect_marks(tab, ".wanted", [])
 

@@ -44,7 +44,7 @@ pub view MirrorLine(mirror: Mirror) {
 
 // The line runs on past the board's edges, where it's cut off.
 fn line_path(mirror: Mirror) -> Text {
-  "M{point_on(mirror, -1.0).text()}L{point_on(mirror, F64(board_size)).text()}"
+  "M{point_on(mirror, -2.0).text()}L{point_on(mirror, F64(board_size)).text()}"
 }
 
 fn point_on(mirror: Mirror, along: F64) -> Point {
@@ -57,7 +57,7 @@ fn point_on(mirror: Mirror, along: F64) -> Point {
   }
 }
 
-expect line_path(Mirror { slant: :upright, offset: 5 }) == "M2.50,-1.00L2.50,14.00"
-expect line_path(Mirror { slant: :level, offset: 5 }) == "M-1.00,2.50L14.00,2.50"
-expect line_path(Mirror { slant: :rising, offset: 5 }) == "M-1.00,6.00L14.00,-9.00"
-expect line_path(Mirror { slant: :falling, offset: 5 }) == "M-1.00,-6.00L14.00,9.00"
+expect line_path(Mirror { slant: :upright, offset: 5 }) == "M2.50,-2.00L2.50,14.00"
+expect line_path(Mirror { slant: :level, offset: 5 }) == "M-2.00,2.50L14.00,2.50"
+expect line_path(Mirror { slant: :rising, offset: 5 }) == "M-2.00,7.00L14.00,-9.00"
+expect line_path(Mirror { slant: :falling, offset: 5 }) == "M-2.00,-7.00L14.00,9.00"

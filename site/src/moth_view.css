@@ -27,7 +27,8 @@
 /* Whatever holds a moth can set --beats to make it flutter. */
 .wings { animation: flutter 3.4s ease-in-out 1.7s var(--beats, 0); }
 
+/* Chromium blurs the wings if this animates transform instead. */
 @keyframes flutter {
-  0%, 20%, 40%, 100% { transform: scaleX(1); }
-  10%, 30% { transform: scaleX(0.45); }
+  0%, 20%, 40%, 100% { scale: 1 1; }
+  10%, 30% { scale: 0.45 1; }
 }

@@ -9,6 +9,12 @@
 .popup::backdrop { background: rgb(3 8 10 / 0.75); }
 
 header {
+  position: sticky;
+  top: -1.5rem;
+  z-index: 1;
+  margin-top: -0.6rem;
+  padding-block: 0.6rem 0.3rem;
+  background: inherit;
   display: flex;
   align-items: center;
   justify-content: space-between;
