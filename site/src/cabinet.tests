@@ -64,7 +64,7 @@ test "a search in the page finds a new puzzle, which is kept" {
   expect tab.is_visible("Wild 1") and squares(tab, "Mint") == dealt
 
   // If the site's data is cleared meanwhile, the page falls back on the catalog.
-  tab.store(:local, "wild", "[]")
+  tab.store(:local, "wild", `{}`)
   expect tab.is_visible("Puzzle 1 of 24") and squares(tab, "Coral") == "C4 D4 D5 E5 F5"
 }
 

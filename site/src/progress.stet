@@ -13,13 +13,15 @@ import ./puzzle { Puzzle }
 data Desk { open: Int = 0, poses: Map<Text, List<Pose>> = Map() }
 Desk is Json
 
+// The line of each puzzle that a search in this browser has found.
+data WildPuzzles { lines: List<Text> = [] }
+WildPuzzles is Json
+
 live desk = storage.slot("desk", Desk {})
 live notebook = storage.slot("notebook", Notebook {})
+live wild = storage.slot("wild", WildPuzzles {})
 
-// The line of each puzzle that a search in this browser has found.
-live wild = storage.slot("wild", List<Text>())
-
-pub live puzzles = catalog.puzzles + @wild.value.filter_map(line => Puzzle.from_line(line))
+pub live puzzles = catalog.puzzles + @wild.value.lines.filter_map(line => Puzzle.from_line(line))
 pub live found = @puzzles.map(puzzle => @notebook.value.discoveries(puzzle))
 pub live found_count = @found.sum(discoveries => discoveries.shapes.size)
 pub live answer_count = @puzzles.sum(puzzle => puzzle.answers.size)
@@ -34,7 +36,7 @@ pub fn add_wild(puzzle: Puzzle) -> Int? {
     return none
   }
 
-  @wild.change(it => it.push(puzzle.line()))
+  @wild.change(it => it.lines.push(puzzle.line()))
   @puzzles.size - 1
 }
 

@@ -12,18 +12,21 @@ pub view WildSearch(on.found: Int) {
   var tried = 0
   live is_searching = not @sizes.is_empty()
 
-  task find {
-    run while @is_searching
-
+  fn find_puzzle() -> Int {
     var rng = random.new(Random.below(1_000_000_000))
     loop {
       @tried += 1
       pieces = mismatched_pieces(@sizes, edit rng)
       puzzle = await sift_with_pauses(pieces) else continue
-      number = progress.add_wild(puzzle) else continue
-      await on.found(number)
-      return
+      if progress.add_wild(puzzle) is some(number) { return number }
     }
+  }
+
+  task keep_searching {
+    run while @is_searching
+
+    number = await find_puzzle()
+    await on.found(number)
   }
 
   <div class="row">
