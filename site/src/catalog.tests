@@ -24,12 +24,13 @@ test "every piece is lopsided, and unlike the others in its set" {
   }
 }
 
-test "every answer passes the judge, has no overlap, and is unlike the others" {
+test "every answer passes the judge, has no overlap, and is unlike all the others" {
+  every_answer = puzzles.flat_map(puzzle => puzzle.answers)
   for puzzle in puzzles {
     for answer in puzzle.answers {
       expect judge(puzzle.laid_as(answer)) is :twins(_)
       expect Set.of(answer.shape).size == puzzle.pieces.sum(piece => piece.size)
-      expect puzzle.answers.count(other => is_same_shape(other.shape, answer.shape)) == 1
+      expect every_answer.count(other => is_same_shape(other.shape, answer.shape)) == 1
     }
   }
 }

@@ -1,11 +1,11 @@
 ##../.### ####/..#. ...#/####: .bbbb.../aa.bcccc/.aaac... .bbbb.../aab.cccc/.aaac... .b.../bbbb./.cccc/.aa.c/..aaa
 .##/### .##/.#./##. .#/.#/.#/##: b.....c/bbbcccc/..baa../..aaa.. .c./.c./.c./ccb/bbb/baa/aaa cc.bb/.c.b./.cbb./.caa./.aaa.
 .##/###/..# #./##/#./#. ##./.##: .aab./aaabb/.cab./.ccb./..c.. ...b./.aabb/aaab./ccab./.cc.. .aa.../aaa.../..a.../.bbbbc/..b.cc/....c.
-.#./.##/##./.#. .##/### .#/##/#.: .bba./bbbaa/.caa./.cca./..c.. ...a./bbbaa/bbaa./.cca./..cc. ...a./.ccaa/ccaa./bbba./.bb..
+#.../####/...# #../###/.#. ###/..#: ....b/ccbbb/ca.b./caaaa/....a .....c/.bbccc/bba.../.baaaa/.....a .ba..cc/bbaaaac/.bb..ac
 ..#./..##/###. ##./.#./.## ####/..#.: ..a./..aa/aaa./.bb./.bc./bbc./..cc/..c. ..a.../..aa../aaa.c./.bcccc/.bbb../...b.. ..a.../..aac./aaa.c./.b..cc/.bbbc./...b..
 #./#./##/.#/.# ##/#./#./#. .#./.##/##.: .c.a./.cca./cc.aa/b...a/bbbba .c.a./.cca./cc.aa/bbbba/b...a .a./.a./baa/b.a/b.a/bbc/ccc/.c.
 .###/###. #./#./##/.# ##./.##: .b..../bb..../bcc.../b.cc../...aaa/..aaa. .b..../bb..../bc..../bcc.../..caaa/..aaa.
-##./.#./.#./.## ####/..#. #../###: c....../cccb.../...b.../..bbaa./...b.a./.....a./.....aa ...aa./....a./...ba./c.bbaa/cccb../...b..
+...#/####/.#.. #../###/.#. .#/##/#.: ..c../.bcc./bbbca/baaaa/..a.. ....a./.aaaa./cca.bb/.ccbb./....b.
 #../#../#../### .###/##.. ##./.#./.##: ..c..a../..ccca../..bbca../bbb..aaa abbb../a..bbc/a..ccc/aaac..
 ####/.#../.#.. .#./###/#.. .#/##/##: aaaabb/.acbb./.accb./..cc.. .baaaa./bb.accc/.bbacc.
 .#../.#../#### ##/.#/.#/.# .#../####/..#.: ....b./.bbbb./.a..c./.a.cc./aaaacc/....c. .c..b/ccccb/.ac.b/.a.bb/aaaa.

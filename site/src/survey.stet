@@ -25,10 +25,13 @@ fn find(index: Int, earlier: [Puzzle]) -> Puzzle {
   loop {
     pieces = mismatched_pieces(recipe.sizes, edit rng)
 
-    // For variety, any two puzzles differ by at least two pieces.
+    // For variety, any two puzzles differ by at least two pieces, and have no answer in common.
     if earlier.any(other => other.pieces_shared_with(pieces) > pieces.size - 2) { continue }
     puzzle = sift(pieces, recipe.answers) else continue
-    if puzzle.answers.size == recipe.answers { return puzzle }
+    is_repeat = puzzle.answers.any(
+      answer => earlier.any(other => other.answer_like(answer.shape) is not none)
+    )
+    if puzzle.answers.size == recipe.answers and not is_repeat { return puzzle }
   }
 }
 
