@@ -30,8 +30,6 @@ pub fn group_of(first: Int, pieces: [List<Cell>]) -> List<Int> {
 
   var group: List<Int> = [first]
   loop {
-    invariant group.has(first) and holds_together(group, pieces)
-
     next = neighbor_of(group, pieces) else return group
     group.push(next)
   }

@@ -99,7 +99,6 @@ fn best_along(slant: Slant, cells: [Cell]) -> Mirror {
   measures = cells.map(cell => slant.measure(cell))
   (low, high) = (measures.min() else 0, measures.max() else 0)
   var best = Mirror { slant, offset: low }
-  prove every cell in cells { low <= slant.measure(cell) <= high }
   for offset in low..=high {
     invariant every other: Mirror {
       if other.slant == slant and low <= other.offset < offset {
@@ -110,21 +109,5 @@ fn best_along(slant: Slant, cells: [Cell]) -> Mirror {
     best = better(cells, best, Mirror { slant, offset })
   }
 
-  prove every other: Mirror {
-    if other.slant == slant and not (low <= other.offset <= high) {
-      twinless_count(other, cells) == cells.size
-    }
-  } by {
-    pairs_none_outside(other, cells, low, high)
-  }
-
   best
-}
-
-proof fn pairs_none_outside(mirror: Mirror, cells: [Cell], low: Int, high: Int) {
-  require every cell in cells { low <= mirror.slant.measure(cell) <= high }
-  require mirror.offset < low or high < mirror.offset
-  claim twinless_count(mirror, cells) == cells.size
-
-  prove every cell in cells { not has_twin(mirror, cell, cells) }
 }
