@@ -1,4 +1,6 @@
+import json
 import test_tabs { becomes_true, css, open_tab, wait }
+import ./notebook { Notebook }
 import ./player { play, solve_first, squares }
 
 with test_tabs
@@ -8,6 +10,7 @@ const cabinet_button = css("footer button", showing: "Cabinet")
 test "the cabinet adds up the discoveries, and opens a puzzle" {
   tab = open_tab("/")
   solve_first(tab)
+  expect tab.texts(css("footer small")) == ["1/48"]
   tab.click(cabinet_button)
 
   // The drawers have 18, 12, 6 and 12 answers.
@@ -21,7 +24,8 @@ test "the cabinet adds up the discoveries, and opens a puzzle" {
 
 test "each puzzle is as it was left, even after a reload, and Undo doesn't cross between them" {
   tab = open_tab("/")
-  play(tab, "Coral", "up")
+  play(tab, "Coral", "up up")
+  tab.click("Undo")
   tab.click("Later puzzle")
   expect tab.is_disabled("Undo") and tab.is_disabled("Flip")
   play(tab, "Gold", "r f down")
@@ -37,6 +41,17 @@ test "a discovery offers the next puzzle" {
   solve_first(tab)
   tab.click("Next puzzle")
   expect tab.is_visible("Puzzle 2 of 24")
+}
+
+test "Next puzzle passes over one that's finished" {
+  var notebook = Notebook {}
+  for answer in catalog.puzzles[1].answers { _ = notebook.record(catalog.puzzles[1], answer.shape) }
+
+  tab = open_tab("/")
+  tab.store(:local, "notebook", json.encode(notebook))
+  solve_first(tab)
+  tab.click("Next puzzle")
+  expect tab.is_visible("Puzzle 3 of 24")
 }
 
 test "the page still opens if what was saved makes no sense" {

@@ -62,3 +62,15 @@ test "the last answer finishes the puzzle, and leaves nothing to nudge toward" {
   expect tab.is_visible("A new discovery, and these pieces hide no more.")
   expect tab.is_disabled("Nudge me") and tab.count(css(".unknown")) == 0
 }
+
+test "a moth starts where its pieces lie, and is drawn upright" {
+  tab = open_tab("/")
+  solve_first(tab)
+
+  // The answer is 8 squares by 3, about (5.5, 3), and its wider end is on the left.
+  start = (tab.attribute(css(".rising"), "style") else "").replace(" ", "")
+  for part in ["--x:5.5", "--y:3", "--angle:-90deg"] { expect start.contains(part) }
+
+  wings = tab.bounding_box(css(".frame .fringe"))
+  expect (wings.height / wings.width - 8.0 / 3.0).abs() < 0.1
+}

@@ -1,4 +1,4 @@
-import test_tabs { css, open_tab, wait }
+import test_tabs { BrowserTab, css, open_tab, wait }
 import ./player { board, drop_at, pick_up, pixels, play, point, squares }
 
 with test_tabs
@@ -7,11 +7,20 @@ const dealt = "C4 D4 D5 E5 F5"
 const turned_right = "E4 D5 E5 D6 D7"
 const flipped = "D4 E4 B5 C5 D5"
 
+fn expect_centered_on(tab: BrowserTab, selector: Str, x: F64, y: F64) {
+  frame = tab.bounding_box(board)
+  box = tab.bounding_box(css(selector))
+  expect (box.x + box.width / 2.0 - frame.x - pixels(tab, x)).abs() < 1.0
+  expect (box.y + box.height / 2.0 - frame.y - pixels(tab, y)).abs() < 1.0
+}
+
 test "a dragged piece snaps to the grid, and Undo and Redo retrace it" {
   tab = open_tab("/")
   expect squares(tab, "Coral") == dealt and tab.is_disabled("Undo")
   pick_up(tab, 5.0, 4.0)
-  drop_at(tab, 6.3, 6.7)
+  point(tab, 6.3, 6.7)
+  expect_centered_on(tab, ".landing", 4.5, 6.5)
+  tab.pointer_up()
   expect squares(tab, "Coral") == "D7 E7 E8 F8 G8"
   tab.click("Undo")
   expect squares(tab, "Coral") == dealt and tab.is_disabled("Undo")
@@ -41,10 +50,7 @@ test "a piece is drawn on the squares that it's judged on" {
   play(tab, "Coral", "r r r r r f down")
   expect squares(tab, "Coral") == "C5 C6 D6 D7 D8"
   wait(1s)
-  frame = tab.bounding_box(board)
-  face = tab.bounding_box(css(".board .tint-coral"))
-  expect (face.x + face.width / 2.0 - frame.x - pixels(tab, 2.5)).abs() < 1.0
-  expect (face.y + face.height / 2.0 - frame.y - pixels(tab, 5.5)).abs() < 1.0
+  expect_centered_on(tab, ".board .tint-coral", 2.5, 5.5)
 }
 
 test "a piece turns in the hand, and the whole drag is one step" {
