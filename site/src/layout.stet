@@ -27,6 +27,17 @@ spec fn overlap(a: Piece, b: Piece) -> Bool {
   any cell in a.cells { b.cells.has(cell) }
 }
 
+// The piece could take the place of the one at `index`.
+spec fn fits_among(pieces: [Piece], index: Int, piece: Piece) -> Bool {
+  lies_on_board(piece) and every i in 0..pieces.size { i == index or not overlap(piece, pieces[i]) }
+}
+
+spec fn is_ahead(from: Pose, step: Cell, count: Int, to: Pose) -> Bool {
+  to.facing == from.facing
+    and to.at.x == from.at.x + count * step.x
+    and to.at.y == from.at.y + count * step.y
+}
+
 // No piece ever leaves the board, or overlaps another.
 pub type Layout { pub readonly pieces: List<Piece> }
   claim every piece in @pieces { lies_on_board(piece) }
@@ -37,6 +48,10 @@ pub type Layout { pub readonly pieces: List<Piece> }
 // Lays each shape in turn, as near as it can get to the pose that's wanted for it.
 pub fn Layout.new(shapes: [List<Cell>], wanted: [Pose]) -> Layout {
   require shapes.size == wanted.size
+  claim result.pieces.size == shapes.size
+  claim every i, piece in result.pieces {
+    piece.shape == shapes[i] and piece.pose.facing == wanted[i].facing
+  }
 
   var layout = Layout { pieces: [] }
   for index, shape in shapes {
@@ -75,10 +90,39 @@ pub fn Layout.put_down(edit self, index: Int, facing: Facing, point: Point) {
 
 // Moves a piece one step, or farther if it has to hop over another. It stops at the board's edge.
 pub fn Layout.slide(edit self, index: Int, step: Cell) {
+  spec start = (old @pieces)[index]
+  claim @pieces.size == old @pieces.size
+  claim @pieces[index].shape == start.shape and @pieces[index].pose.facing == start.pose.facing
+  claim every i in 0..@pieces.size { i == index or @pieces[i] == (old @pieces)[i] }
+
+  // It only goes the way that it's pushed.
+  claim any count in 0..=board_size { is_ahead(start.pose, step, count, @pieces[index].pose) }
+
+  // If there's room ahead, it moves, and goes no farther than the first place that has room.
+  claim every count in 1..=board_size {
+    every next: Piece {
+      if next.shape == start.shape
+          and is_ahead(start.pose, step, count, next.pose)
+          and fits_among(old @pieces, index, next) {
+        any taken in 1..=count { is_ahead(start.pose, step, taken, @pieces[index].pose) }
+      }
+    }
+  }
+
   var pose = @pieces[index].pose
-  for _ in 0..board_size {
+  for count in 0..board_size {
+    invariant is_ahead(start.pose, step, count, pose)
+    invariant every passed in 1..=count {
+      every next: Piece {
+        if next.shape == start.shape and is_ahead(start.pose, step, passed, next.pose) {
+          not fits_among(@pieces, index, next)
+        }
+      }
+    }
+
     pose = pose.moved(step)
     moved = Piece(@pieces[index].shape, pose)
+    prove is_ahead(start.pose, step, count + 1, moved.pose)
     if @has_room(index, moved) {
       @pieces[index] = moved
       return
@@ -88,8 +132,7 @@ pub fn Layout.slide(edit self, index: Int, step: Cell) {
 
 fn Layout.nearest_fit(self, index: Int, shape: [Cell], facing: Facing, point: Point) -> Piece {
   claim result.shape == shape and result.pose.facing == facing
-  claim lies_on_board(result)
-  claim every i in 0..@pieces.size { i == index or not overlap(result, @pieces[i]) }
+  claim fits_among(@pieces, index, result)
 
   spots =
     List.filled_by(board_size * board_size, i => Cell { x: i % board_size, y: i / board_size })
@@ -103,11 +146,8 @@ fn Layout.nearest_fit(self, index: Int, shape: [Cell], facing: Facing, point: Po
 
 pub fn is_on_board(cell: Cell) -> Bool { 0 <= cell.x < board_size and 0 <= cell.y < board_size }
 
-// Whether this could take the place of the piece at `index`.
 fn Layout.has_room(self, index: Int, piece: Piece) -> Bool {
-  claim result
-    == (lies_on_board(piece)
-      and every i in 0..@pieces.size { i == index or not overlap(piece, @pieces[i]) })
+  claim result == fits_among(@pieces, index, piece)
 
   for i, other in @pieces {
     if i != index and piece.cells.any(cell => other.cells.has(cell)) { return false }
