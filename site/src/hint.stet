@@ -1,8 +1,8 @@
 // What the mirror shows when it's laid over an attempt.
-import ./grid { Cell }
-import ./joins { largest_group }
+import ./grid { Cell, board_size }
+import ./joins { is_largest_group, largest_group }
 import ./layout { is_on_board }
-import ./mirror { Mirror, most_promising }
+import ./mirror { Mirror, are_twins, has_twin, most_promising, twinless_count }
 import ./verdict { merged }
 
 pub data Hint {
@@ -12,21 +12,70 @@ pub data Hint {
   wanted: List<Cell>,
 }
 
+// Once some pieces are joined, those that have been put aside mustn't pull the line toward them.
+spec fn is_attempt(attempt: [Cell], pieces: [List<Cell>]) -> Bool {
+  any group: List<Int> {
+    is_largest_group(group, pieces)
+      and attempt
+        == if group.size > 1 {
+          group.flat_map(index => pieces[index])
+        } else {
+          pieces.flat_map(piece => piece)
+        }
+  }
+}
+
+spec fn resting_squares(pieces: [List<Cell>], lifted: Int?) -> [Cell] {
+  squares = pieces.flat_map(piece => piece)
+  if lifted is some(index) and 0 <= index < pieces.size {
+    squares.filter(cell => not pieces[index].has(cell))
+  } else {
+    squares
+  }
+}
+
 // A piece that's `lifted` isn't shaded and is nobody's twin. But it still counts in choosing the
 // line, so that the line holds still while the player aims at it.
 pub fn hint_for(pieces: [List<Cell>], lifted: Int? = none) -> Hint {
+  spec on_board = resting_squares(pieces, lifted)
+  claim every other: Mirror {
+    twinless_count(result.mirror, attempt_in(pieces)) <= twinless_count(other, attempt_in(pieces))
+  }
+
+  claim result.unpaired == on_board.filter(cell => not has_twin(result.mirror, cell, on_board))
+  claim every spot: Cell {
+    is_free = 0 <= spot.x < board_size and 0 <= spot.y < board_size and not on_board.has(spot)
+    result.wanted.has(spot)
+      == (is_free and any cell in attempt_in(pieces) {
+        on_board.has(cell) and are_twins(result.mirror, cell, spot)
+      })
+  }
+
   attempt = attempt_in(pieces)
   mirror = most_promising(attempt)
   var resting = merged(pieces)
   if lifted is some(index) { resting.retain(cell => not pieces[index].has(cell)) }
 
+  prove resting == on_board
   unpaired = mirror.unpaired(resting)
-  twins = unpaired.filter(cell => attempt.has(cell)).map(cell => mirror.twin(cell))
-  Hint { mirror, unpaired, wanted: twins.filter(is_on_board) }
+  Hint {
+    mirror,
+    unpaired,
+    wanted: twins_on_board(mirror, unpaired.filter(cell => attempt.has(cell))),
+  }
 }
 
-// Once some pieces are joined, those that have been put aside mustn't pull the line toward them.
+fn twins_on_board(mirror: Mirror, cells: [Cell]) -> List<Cell> {
+  claim every spot: Cell {
+    result.has(spot) == (is_on_board(spot) and any cell in cells { are_twins(mirror, cell, spot) })
+  }
+
+  cells.map(cell => mirror.twin(cell)).filter(is_on_board)
+}
+
 fn attempt_in(pieces: [List<Cell>]) -> List<Cell> {
+  claim is_attempt(result, pieces)
+
   group = largest_group(pieces)
-  if group.size > 1 { merged(group.map(index => pieces[index])) } else { merged(pieces) }
+  if group.size > 1 { group.flat_map(index => pieces[index]) } else { merged(pieces) }
 }

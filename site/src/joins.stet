@@ -23,10 +23,35 @@ pub spec fn stands_apart(group: [Int], pieces: [List<Cell>]) -> Bool {
   }
 }
 
+// Some pieces that are joined, each listed once, with none left out that's joined to them.
+pub spec fn is_group(group: [Int], pieces: [List<Cell>]) -> Bool {
+  group.all_distinct(index => index)
+    and holds_together(group, pieces)
+    and stands_apart(group, pieces)
+}
+
+// No group has more pieces, and none that has as many has an earlier piece.
+pub spec fn is_largest_group(group: [Int], pieces: [List<Cell>]) -> Bool {
+  is_group(group, pieces) and every other: List<Int> {
+    if is_group(other, pieces) {
+      other.size <= group.size
+        and every index in other { other.size < group.size or group[0] <= index }
+    }
+  }
+}
+
+// Pieces that hold together are all inside a group that stands apart, or else all outside it.
+pub proof fn stays_on_one_side(joined: [Int], group: [Int], pieces: [List<Cell>]) {
+  require holds_together(joined, pieces), stands_apart(group, pieces)
+  claim every index in joined { group.has(index) == group.has(joined[0]) }
+
+  if joined.size > 1 { stays_on_one_side(joined[..joined.size - 1], group, pieces) }
+}
+
 // A piece, and all that are joined to it, directly or through others.
 pub fn group_of(first: Int, pieces: [List<Cell>]) -> List<Int> {
   require 0 <= first < pieces.size
-  claim result.has(first) and holds_together(result, pieces) and stands_apart(result, pieces)
+  claim result.first() == first and is_group(result, pieces)
 
   var group: List<Int> = [first]
   loop {
@@ -35,11 +60,28 @@ pub fn group_of(first: Int, pieces: [List<Cell>]) -> List<Int> {
   }
 }
 
-// The group with the most pieces. Of two that tie, it's the one with the earlier piece.
 pub fn largest_group(pieces: [List<Cell>]) -> List<Int> {
+  claim is_largest_group(result, pieces)
+
   var largest = List<Int>()
   for first in 0..pieces.size {
+    invariant is_group(largest, pieces) and (largest.is_empty() or largest[0] < first)
+    invariant every other: List<Int> {
+      every index in other {
+        if is_group(other, pieces) and index < first {
+          other.size < largest.size or (other.size == largest.size and largest[0] <= index)
+        }
+      }
+    }
+
     group = group_of(first, pieces)
+    prove every other: List<Int> {
+      if is_group(other, pieces) and other.has(first) { other.size <= group.size }
+    } by {
+      stays_on_one_side(other, group, pieces)
+      pigeonhole(other, index => index, group)
+    }
+
     if group.size > largest.size { largest = group }
   }
 
@@ -50,7 +92,9 @@ fn neighbor_of(group: [Int], pieces: [List<Cell>]) -> Int? {
   require group.all(index => 0 <= index < pieces.size)
   claim if result is none { stands_apart(group, pieces) }
   claim if result is some(next) {
-    0 <= next < pieces.size and any at in 0..group.size { touch(pieces[group[at]], pieces[next]) }
+    0 <= next < pieces.size
+      and not group.has(next)
+      and any at in 0..group.size { touch(pieces[group[at]], pieces[next]) }
   }
 
   for next in 0..pieces.size {

@@ -19,7 +19,7 @@ pub fn Slant.measure(self, cell: Cell) -> Int {
 }
 
 // Twins lie straight across the line from each other, and equally far from it.
-spec fn are_twins(mirror: Mirror, a: Cell, b: Cell) -> Bool {
+pub spec fn are_twins(mirror: Mirror, a: Cell, b: Cell) -> Bool {
   match mirror.slant {
     :upright => a.y == b.y and a.x + b.x == mirror.offset
     :level => a.x == b.x and a.y + b.y == mirror.offset
@@ -28,11 +28,11 @@ spec fn are_twins(mirror: Mirror, a: Cell, b: Cell) -> Bool {
   }
 }
 
-spec fn has_twin(mirror: Mirror, cell: Cell, cells: [Cell]) -> Bool {
+pub spec fn has_twin(mirror: Mirror, cell: Cell, cells: [Cell]) -> Bool {
   any other in cells { are_twins(mirror, cell, other) }
 }
 
-spec fn twinless_count(mirror: Mirror, cells: [Cell]) -> Int {
+pub spec fn twinless_count(mirror: Mirror, cells: [Cell]) -> Int {
   cells.count(cell => not has_twin(mirror, cell, cells))
 }
 
