@@ -1,3 +1,4 @@
+import ./brute_force
 import ./mirror { line_of_symmetry }
 import ./pose { is_same_shape }
 import ./verdict { judge }
@@ -33,6 +34,12 @@ test "every answer passes the judge, has no overlap, and is unlike all the other
       expect every_answer.count(other => is_same_shape(other.shape, answer.shape)) == 1
     }
   }
+}
+
+test "every puzzle lists just the answers that brute force finds" {
+  set_time_limit(5m)
+  puzzle = puzzles[each(0..puzzles.size)]
+  brute_force.expect_answers(puzzle.pieces, puzzle.answers.map(answer => answer.shape))
 }
 
 expect names.all(name => name.lower_ascii().bytes.reversed() == name.lower_ascii().bytes)
