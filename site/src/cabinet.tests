@@ -62,6 +62,17 @@ test "the page still opens if what was saved makes no sense" {
   expect squares(tab, "Coral") == "C4 D4 D5 E5 F5"
 }
 
+test "a saved puzzle whose answer isn't a real one isn't offered" {
+  apart = "##./.## ###/#.. ##/##/#.: aa..bbb.cc/.aa.b...cc/........c."
+  tab = open_tab("/")
+  tab.store(:local, "wild", `{"lines": ["` + apart + `"]}`)
+  tab.store(:local, "desk", `{"open": 24}`)
+  tab.reload()
+  tab.click("Nudge me")
+  expect tab.is_visible("Puzzle 24 of 24")
+  expect tab.is_visible("These 2 pieces belong together, just like this.")
+}
+
 test "a discovery still counts for this visit if it can't be saved" {
   tab = open_tab("/")
   tab.set_storage_full(true)

@@ -29,7 +29,7 @@ test "every answer passes the judge, has no overlap, and is unlike all the other
   every_answer = puzzles.flat_map(puzzle => puzzle.answers)
   for puzzle in puzzles {
     for answer in puzzle.answers {
-      expect judge(puzzle.laid_as(answer)) is :twins(_)
+      expect judge(answer.laid) is :twins(_)
       expect Set.of(answer.shape).size == puzzle.pieces.sum(piece => piece.size)
       expect every_answer.count(other => is_same_shape(other.shape, answer.shape)) == 1
     }

@@ -1,10 +1,10 @@
 // The layouts that the page makes for the player.
+import ./answer { Answer }
 import ./grid { Cell, board_size, bounds }
 import ./joins { group_of }
 import ./layout { Layout }
 import ./pose { Pose, unmoved }
 import ./puzzle { Puzzle }
-import ./solver { Answer }
 
 const three_spots = [Cell { x: 3, y: 4 }, Cell { x: 10, y: 4 }, Cell { x: 7, y: 10 }]
 
@@ -24,10 +24,10 @@ pub fn scattered(puzzle: Puzzle) -> Layout {
 pub type HeadStart { poses: Map<Int, Pose> }
 
 // The pieces are chosen so that they're joined to each other.
-pub fn HeadStart.new(puzzle: Puzzle, answer: Answer, count: Int) -> HeadStart {
+pub fn HeadStart.new(answer: Answer, count: Int) -> HeadStart {
   box = bounds(answer.shape)
   corner = Cell { x: (board_size - box.width) / 2, y: (board_size - box.height) / 2 }
-  order = group_of(0, puzzle.laid_as(answer))
+  order = group_of(0, answer.laid)
   shift = corner.minus(box.corner)
   HeadStart { poses: Map.of(order[..count], index => (index, answer.poses[index].moved(shift))) }
 }

@@ -15,7 +15,7 @@ test "every head start joins just the pieces that it says, and all of them make 
   for puzzle in puzzles + wild.filter_map(kept => kept) {
     for answer in puzzle.answers {
       for count in 2..=puzzle.pieces.size {
-        start = HeadStart(puzzle, answer, count)
+        start = HeadStart(answer, count)
         layout = start.layout(puzzle)
         expect start.is_intact(layout) and largest_group(layout.laid()).size == count
         expect is_same_shape(merged(layout.laid()), answer.shape) == (count == puzzle.pieces.size)

@@ -1,12 +1,10 @@
 // The answers that the player has found for one puzzle, oldest first.
 import ./grid { Cell }
-import ./pose { are_congruent, is_same_shape }
+import ./pose { are_congruent, are_unlike, is_same_shape }
 
 // None is a moved, turned or mirrored version of an earlier one.
 pub type Discoveries { pub readonly shapes: List<List<Cell>> }
-  claim every later in 0..@shapes.size {
-    every earlier in 0..later { not are_congruent(@shapes[earlier], @shapes[later]) }
-  }
+  claim are_unlike(@shapes)
 
 pub fn Discoveries.new() -> Discoveries { Discoveries { shapes: [] } }
 

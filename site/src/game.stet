@@ -63,7 +63,7 @@ pub fn scatter() { move_to(deal.scattered(@puzzle)) }
 // Joins two pieces of an answer that's still hidden, or one more, but always leaves the last.
 pub fn nudge() {
   answer = @puzzle.answers.first_where(it => not @found.has(it.shape)) else return
-  start = HeadStart(@puzzle, answer, (@nudged + 1).clamp(2, @puzzle.pieces.size - 1))
+  start = HeadStart(answer, (@nudged + 1).clamp(2, @puzzle.pieces.size - 1))
   move_to(start.layout(@puzzle))
   @head_start = start
 }
@@ -71,7 +71,7 @@ pub fn nudge() {
 // Puts an answer that has been found back on the board.
 pub fn rebuild(shape: [Cell]) {
   answer = @puzzle.answer_like(shape) else return
-  lay_out(HeadStart(@puzzle, answer, @puzzle.pieces.size).layout(@puzzle))
+  lay_out(HeadStart(answer, @puzzle.pieces.size).layout(@puzzle))
 }
 
 pub fn undo() {

@@ -23,6 +23,14 @@ pub spec fn stands_apart(group: [Int], pieces: [List<Cell>]) -> Bool {
   }
 }
 
+pub spec fn is_whole(group: [Int], pieces: [List<Cell>]) -> Bool {
+  every index in 0..pieces.size { group.has(index) }
+}
+
+pub spec fn is_joined(pieces: [List<Cell>]) -> Bool {
+  any group: List<Int> { holds_together(group, pieces) and is_whole(group, pieces) }
+}
+
 // Some pieces that are joined, each listed once, with none left out that's joined to them.
 pub spec fn is_group(group: [Int], pieces: [List<Cell>]) -> Bool {
   group.all_distinct(index => index)
@@ -58,6 +66,27 @@ pub fn group_of(first: Int, pieces: [List<Cell>]) -> List<Int> {
     next = neighbor_of(group, pieces) else return group
     group.push(next)
   }
+}
+
+pub fn are_joined(pieces: [List<Cell>]) -> Bool {
+  require pieces.size > 0
+  claim result == is_joined(pieces)
+  claim result or any group: List<Int> {
+    group.has(0) and stands_apart(group, pieces) and not is_whole(group, pieces)
+  }
+
+  joined = group_of(0, pieces)
+  prove every other: List<Int> {
+    if holds_together(other, pieces) and is_whole(other, pieces) { is_whole(joined, pieces) }
+  } by {
+    stays_on_one_side(other, joined, pieces)
+  }
+
+  for index in 0..pieces.size {
+    if not joined.has(index) { return false }
+  }
+
+  true
 }
 
 pub fn largest_group(pieces: [List<Cell>]) -> List<Int> {

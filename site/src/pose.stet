@@ -44,7 +44,7 @@ Pose is Json
 
 pub const unmoved = Pose { facing: Facing {}, at: origin }
 
-spec fn carries(pose: Pose, from: Cell, to: Cell) -> Bool {
+pub spec fn carries(pose: Pose, from: Cell, to: Cell) -> Bool {
   x = if pose.facing.is_flipped { pose.at.x - to.x } else { to.x - pose.at.x }
   y = to.y - pose.at.y
   match pose.facing.turns {
@@ -53,6 +53,11 @@ spec fn carries(pose: Pose, from: Cell, to: Cell) -> Bool {
     2 => x == -from.x and y == -from.y
     3 => x == from.y and y == -from.x
   }
+}
+
+// The pose takes each of the shape's squares to the one that has its place in `cells`.
+pub spec fn lays(pose: Pose, shape: [Cell], cells: [Cell]) -> Bool {
+  cells.size == shape.size and every i in 0..shape.size { carries(pose, shape[i], cells[i]) }
 }
 
 pub spec fn covers_exactly(pose: Pose, shape: [Cell], other: [Cell]) -> Bool {
@@ -66,6 +71,13 @@ pub spec fn covers_exactly(pose: Pose, shape: [Cell], other: [Cell]) -> Bool {
 
 pub spec fn are_congruent(shape: [Cell], other: [Cell]) -> Bool {
   any pose: Pose { covers_exactly(pose, shape, other) }
+}
+
+// None is a moved, turned or mirrored version of an earlier one.
+pub spec fn are_unlike(shapes: [List<Cell>]) -> Bool {
+  every later in 0..shapes.size {
+    every earlier in 0..later { not are_congruent(shapes[earlier], shapes[later]) }
+  }
 }
 
 // The pose with this facing that puts a shape's square `from` on `to`.
@@ -84,7 +96,7 @@ pub fn Pose.apply(self, cell: Cell) -> Cell {
 }
 
 pub fn Pose.lay(self, shape: [Cell]) -> List<Cell> {
-  claim covers_exactly(self, shape, result)
+  claim covers_exactly(self, shape, result) and lays(self, shape, result)
 
   shape.map(cell => @apply(cell))
 }
@@ -116,4 +128,14 @@ pub fn is_same_shape(shape: [Cell], other: [Cell]) -> Bool {
   claim result == are_congruent(shape, other)
 
   pose_onto(shape, other) is not none
+}
+
+pub fn any_alike(shapes: [List<Cell>]) -> Bool {
+  claim result == not are_unlike(shapes)
+
+  for later, shape in shapes {
+    if shapes[..later].any(earlier => is_same_shape(earlier, shape)) { return true }
+  }
+
+  false
 }

@@ -1,19 +1,25 @@
 // A set of pieces, with all of its answers.
+import ./answer { Answer, are_posed }
 import ./grid { Cell, board_size, centered, fits_within, longest_piece }
-import ./pose { Pose, is_same_shape, pose_onto }
+import ./pose { Pose, any_alike, are_unlike, is_same_shape, pose_onto }
 import ./sketch { drawing_of, drawn, sketch_of, sketched }
-import ./solver { Answer }
-import ./verdict { merged }
 
 pub const most_answers = 3
 
 pub type Puzzle { pub readonly pieces: List<List<Cell>>, pub readonly answers: List<Answer> }
   claim 3 <= @pieces.size <= 4
   claim 1 <= @answers.size <= 3
+  // Each answer uses all of these pieces, and none is a turned or mirrored version of another.
+  claim every answer in @answers { are_posed(@pieces, answer.poses, answer.laid) }
+  claim are_unlike(@answers.map(answer => answer.shape))
 
 pub fn Puzzle.of(take pieces: List<List<Cell>>, take answers: List<Answer>) -> Puzzle? {
+  claim if result is some(puzzle) { puzzle.pieces == pieces and puzzle.answers == answers }
+
   if pieces.any(piece => not fits_within(piece, longest_piece)) { return none }
   if answers.any(answer => not fits_within(answer.shape, board_size)) { return none }
+  if not answers.all(answer => answer.is_made_of(pieces)) { return none }
+  if any_alike(answers.map(answer => answer.shape)) { return none }
   if pieces.size is 3..=4 and 1 <= answers.size <= most_answers {
     Puzzle { pieces, answers }
   } else {
@@ -32,13 +38,9 @@ pub fn Puzzle.answer_like(self, shape: [Cell]) -> Answer? {
   @answers.first_where(answer => is_same_shape(answer.shape, shape))
 }
 
-pub fn Puzzle.laid_as(self, answer: Answer) -> List<List<Cell>> {
-  List.filled_by(@pieces.size, index => answer.poses[index].lay(@pieces[index]))
-}
-
 // A drawing of each piece, a colon, and then a sketch of each answer.
 pub fn Puzzle.line(self) -> Text {
-  sketches = @answers.map(answer => sketch_of(@laid_as(answer)))
+  sketches = @answers.map(answer => sketch_of(answer.laid))
   "{@id()}: {sketches.join(" ")}"
 }
 
@@ -52,9 +54,9 @@ pub fn Puzzle.from_line(line: Str) -> Puzzle? {
 }
 
 fn answer_from(laid: [List<Cell>], pieces: [List<Cell>]) -> Answer? {
-  if laid.size != pieces.size { return none }
+  if laid.is_empty() or laid.size != pieces.size { return none }
   var poses = List<Pose>()
   for index, piece in pieces { poses.push(try pose_onto(piece, laid[index])) }
 
-  Answer { shape: merged(laid), poses }
+  Answer.of(pieces, poses)
 }

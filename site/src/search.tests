@@ -12,7 +12,7 @@ test "a set that's kept has lopsided, mismatched pieces, and answers that use th
     expect not is_same_shape(pieces[0], pieces[1])
     expect puzzle.answers.size is 1..=2
     for answer in puzzle.answers {
-      laid = puzzle.laid_as(answer)
+      laid = answer.laid
       expect judge(laid) is :twins(_)
       expect Set.of(merged(laid)).size == 17
     }

@@ -3,14 +3,11 @@
 // Trying each way to join four pieces would take tens of millions of tries. So the solver holds the
 // first piece still and guesses the mirror line. Any square that lacks a twin then marks a spot
 // that one of the other pieces has to cover, which leaves few choices.
+import ./answer { Answer }
 import ./grid { Cell, border, origin }
 import ./mirror { Mirror, Slant }
 import ./patch { Patch }
 import ./pose { Pose, facings, is_same_shape, unmoved }
-import ./verdict { judge, merged }
-
-// A symmetric shape, and a pose for each piece that's one way to make it.
-pub data Answer { shape: List<Cell>, poses: List<Pose> }
 
 // Returns none as soon as it's plain that there are more than `limit` answers.
 pub fn solve(pieces: [List<Cell>], limit: Int) -> List<Answer>? {
@@ -111,12 +108,8 @@ fn Solver.try_piece(edit self, index: Int, cells: [Cell], pose: Pose, mirror: Mi
   @placed.remove_last(cells.size)
 }
 
-// The search only proposes. The same judge that players face decides.
 fn Solver.record(edit self) {
-  poses = @poses.filter_map(pose => pose)
-  laid = List.filled_by(poses.size, index => poses[index].lay(@faced[index][0]))
-  shape = merged(laid)
-  if judge(laid) is :twins(_) and not @answers.any(answer => is_same_shape(answer.shape, shape)) {
-    @answers.push(Answer { shape, poses })
-  }
+  pieces = @faced.map(piece => piece[0])
+  answer = Answer.of(pieces, @poses.filter_map(pose => pose)) else return
+  if not @answers.any(known => is_same_shape(known.shape, answer.shape)) { @answers.push(answer) }
 }

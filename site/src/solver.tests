@@ -2,7 +2,6 @@ import random
 import ./brute_force
 import ./search { mismatched_pieces }
 import ./sketch { drawn }
-import ./catalog
 
 fn expect_same_as_brute_force(pieces: [List<Cell>]) {
   answers = solve(pieces, 10_000) else panic("too many answers")

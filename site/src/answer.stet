@@ -1,0 +1,82 @@
+// One way to make some pieces into a symmetric shape. No other kind of Answer can be made.
+import ./grid { Cell }
+import ./joins { is_joined }
+import ./mirror { Mirror, is_symmetric_about }
+import ./pose { Pose, lays }
+import ./verdict { judge, merged }
+
+// Each piece, put in its pose, lies on the squares that `laid` has for it.
+pub spec fn are_posed(pieces: [List<Cell>], poses: [Pose], laid: [List<Cell>]) -> Bool {
+  poses.size == pieces.size
+    and laid.size == pieces.size
+    and every i in 0..pieces.size { lays(poses[i], pieces[i], laid[i]) }
+}
+
+pub spec fn has_no_overlap(laid: [List<Cell>]) -> Bool {
+  every later in 0..laid.size {
+    every earlier in 0..later {
+      every cell in laid[earlier] { not laid[later].has(cell) }
+    }
+  }
+}
+
+pub type Answer {
+  pub readonly poses: List<Pose>,
+  pub readonly laid: List<List<Cell>>,
+  pub readonly shape: List<Cell>,
+}
+  claim @shape == @laid.flat_map(piece => piece)
+  claim is_joined(@laid) and has_no_overlap(@laid)
+  claim any mirror: Mirror { is_symmetric_about(mirror, @shape) }
+
+// Whoever proposes the poses, the same judge that players face decides.
+pub fn Answer.of(pieces: [List<Cell>], poses: [Pose]) -> Answer? {
+  require pieces.size > 0 and poses.size == pieces.size
+  claim if result is some(answer) {
+    answer.poses == poses and are_posed(pieces, poses, answer.laid)
+  }
+
+  // No real answer is refused.
+  claim every laid: List<List<Cell>> {
+    every mirror: Mirror {
+      if are_posed(pieces, poses, laid)
+          and is_joined(laid)
+          and has_no_overlap(laid)
+          and is_symmetric_about(mirror, laid.flat_map(piece => piece)) {
+        result is not none
+      }
+    }
+  }
+
+  posed = lay_all(pieces, poses)
+  if any_overlap(posed) or judge(posed) is not :twins(_) { return none }
+  Answer { poses, laid: posed, shape: merged(posed) }
+}
+
+pub fn Answer.is_made_of(self, pieces: [List<Cell>]) -> Bool {
+  claim result == are_posed(pieces, @poses, @laid)
+
+  @poses.size == pieces.size and @laid == lay_all(pieces, @poses)
+}
+
+fn lay_all(pieces: [List<Cell>], poses: [Pose]) -> List<List<Cell>> {
+  require poses.size == pieces.size
+  claim are_posed(pieces, poses, result)
+  claim every laid: List<List<Cell>> {
+    if are_posed(pieces, poses, laid) { laid == result }
+  }
+
+  List.filled_by(pieces.size, index => poses[index].lay(pieces[index]))
+}
+
+fn any_overlap(laid: [List<Cell>]) -> Bool {
+  claim result == not has_no_overlap(laid)
+
+  for later in 0..laid.size {
+    for earlier in 0..later {
+      if laid[earlier].any(cell => laid[later].has(cell)) { return true }
+    }
+  }
+
+  false
+}
