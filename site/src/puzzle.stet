@@ -1,6 +1,8 @@
 // A set of pieces, with all of its answers.
 import ./answer { Answer, are_posed }
 import ./grid { Cell, board_size, centered, fits_within, longest_piece }
+import ./mirror { Mirror, is_symmetric_about, line_of_symmetry }
+import ./polyomino { can_be_piece, is_polyomino }
 import ./pose { Pose, any_alike, are_unlike, is_same_shape, pose_onto }
 import ./sketch { drawing_of, drawn, sketch_of, sketched }
 
@@ -8,6 +10,11 @@ pub const most_answers = 3
 
 pub type Puzzle { pub readonly pieces: List<List<Cell>>, pub readonly answers: List<Answer> }
   claim 3 <= @pieces.size <= 4
+  // The pieces are whole, lopsided and mismatched.
+  claim every piece in @pieces {
+    is_polyomino(piece) and every mirror: Mirror { not is_symmetric_about(mirror, piece) }
+  }
+  claim are_unlike(@pieces)
   claim 1 <= @answers.size <= 3
   // Each answer uses all of these pieces, and none is a turned or mirrored version of another.
   claim every answer in @answers { are_posed(@pieces, answer.poses, answer.laid) }
@@ -17,6 +24,8 @@ pub fn Puzzle.of(take pieces: List<List<Cell>>, take answers: List<Answer>) -> P
   claim if result is some(puzzle) { puzzle.pieces == pieces and puzzle.answers == answers }
 
   if pieces.any(piece => not fits_within(piece, longest_piece)) { return none }
+  if not pieces.all(piece => can_be_piece(piece)) { return none }
+  if pieces.any(piece => line_of_symmetry(piece) is not none) or any_alike(pieces) { return none }
   if answers.any(answer => not fits_within(answer.shape, board_size)) { return none }
   if not answers.all(answer => answer.is_made_of(pieces)) { return none }
   if any_alike(answers.map(answer => answer.shape)) { return none }
