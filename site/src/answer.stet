@@ -2,7 +2,7 @@
 import ./grid { Cell }
 import ./joins { is_joined }
 import ./mirror { Mirror, is_symmetric_about }
-import ./pose { Pose, lays }
+import ./pose { Pose, are_congruent, lays }
 import ./verdict { judge, merged }
 
 // Each piece, put in its pose, lies on the squares that `laid` has for it.
@@ -29,6 +29,10 @@ pub type Answer {
   claim is_joined(@laid) and has_no_overlap(@laid)
   claim any mirror: Mirror { is_symmetric_about(mirror, @shape) }
 
+pub spec fn is_listed(shape: [Cell], answers: [Answer]) -> Bool {
+  any answer in answers { are_congruent(answer.shape, shape) }
+}
+
 // Whoever proposes the poses, the same judge that players face decides.
 pub fn Answer.of(pieces: [List<Cell>], poses: [Pose]) -> Answer? {
   require pieces.size > 0 and poses.size == pieces.size
@@ -37,15 +41,8 @@ pub fn Answer.of(pieces: [List<Cell>], poses: [Pose]) -> Answer? {
   }
 
   // No real answer is refused.
-  claim every laid: List<List<Cell>> {
-    every mirror: Mirror {
-      if are_posed(pieces, poses, laid)
-          and is_joined(laid)
-          and has_no_overlap(laid)
-          and is_symmetric_about(mirror, laid.flat_map(piece => piece)) {
-        result is not none
-      }
-    }
+  claim every real: Answer {
+    if are_posed(pieces, poses, real.laid) { result?.shape == real.shape }
   }
 
   posed = lay_all(pieces, poses)

@@ -21,6 +21,8 @@ pub fn Cell.squared_distance(self, other: Cell) -> Int {
   (@x - other.x).pow(2) + (@y - other.y).pow(2)
 }
 
+pub spec fn are_neighbors(a: Cell, b: Cell) -> Bool { (a.x - b.x).abs() + (a.y - b.y).abs() == 1 }
+
 pub fn Cell.shares_edge(self, other: Cell) -> Bool {
   // Squares that meet only at a corner don't count.
   claim if @x != other.x and @y != other.y { not result }
@@ -38,6 +40,13 @@ pub const steps = [
 
 // The empty squares that share an edge with a shape.
 pub fn border(cells: [Cell]) -> List<Cell> {
+  claim every spot in result { not cells.has(spot) }
+  claim every spot: Cell {
+    every cell in cells {
+      if are_neighbors(cell, spot) { cells.has(spot) or result.has(spot) }
+    }
+  }
+
   beside = cells.flat_map(cell => steps.map(step => cell.plus(step)))
   Set.of(beside).keys().filter(cell => not cells.has(cell))
 }

@@ -1,9 +1,9 @@
 // Which pieces hold together. A piece is the list of its squares, and a group is a list of indexes.
-import ./grid { Cell }
+import ./grid { Cell, are_neighbors }
 
 spec fn touch(a: [Cell], b: [Cell]) -> Bool {
   any p in a {
-    any q in b { (p.x - q.x).abs() + (p.y - q.y).abs() == 1 }
+    any q in b { are_neighbors(p, q) }
   }
 }
 
@@ -49,11 +49,49 @@ pub spec fn is_largest_group(group: [Int], pieces: [List<Cell>]) -> Bool {
 }
 
 // Pieces that hold together are all inside a group that stands apart, or else all outside it.
-pub proof fn stays_on_one_side(joined: [Int], group: [Int], pieces: [List<Cell>]) {
+proof fn stays_on_one_side(joined: [Int], group: [Int], pieces: [List<Cell>]) {
   require holds_together(joined, pieces), stands_apart(group, pieces)
   claim every index in joined { group.has(index) == group.has(joined[0]) }
 
   if joined.size > 1 { stays_on_one_side(joined[..joined.size - 1], group, pieces) }
+}
+
+// If something is the same all over each piece, and on both sides of each seam, it's the same all
+// over the whole.
+pub proof fn joined_is_uniform(pieces: [List<Cell>], side: fn(Cell) -> Bool) {
+  spec whole = pieces.flat_map(piece => piece)
+
+  require is_joined(pieces)
+  require every piece in pieces {
+    every a in piece {
+      every b in piece { side(a) == side(b) }
+    }
+  }
+
+  require every a in whole {
+    every b in whole {
+      if are_neighbors(a, b) { side(a) == side(b) }
+    }
+  }
+
+  claim every a in whole {
+    every b in whole { side(a) == side(b) }
+  }
+
+  group = range_list(0, pieces.size).filter(i => any cell in pieces[i] { side(cell) })
+  prove every i, piece in pieces {
+    every cell in piece { whole.has(cell) and side(cell) == group.has(i) }
+  }
+
+  prove stands_apart(group, pieces)
+  prove every joined: List<Int> {
+    if holds_together(joined, pieces) and is_whole(joined, pieces) {
+      every i in 0..pieces.size { group.has(i) == group.has(0) }
+    }
+  } by {
+    stays_on_one_side(joined, group, pieces)
+    prove pieces.is_empty() or joined.has(0)
+  }
 }
 
 // A piece, and all that are joined to it, directly or through others.
@@ -63,8 +101,12 @@ pub fn group_of(first: Int, pieces: [List<Cell>]) -> List<Int> {
 
   var group: List<Int> = [first]
   loop {
+    invariant group.all_distinct(index => index) and holds_together(group, pieces)
+    decreases pieces.size - group.size
+
     next = neighbor_of(group, pieces) else return group
     group.push(next)
+    proof pigeonhole_in_range(group, index => index, 0, pieces.size)
   }
 }
 

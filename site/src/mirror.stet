@@ -40,6 +40,18 @@ pub spec fn is_symmetric_about(mirror: Mirror, cells: [Cell]) -> Bool {
   every cell in cells { has_twin(mirror, cell, cells) }
 }
 
+// No two squares have the same twin.
+pub proof fn twins_need_room(mirror: Mirror, cells: [Cell], twins: [Cell]) {
+  require cells.all_distinct(cell => cell), every cell in cells { has_twin(mirror, cell, twins) }
+  claim cells.size <= twins.size
+
+  pigeonhole(
+    cells,
+    cell => twins.first_where(twin => are_twins(mirror, cell, twin)) else cell,
+    twins,
+  )
+}
+
 pub fn Mirror.twin(self, cell: Cell) -> Cell {
   claim every other: Cell { are_twins(self, cell, other) == (other == result) }
 

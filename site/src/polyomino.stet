@@ -9,7 +9,9 @@ pub spec fn is_polyomino(cells: [Cell]) -> Bool {
   cells.size > 0
     and cells.all_distinct(cell => cell)
     and is_connected(cells)
-    and every cell in cells { cell.x.abs() < longest_piece and cell.y.abs() < longest_piece }
+    and every cell in cells {
+      cell.x.abs() < longest_piece and cell.y.abs() < longest_piece
+    }
 }
 
 pub fn can_be_piece(cells: [Cell]) -> Bool {

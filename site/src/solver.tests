@@ -1,5 +1,6 @@
 import random
 import ./brute_force
+import ./grid { border, origin }
 import ./search { mismatched_pieces }
 import ./sketch { drawn }
 

@@ -45,7 +45,7 @@ pub view WildSearch(on.found: Int) {
 // Four pieces take a second or so, and the pauses let the page draw and take clicks meanwhile.
 fn sift_with_pauses(take pieces: List<List<Cell>>) -> Puzzle? {
   var solver = Solver(pieces)
-  while solver.answers.size <= most_answers and solver.try_next_line() { await sleep(1ms) }
+  while solver.builder.answers.size <= most_answers and solver.try_next_line() { await sleep(1ms) }
 
-  Puzzle.of(pieces, solver.answers)
+  Puzzle.of(pieces, solver.builder.answers)
 }
