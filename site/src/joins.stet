@@ -1,5 +1,6 @@
 // Which pieces hold together. A piece is the list of its squares, and a group is a list of indexes.
 import ./grid { Cell, are_neighbors }
+import ./pose { Pose, lays }
 
 spec fn touch(a: [Cell], b: [Cell]) -> Bool {
   any p in a {
@@ -91,6 +92,32 @@ pub proof fn joined_is_uniform(pieces: [List<Cell>], side: fn(Cell) -> Bool) {
   } by {
     stays_on_one_side(joined, group, pieces)
     prove pieces.is_empty() or joined.has(0)
+  }
+}
+
+// Joined pieces stay joined when they're all moved in the same way.
+pub proof fn stays_joined(pose: Pose, pieces: [List<Cell>], moved: [List<Cell>]) {
+  require is_joined(pieces), moved.size == pieces.size
+  require every i in 0..pieces.size { lays(pose, pieces[i], moved[i]) }
+  claim is_joined(moved)
+
+  prove every i in 0..pieces.size {
+    every j in 0..pieces.size {
+      if touch(pieces[i], pieces[j]) { touch(moved[i], moved[j]) }
+    }
+  } by {
+    still_touch(pose, pieces[i], pieces[j], moved[i], moved[j])
+  }
+}
+
+proof fn still_touch(pose: Pose, a: [Cell], b: [Cell], moved_a: [Cell], moved_b: [Cell]) {
+  require touch(a, b), lays(pose, a, moved_a), lays(pose, b, moved_b)
+  claim touch(moved_a, moved_b)
+
+  prove every i in 0..a.size {
+    every j in 0..b.size {
+      if are_neighbors(a[i], b[j]) { are_neighbors(moved_a[i], moved_b[j]) }
+    }
   }
 }
 

@@ -1,6 +1,7 @@
 // The shapes that can be a piece.
 import ./grid { Cell, longest_piece }
-import ./joins { are_joined, is_joined }
+import ./joins { are_joined, is_joined, stays_joined }
+import ./pose { Pose, lays }
 
 pub spec fn is_connected(cells: [Cell]) -> Bool { is_joined(cells.map(cell => [cell])) }
 
@@ -22,4 +23,11 @@ pub fn can_be_piece(cells: [Cell]) -> Bool {
   }
 
   cells.size > 0 and are_joined(cells.map(cell => [cell]))
+}
+
+pub proof fn stays_connected(pose: Pose, piece: [Cell], moved: [Cell]) {
+  require is_connected(piece), lays(pose, piece, moved)
+  claim is_connected(moved)
+
+  stays_joined(pose, piece.map(cell => [cell]), moved.map(cell => [cell]))
 }

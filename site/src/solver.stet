@@ -1,13 +1,21 @@
 // Finds every answer for a set of pieces.
 //
 // Trying each way to join four pieces would take tens of millions of tries. So the solver holds the
-// first piece still and guesses the mirror line. Any square that lacks a twin then marks a spot
-// that one of the other pieces has to cover, which leaves few choices.
-import ./answer { Answer }
+// first piece still and guesses the mirror line. builder.stet does the rest.
+import ./answer { Answer, are_posed }
 import ./builder { Builder }
-import ./grid { Cell }
-import ./mirror { Mirror, Slant }
-import ./polyomino { can_be_piece }
+import ./grid { Cell, are_neighbors }
+import ./joins { joined_is_uniform }
+import ./mirror { Mirror, Slant, is_symmetric_about, twins_need_room }
+import ./polyomino { can_be_piece, is_connected, is_polyomino, stays_connected }
+import ./pose { unmoved }
+
+part proofs/solver
+
+// It's an answer for these pieces, in which the first lies as it's given.
+spec fn is_held_still(target: Answer, pieces: [List<Cell>]) -> Bool {
+  are_posed(pieces, target.poses, target.laid) and target.poses.first() == unmoved
+}
 
 // Returns none as soon as it's plain that there are more than `limit` answers.
 pub fn solve(pieces: [List<Cell>], limit: Int) -> List<Answer>? {
@@ -22,13 +30,32 @@ pub fn solve(pieces: [List<Cell>], limit: Int) -> List<Answer>? {
 // A line can miss the first piece by only so much, since the other pieces have to make that piece's
 // reflection and also bridge the gap to it.
 fn possible_mirrors(first: [Cell], squares_left: Int) -> List<Mirror> {
+  claim every mirror: Mirror {
+    if is_in_reach(mirror, first, max(squares_left - first.size, 0)) { result.has(mirror) }
+  }
+
   bridge = max(squares_left - first.size, 0)
-  var mirrors = List<Mirror>()
-  for slant in Slant.all {
-    reach = if slant is :upright | :level { bridge + 1 } else { (bridge + 1) / 2 }
-    measures = first.map(cell => slant.measure(cell))
-    (low, high) = (measures.min() else 0, measures.max() else 0)
-    for offset in (low - reach)..=(high + reach) { mirrors.push(Mirror { slant, offset }) }
+  Slant.all.flat_map(slant => mirrors_along(slant, first, bridge))
+}
+
+fn mirrors_along(slant: Slant, first: [Cell], bridge: Int) -> List<Mirror> {
+  claim every mirror: Mirror {
+    if mirror.slant == slant and is_in_reach(mirror, first, bridge) { result.has(mirror) }
+  }
+
+  reach = if slant is :upright | :level { bridge + 1 } else { (bridge + 1) / 2 }
+  measures = first.map(cell => slant.measure(cell))
+  (low, high) = ((measures.min() else 0) - reach, (measures.max() else 0) + reach)
+  prove every cell in first {
+    measure = stripe(slant, cell) * if slant is :upright | :level { 2 } else { 1 }
+    low + reach <= measure <= high - reach
+  }
+
+  mirrors = List.filled_by(high - low + 1, step => Mirror { slant, offset: low + step })
+  prove every mirror: Mirror {
+    if mirror.slant == slant and low <= mirror.offset <= high {
+      mirrors[mirror.offset - low] == mirror
+    }
   }
 
   mirrors
@@ -36,11 +63,28 @@ fn possible_mirrors(first: [Cell], squares_left: Int) -> List<Mirror> {
 
 // A solver works on one mirror line at a time, so that a page can draw in between.
 pub type Solver { pub readonly builder: Builder, untried: List<Mirror> }
+  claim every i in 1..@builder.poses.size { @builder.poses[i] is none }
+  // An answer has been found unless its line is still to be tried.
+  claim every target: Answer {
+    every mirror: Mirror {
+      if @builder.misses(target, mirror) { @untried.has(mirror) }
+    }
+  }
 
 pub fn Solver.new(pieces: [List<Cell>]) -> Solver {
   require pieces.all(piece => can_be_piece(piece))
 
   squares_left = pieces[1..].sum(piece => piece.size)
+  prove every target: Answer {
+    every mirror: Mirror {
+      if is_held_still(target, pieces) and is_symmetric_about(mirror, target.shape) {
+        is_in_reach(mirror, pieces[0], max(squares_left - pieces[0].size, 0))
+      }
+    }
+  } by {
+    line_is_in_reach(pieces, target, mirror)
+  }
+
   Solver { builder: Builder(pieces), untried: possible_mirrors(pieces[0], squares_left).reversed() }
 }
 
