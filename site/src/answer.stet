@@ -1,9 +1,12 @@
 // One way to make some pieces into a symmetric shape. No other kind of Answer can be made.
-import ./grid { Cell }
-import ./joins { is_joined }
-import ./mirror { Mirror, is_symmetric_about }
-import ./pose { Pose, are_congruent, lays }
+import ./grid { Cell, board_size, origin }
+import ./joins { is_joined, stays_joined }
+import ./mirror { Mirror, Slant, are_twins, has_twin, is_symmetric_about }
+import ./polyomino { is_polyomino }
+import ./pose { Facing, Pose, are_congruent, carries, covers_exactly, lays, unmoved }
 import ./verdict { judge, merged }
+
+part proofs/answer
 
 // Each piece, put in its pose, lies on the squares that `laid` has for it.
 pub spec fn are_posed(pieces: [List<Cell>], poses: [Pose], laid: [List<Cell>]) -> Bool {
@@ -31,6 +34,24 @@ pub type Answer {
 
 pub spec fn is_listed(shape: [Cell], answers: [Answer]) -> Bool {
   any answer in answers { are_congruent(answer.shape, shape) }
+}
+
+// It's an answer for these pieces, in which the first lies as it's given.
+pub spec fn is_held_still(target: Answer, pieces: [List<Cell>]) -> Bool {
+  are_posed(pieces, target.poses, target.laid) and target.poses.first() == unmoved
+}
+
+spec fn is_on_board(shape: [Cell]) -> Bool {
+  every cell in shape { 0 <= cell.x < board_size and 0 <= cell.y < board_size }
+}
+
+// Whatever answer these pieces can make on the board, it's one of these, moved, turned or mirrored.
+pub spec fn lists_every_answer(pieces: [List<Cell>], answers: [Answer]) -> Bool {
+  every target: Answer {
+    if are_posed(pieces, target.poses, target.laid) and is_on_board(target.shape) {
+      is_listed(target.shape, answers)
+    }
+  }
 }
 
 // Whoever proposes the poses, the same judge that players face decides.

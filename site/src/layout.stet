@@ -1,7 +1,7 @@
 // The pieces as they lie on the board.
 import ./grid { Cell, board_size }
 import ./point { Point }
-import ./pose { Facing, Pose, covers_exactly }
+import ./pose { Facing, Pose, covers_exactly, lays }
 
 // However it's moved, a piece keeps its shape.
 pub type Piece {
@@ -9,7 +9,7 @@ pub type Piece {
   pub readonly pose: Pose,
   pub readonly cells: List<Cell>,
 }
-  claim covers_exactly(@pose, @shape, @cells)
+  claim covers_exactly(@pose, @shape, @cells) and lays(@pose, @shape, @cells)
 
 pub fn Piece.new(shape: [Cell], pose: Pose) -> Piece {
   Piece { shape, pose, cells: pose.lay(shape) }

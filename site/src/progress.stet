@@ -1,6 +1,7 @@
 // What the browser keeps between visits: the discoveries, and the pieces as they were left.
 import json { Json }
 import storage
+import ./answer { lists_every_answer }
 import ./catalog
 import ./deal
 import ./grid { Cell }
@@ -32,6 +33,8 @@ pub fn name_of(number: Int) -> Text {
 
 // Returns the new puzzle's number, or none if there's already one with those pieces.
 pub fn add_wild(puzzle: Puzzle) -> Int? {
+  proved require lists_every_answer(puzzle.pieces, puzzle.answers)
+
   if @puzzles.any(known => known.pieces_shared_with(puzzle.pieces) == puzzle.pieces.size) {
     return none
   }

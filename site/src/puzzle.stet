@@ -1,10 +1,12 @@
 // A set of pieces, with all of its answers.
-import ./answer { Answer, are_posed }
+import ./answer { Answer, are_posed, is_listed, laid_answer_is_listed, lists_every_answer }
 import ./grid { Cell, board_size, centered, fits_within, longest_piece }
+import ./layout { Layout }
 import ./mirror { Mirror, is_symmetric_about, line_of_symmetry }
 import ./polyomino { can_be_piece, is_polyomino }
 import ./pose { Pose, any_alike, are_unlike, is_same_shape, pose_onto }
 import ./sketch { drawing_of, drawn, sketch_of, sketched }
+import ./verdict { judge, merged }
 
 pub const most_answers = 3
 
@@ -44,7 +46,21 @@ pub fn Puzzle.pieces_shared_with(self, others: [List<Cell>]) -> Int {
 }
 
 pub fn Puzzle.answer_like(self, shape: [Cell]) -> Answer? {
+  claim (result is not none) == is_listed(shape, @answers)
+
   @answers.first_where(answer => is_same_shape(answer.shape, shape))
+}
+
+// However the player lays out a puzzle that was searched out, if the judge accepts it, it's listed.
+pub proof fn no_discovery_is_unlisted(puzzle: Puzzle, layout: Layout) {
+  require lists_every_answer(puzzle.pieces, puzzle.answers)
+  require layout.pieces.map(piece => piece.shape) == puzzle.pieces
+  claim if judge(layout.laid()) is :twins(_) {
+    is_listed(merged(layout.laid()), puzzle.answers)
+  } by {
+    laid = layout.laid()
+    laid_answer_is_listed(puzzle.pieces, puzzle.answers, layout.poses(), laid, merged(laid))
+  }
 }
 
 // A drawing of each piece, a colon, and then a sketch of each answer.

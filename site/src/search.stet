@@ -1,5 +1,6 @@
 // Sifts random sets of pieces for those with very few answers.
 import random { Rng }
+import ./answer { lists_every_answer }
 import ./grid { Cell, border, centered, fits_within, longest_piece, origin }
 import ./mirror { line_of_symmetry }
 import ./pose { is_same_shape }
@@ -8,6 +9,8 @@ import ./solver { solve }
 
 // Solves a set of pieces, and keeps it if it has an answer, but no more than `most_answers`.
 pub fn sift(pieces: [List<Cell>], most_answers: Int) -> Puzzle? {
+  claim if result is some(puzzle) { lists_every_answer(puzzle.pieces, puzzle.answers) }
+
   Puzzle.of(pieces, try solve(pieces, most_answers))
 }
 

@@ -2,23 +2,19 @@
 //
 // Trying each way to join four pieces would take tens of millions of tries. So the solver holds the
 // first piece still and guesses the mirror line. builder.stet does the rest.
-import ./answer { Answer, are_posed }
+import ./answer { Answer, holding_still_loses_nothing, is_held_still, lists_every_answer }
 import ./builder { Builder }
 import ./grid { Cell, are_neighbors }
 import ./joins { joined_is_uniform }
 import ./mirror { Mirror, Slant, is_symmetric_about, twins_need_room }
 import ./polyomino { can_be_piece, is_connected, is_polyomino, stays_connected }
-import ./pose { unmoved }
 
 part proofs/solver
 
-// It's an answer for these pieces, in which the first lies as it's given.
-spec fn is_held_still(target: Answer, pieces: [List<Cell>]) -> Bool {
-  are_posed(pieces, target.poses, target.laid) and target.poses.first() == unmoved
-}
-
 // Returns none as soon as it's plain that there are more than `limit` answers.
 pub fn solve(pieces: [List<Cell>], limit: Int) -> List<Answer>? {
+  claim if result is some(answers) { lists_every_answer(pieces, answers) }
+
   var solver = Solver(pieces)
   while solver.try_next_line() {
     if solver.builder.answers.size > limit { return none }
@@ -73,6 +69,7 @@ pub type Solver { pub readonly builder: Builder, untried: List<Mirror> }
 
 pub fn Solver.new(pieces: [List<Cell>]) -> Solver {
   require pieces.all(piece => can_be_piece(piece))
+  claim result.builder.pieces == pieces
 
   squares_left = pieces[1..].sum(piece => piece.size)
   prove every target: Answer {
@@ -90,6 +87,13 @@ pub fn Solver.new(pieces: [List<Cell>]) -> Solver {
 
 // Returns false once every line has been tried.
 pub fn Solver.try_next_line(edit self) -> Bool {
+  claim @builder.pieces == old @builder.pieces
+  claim result or lists_every_answer(@builder.pieces, @builder.answers)
+
+  proof if @untried.is_empty() {
+    holding_still_loses_nothing(@builder.pieces, @builder.answers)
+  }
+
   mirror = @untried.pop() else return false
   @builder.complete(mirror)
   true

@@ -1,5 +1,6 @@
 // Runs the search in the browser, for those who want more than the catalog has.
 import random
+import ./answer { lists_every_answer }
 import ./grid { Cell }
 import ./progress
 import ./puzzle { Puzzle, most_answers }
@@ -44,6 +45,8 @@ pub view WildSearch(on.found: Int) {
 
 // Four pieces take a second or so, and the pauses let the page draw and take clicks meanwhile.
 fn sift_with_pauses(take pieces: List<List<Cell>>) -> Puzzle? {
+  claim if result is some(puzzle) { lists_every_answer(puzzle.pieces, puzzle.answers) }
+
   var solver = Solver(pieces)
   while solver.builder.answers.size <= most_answers and solver.try_next_line() { await sleep(1ms) }
 
