@@ -73,6 +73,22 @@ test "a saved puzzle whose answer isn't a real one isn't offered" {
   expect tab.is_visible("These 2 pieces belong together, just like this.")
 }
 
+test "making an answer that a saved puzzle has lost counts, and brings back the others" {
+  // These are the first puzzle's pieces, with only the last of its three answers.
+  short = "##../.### ####/..#. ...#/####: .b.../bbbb./.cccc/.aa.c/..aaa"
+  other = catalog.puzzles[1].line()
+  tab = open_tab("/")
+  tab.store(:local, "wild", `{"lines": ` + json.encode([short, other]) + "}")
+  tab.store(:local, "desk", `{"open": 24}`)
+  tab.reload()
+  expect tab.texts(css(".finds h3")) == ["0 of 1 answer found"]
+  solve_first(tab)
+  expect tab.texts(css(".caption p")) == ["A new discovery! These pieces hide 2 more."]
+  tab.reload()
+  expect tab.is_visible("Wild 1") and tab.texts(css(".finds h3")) == ["1 of 3 answers found"]
+  expect (tab.stored(:local, "wild") else "").contains(other)
+}
+
 test "a discovery still counts for this visit if it can't be saved" {
   tab = open_tab("/")
   tab.set_storage_full(true)

@@ -20,3 +20,14 @@ test "a saved drawing that isn't an answer is ignored" {
   notebook.drawings[puzzles[0].id()] = ["", "###", "nonsense"]
   expect notebook.discoveries(puzzles[0]).shapes.is_empty()
 }
+
+test "a discovery that its puzzle doesn't list is kept, and counts once it's listed" {
+  whole = puzzles[0]
+  short = Puzzle.of(whole.pieces, whole.answers[..1]) else panic("one answer is enough")
+  var notebook = Notebook {}
+  expect notebook.record(short, whole.answers[1].shape)
+  expect notebook.record(short, whole.answers[0].shape)
+  expect not notebook.record(short, whole.answers[1].shape)
+  expect notebook.discoveries(short).shapes.size == 1
+  expect notebook.discoveries(whole).shapes.size == 2
+}
