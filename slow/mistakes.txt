@@ -1,0 +1,107 @@
+# Each mistake has four lines: what goes wrong, the file and the tests that should notice, the right
+# code, and the wrong code. The first six once got past the page tests.
+
+The footer shows the wrong count
+links.stet cabinet.tests
+{progress.found_count}/{progress.answer_count}
+{progress.found_count}/{progress.puzzles.size}
+
+Undo isn't saved
+game.stet cabinet.tests
+if @history.undo(edit @layout) { settle() }
+if @history.undo(edit @layout) { dismiss_moth() }
+
+Next puzzle offers one that's finished
+progress.stet cabinet.tests
+later.first_where(other => not is_finished(other))
+later.first()
+
+A moth starts at the wrong angle
+hatching.stet finding.tests
+{-@moth.angle}deg
+{@moth.angle}deg
+
+A moth isn't drawn upright
+moth_view.stet finding.tests
+rotate({@moth.angle})
+rotate(0)
+
+The landing place doesn't follow the drag
+board.stet moving.tests
+grip.facing, grip.piece_at)
+grip.facing, grip.pressed_at)
+
+The landing place doesn't turn with the piece
+board.stet moving.tests
+grip.index, grip.facing,
+grip.index, game.layout.pieces[grip.index].pose.facing,
+
+A carried piece is drawn where it was picked up
+piece_view.stet moving.tests
+@grip?.piece_at else Point.of(piece.pose.at)
+Point.of(piece.pose.at)
+
+Redo isn't saved
+game.stet cabinet.tests
+if @history.redo(edit @layout) { settle() }
+if @history.redo(edit @layout) { dismiss_moth() }
+
+Next puzzle doesn't go round from the last to the first
+progress.stet cabinet.tests
+(number + step + 1) % @puzzles.size
+min(number + step + 1, @puzzles.size - 1)
+
+The cabinet ticks the puzzles that aren't finished
+cabinet.stet cabinet.tests
+if progress.is_finished(number)
+if not progress.is_finished(number)
+
+The search offers a set that's already there
+progress.stet cabinet.tests
+== puzzle.pieces.size) {
+> puzzle.pieces.size) {
+
+The search for four pieces finds three
+wild.stet cabinet.tests
+[6, 6, 6, 6]
+[6, 6, 6]
+
+A lopsided shape hatches
+game.stet hints.tests
+if @verdict is :twins(_) {
+if @verdict is not :apart {
+
+Any moth puts the first answer back on the board
+game.stet finding.tests
+@puzzle.answer_like(shape) else
+@puzzle.answers.first_where(it => it.shape.size == shape.size) else
+
+Every frame shows the first moth
+finds.stet finding.tests
+<Specimen shape={shape}
+<Specimen shape={game.found.shapes[0]}
+
+A nudge leads to an answer that has been found
+game.stet hints.tests
+@puzzle.answers.first_where(it => not @found.has(it.shape))
+@puzzle.answers.first()
+
+The mirror leaves out the fourth piece
+hand.stet hints.tests
+hint_for(game.layout.laid(),
+hint_for(game.layout.laid()[..3],
+
+The judge isn't shown the fourth piece
+game.stet hints.tests
+judge(@layout.laid())
+judge(@layout.laid()[..3])
+
+A discovery is saved without its fourth piece
+game.stet hints.tests
+merged(@layout.laid())
+merged(@layout.laid()[..3])
+
+The solver drops the answers that it finds last, for four large pieces
+solver.stet solver.tests
+if solver.builder.answers.size > limit { return none }
+if solver.builder.answers.size > limit { return none } else if pieces.sum(piece => piece.size) == 24 and solver.builder.answers.size > 3 { break }

@@ -1,0 +1,47 @@
+#!/usr/bin/env python3
+"""Plants each mistake in mistakes.txt in a copy of the project, and expects a test to fail.
+
+Give it some words to plant only the mistakes whose titles have one of them.
+"""
+import re
+import shutil
+import subprocess
+import sys
+import tempfile
+from pathlib import Path
+
+project = Path(__file__).resolve().parent.parent
+
+
+def outcome(copy, source, tests, right, wrong):
+    path = copy / "site/src" / source
+    code = path.read_text()
+    if code.count(right) != 1:
+        return "OUT OF DATE"
+
+    path.write_text(code.replace(right, wrong))
+    run = subprocess.run(
+        ["stet", "test", f"site/src/{tests}"], cwd=copy, capture_output=True, text=True
+    )
+    path.write_text(code)
+    if run.returncode == 0:
+        return "MISSED"
+
+    # A mistake that doesn't compile shows nothing about the tests.
+    return "caught" if re.search(r"\d+ failed", run.stdout + run.stderr) else "DIDN'T RUN"
+
+
+all_caught = True
+with tempfile.TemporaryDirectory() as folder:
+    copy = Path(folder) / "project"
+    shutil.copytree(project, copy, ignore=shutil.ignore_patterns(".git", "tmp", "out"))
+    for mistake in (project / "slow/mistakes.txt").read_text().split("\n\n")[1:]:
+        title, files, right, wrong = mistake.splitlines()
+        if sys.argv[1:] and not any(word in title for word in sys.argv[1:]):
+            continue
+
+        result = outcome(copy, *files.split(), right, wrong)
+        print(f"{result}: {title}", flush=True)
+        all_caught &= result == "caught"
+
+sys.exit(0 if all_caught else 1)
