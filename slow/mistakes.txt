@@ -1,5 +1,5 @@
-# Each mistake has four lines: what goes wrong, the file and the tests that should notice, the right
-# code, and the wrong code. The first six once got past the page tests.
+# Each mistake has four lines: what goes wrong, the file and what should notice (some tests, or
+# `prove`), the right code, and the wrong code. The first six once got past the page tests.
 
 The footer shows the wrong count
 links.stet cabinet.tests
@@ -58,8 +58,8 @@ if not progress.is_finished(number)
 
 The search offers a set that's already there
 progress.stet cabinet.tests
-== puzzle.pieces.size) {
-> puzzle.pieces.size) {
+if @puzzles.any(known
+if catalog.puzzles.any(known
 
 The search for four pieces finds three
 wild.stet cabinet.tests
@@ -105,3 +105,18 @@ The solver drops the answers that it finds last, for four large pieces
 solver.stet solver.tests
 if solver.builder.answers.size > limit { return none }
 if solver.builder.answers.size > limit { return none } else if pieces.sum(piece => piece.size) == 24 and solver.builder.answers.size > 3 { break }
+
+The solver leaves out the farthest diagonal lines
+solver.stet prove
+(bridge + 1) / 2
+bridge / 2
+
+The builder gives up when every square that's left is needed as a twin
+builder.stet prove
+if gaps > @squares_left { return }
+if gaps > 0 and gaps >= @squares_left { return }
+
+The search in the page stops at its third answer
+wild.stet prove
+size <= most_answers and
+size < most_answers and

@@ -1,8 +1,9 @@
 #!/usr/bin/env python3
-"""Plants each mistake in mistakes.txt in a copy of the project, and expects a test to fail.
+"""Plants each mistake in mistakes.txt in a copy of the project, and expects a check to fail.
 
 Give it some words to plant only the mistakes whose titles have one of them.
 """
+import functools
 import re
 import shutil
 import subprocess
@@ -13,22 +14,34 @@ from pathlib import Path
 project = Path(__file__).resolve().parent.parent
 
 
-def outcome(copy, source, tests, right, wrong):
+def run_check(copy, check):
+    command = ["prove"] if check == "prove" else ["test", f"site/src/{check}"]
+    return subprocess.run(["stet", *command], cwd=copy, capture_output=True, text=True)
+
+
+@functools.cache
+def passes_unchanged(copy, check):
+    return run_check(copy, check).returncode == 0
+
+
+def outcome(copy, source, check, right, wrong):
     path = copy / "site/src" / source
     code = path.read_text()
     if code.count(right) != 1:
         return "OUT OF DATE"
 
+    if not passes_unchanged(copy, check):
+        return "FAILS ANYWAY"
+
     path.write_text(code.replace(right, wrong))
-    run = subprocess.run(
-        ["stet", "test", f"site/src/{tests}"], cwd=copy, capture_output=True, text=True
-    )
+    run = run_check(copy, check)
     path.write_text(code)
     if run.returncode == 0:
         return "MISSED"
 
-    # A mistake that doesn't compile shows nothing about the tests.
-    return "caught" if re.search(r"\d+ failed", run.stdout + run.stderr) else "DIDN'T RUN"
+    # A mistake that doesn't compile shows nothing about the checks.
+    report = run.stdout + run.stderr
+    return "caught" if re.search(r"\d+ failed|it compiles, but", report) else "DIDN'T RUN"
 
 
 all_caught = True

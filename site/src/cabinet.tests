@@ -1,7 +1,8 @@
+import clock
 import json
-import test_tabs { becomes_true, css, open_tab, wait }
+import test_tabs { BrowserTab, becomes_true, css, open_tab, wait }
 import ./notebook { Notebook }
-import ./player { play, solve_first, squares }
+import ./player { play, reopen_at, solve_first, squares }
 
 with test_tabs
 
@@ -36,6 +37,15 @@ test "each puzzle is as it was left, even after a reload, and Undo doesn't cross
   expect squares(tab, "Coral") == "C3 D3 D4 E4 F4"
 }
 
+test "a move that's redone is still there after a reload" {
+  tab = open_tab("/")
+  play(tab, "Coral", "up")
+  tab.click("Undo")
+  tab.click("Redo")
+  tab.reload()
+  expect squares(tab, "Coral") == "C3 D3 D4 E4 F4"
+}
+
 test "a discovery offers the next puzzle" {
   tab = open_tab("/")
   solve_first(tab)
@@ -43,12 +53,34 @@ test "a discovery offers the next puzzle" {
   expect tab.is_visible("Puzzle 2 of 24")
 }
 
-test "Next puzzle passes over one that's finished" {
+fn with_noon_finished() -> BrowserTab {
   var notebook = Notebook {}
   for answer in catalog.puzzles[1].answers { _ = notebook.record(catalog.puzzles[1], answer.shape) }
 
   tab = open_tab("/")
   tab.store(:local, "notebook", json.encode(notebook))
+  tab
+}
+
+test "the cabinet ticks just the puzzles that are finished" {
+  tab = with_noon_finished()
+  tab.click(cabinet_button)
+  expect tab.count(css(".case .name svg")) == 1
+  expect tab.count(css("[aria-label='Noon, 3 of 3 found'] .name svg")) == 1
+}
+
+test "Next puzzle goes round from the last to the first" {
+  tab = open_tab("/")
+  tab.store(:local, "wild", `{"lines": ["` + catalog.puzzles[0].line() + `"]}`)
+  reopen_at(tab, 24)
+  solve_first(tab)
+  expect tab.is_visible("Puzzle 25 of 25")
+  tab.click("Next puzzle")
+  expect tab.is_visible("Puzzle 1 of 25")
+}
+
+test "Next puzzle passes over one that's finished" {
+  tab = with_noon_finished()
   solve_first(tab)
   tab.click("Next puzzle")
   expect tab.is_visible("Puzzle 3 of 24")
@@ -66,8 +98,7 @@ test "a saved puzzle whose answer isn't a real one isn't offered" {
   apart = "##./.## ###/#.. ##/##/#.: aa..bbb.cc/.aa.b...cc/........c."
   tab = open_tab("/")
   tab.store(:local, "wild", `{"lines": ["` + apart + `"]}`)
-  tab.store(:local, "desk", `{"open": 24}`)
-  tab.reload()
+  reopen_at(tab, 24)
   tab.click("Nudge me")
   expect tab.is_visible("Puzzle 24 of 24")
   expect tab.is_visible("These 2 pieces belong together, just like this.")
@@ -79,8 +110,7 @@ test "making an answer that a saved puzzle has lost counts, and brings back the 
   other = catalog.puzzles[1].line()
   tab = open_tab("/")
   tab.store(:local, "wild", `{"lines": ` + json.encode([short, other]) + "}")
-  tab.store(:local, "desk", `{"open": 24}`)
-  tab.reload()
+  reopen_at(tab, 24)
   expect tab.texts(css(".finds h3")) == ["0 of 1 answer found"]
   solve_first(tab)
   expect tab.texts(css(".caption p")) == ["A new discovery! These pieces hide 2 more."]
@@ -108,6 +138,34 @@ test "a search in the page finds a new puzzle, which is kept" {
   // If the site's data is cleared meanwhile, the page falls back on the catalog.
   tab.store(:local, "wild", `{}`)
   expect tab.is_visible("Puzzle 1 of 24") and squares(tab, "Coral") == "C4 D4 D5 E5 F5"
+}
+
+// Each tab that this opens gets the same random numbers, so it comes upon the same sets.
+fn search_from_one_seed() -> BrowserTab {
+  var numbers = clock.FakeRandom()
+  tab = with Random = edit numbers { open_tab("/") }
+  tab.click(cabinet_button)
+  tab.click("Search for three pieces")
+  tab
+}
+
+test "a search passes over a set that the cabinet already has" {
+  first = search_from_one_seed()
+  expect becomes_true(30s, () => first.is_visible("Puzzle 25 of 25"))
+  second = search_from_one_seed()
+  expect becomes_true(30s, () => second.is_visible("Puzzle 26 of 26"))
+  expect ["Coral", "Gold", "Mint"].any(tint => squares(first, tint) != squares(second, tint))
+}
+
+test "a search for four pieces finds four, and a nudge joins two of them" {
+  set_time_limit(5m)
+  tab = open_tab("/")
+  tab.click(cabinet_button)
+  tab.click("Search for four pieces")
+  expect becomes_true(2m, () => tab.is_visible("Puzzle 25 of 25"))
+  expect tab.count(css(".piece")) == 4
+  tab.click("Nudge me")
+  expect tab.is_visible("These 2 pieces belong together, just like this.")
 }
 
 test "closing the cabinet calls off a search" {

@@ -1,5 +1,5 @@
 import test_tabs { css, open_tab }
-import ./player { play, solve_first }
+import ./player { play, solve_first, squares }
 
 with test_tabs
 
@@ -51,6 +51,20 @@ test "a moth that has been found can be put back on the board, and isn't counted
   tab.click("Amber Plume")
   expect tab.is_visible("Both sides are twins!")
   expect tab.texts(css(".finds h3")) == ["1 of 3 answers found"]
+}
+
+test "each frame has its own moth, and puts that one back" {
+  tab = open_tab("/")
+  solve_first(tab)
+  tab.click("Keep looking")
+  play(tab, "Gold", "f left")
+  tab.click("Scatter")
+  outlines = [1, 2].map(place => tab.attribute(css(".finds li:nth-child({place}) .fringe"), "d"))
+  expect outlines[0] != outlines[1]
+  tab.click(css(".finds li:nth-child(2) button"))
+  expect squares(tab, "Gold") == "E6 F6 G6 H6 F7"
+  tab.click(css(".finds li:nth-child(1) button"))
+  expect squares(tab, "Gold") == "E6 F6 G6 H6 G7"
 }
 
 test "the last answer finishes the puzzle, and leaves nothing to nudge toward" {

@@ -1,5 +1,5 @@
 import test_tabs { BrowserTab, css, open_tab }
-import ./player { pick_up, play, point, squares }
+import ./player { pick_up, play, point, reopen_at, squares }
 
 with test_tabs
 
@@ -70,4 +70,27 @@ test "with four pieces, a second nudge adds a third piece, and no nudge adds the
     tab.click("Nudge me")
     expect tab.is_visible("These {joined} pieces belong together, just like this.")
   }
+}
+
+test "a fourth piece completes a discovery, and the mirror shows the gap when it's lifted" {
+  tab = open_tab("/")
+  reopen_at(tab, 18)
+  tab.click("Nudge me")
+  tab.click("Nudge me")
+
+  // This lies in columns 4 to 9 of rows 4 to 8.
+  //     .m..l.
+  //     mmllll
+  //     m.gl.c
+  //     mggggc
+  //     mgcccc
+  play(tab, "Lilac", "up ".repeat(7) + "left left left")
+  expect tab.texts(css(".finds h3")) == ["1 of 3 answers found"]
+  tab.click("Keep looking")
+  tab.click("Mirror line")
+  expect tab.is_visible("Every square has a twin.")
+  pick_up(tab, 8.0, 5.0)
+  point(tab, 11.0, 1.0)
+  expect_marks(tab, ".unpaired", [(5, 4), (4, 5), (5, 5), (6, 6)])
+  expect_marks(tab, ".wanted", [(8, 4), (9, 5), (8, 5), (7, 6)])
 }

@@ -58,6 +58,9 @@ test "a piece turns in the hand, and the whole drag is one step" {
   pick_up(tab, 3.0, 4.0)
   point(tab, 1.0, 4.0)
   tab.press("r")
+  wait(1s)
+  for drawn in [".landing", ".board .tint-coral"] { expect_centered_on(tab, drawn, 1.5, 4.5) }
+
   tab.pointer_up()
   expect squares(tab, "Coral") == "C4 B5 C5 B6 B7"
   tab.click("Undo")

@@ -30,6 +30,12 @@ pub fn play(tab: BrowserTab, tint: Str, keys: Str) {
   for key in keys.words() { tab.press(key) }
 }
 
+// Comes back to the page with this puzzle open.
+pub fn reopen_at(tab: BrowserTab, number: Int) {
+  tab.store(:local, "desk", `{"open": ` + "{number}}")
+  tab.reload()
+}
+
 // From the first puzzle's opening layout, this makes an answer whose line is level.
 //     .gggg...
 //     cc.gmmmm

@@ -36,10 +36,7 @@ pub fn name_of(number: Int) -> Text {
 pub fn add_wild(puzzle: Puzzle) -> Int? {
   proved require lists_every_answer(puzzle.pieces, puzzle.answers)
 
-  if @puzzles.any(known => known.pieces_shared_with(puzzle.pieces) == puzzle.pieces.size) {
-    return none
-  }
-
+  if @puzzles.any(known => known.has_all(puzzle.pieces)) { return none }
   @wild.change(it => it.lines.push(puzzle.line()))
   @puzzles.size - 1
 }

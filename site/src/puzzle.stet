@@ -4,7 +4,7 @@ import ./grid { Cell, board_size, centered, fits_within, longest_piece }
 import ./layout { Layout }
 import ./mirror { Mirror, is_symmetric_about, line_of_symmetry }
 import ./polyomino { can_be_piece, is_polyomino }
-import ./pose { Pose, any_alike, are_unlike, is_same_shape, pose_onto }
+import ./pose { Pose, any_alike, are_congruent, are_unlike, is_same_shape, pose_onto }
 import ./sketch { drawing_of, drawn, sketch_of, sketched }
 import ./verdict { judge, merged }
 
@@ -43,6 +43,14 @@ pub fn Puzzle.id(self) -> Text { @pieces.map(piece => drawing_of(piece)).join(" 
 
 pub fn Puzzle.pieces_shared_with(self, others: [List<Cell>]) -> Int {
   @pieces.count(own => others.any(piece => is_same_shape(own, piece)))
+}
+
+pub fn Puzzle.has_all(self, others: [List<Cell>]) -> Bool {
+  claim result == every piece in others {
+    any own in @pieces { are_congruent(own, piece) }
+  }
+
+  others.all(piece => @pieces.any(own => is_same_shape(own, piece)))
 }
 
 pub fn Puzzle.answer_like(self, shape: [Cell]) -> Answer? {
