@@ -121,12 +121,17 @@ proof fn gaps_fit(builder: Builder, mirror: Mirror) {
     loose = loose_squares(target.laid, builder.poses)
     loose_squares_add_up(builder.pieces, builder.poses, target.laid)
     prove every cell in target.shape { builder.placed.cells.has(cell) or loose.has(cell) }
-    twins_need_room(
-      mirror,
-      builder.placed.cells.filter(cell => not has_twin(mirror, cell, builder.placed.cells)),
-      loose,
-    )
+    twinless_are_few(mirror, target.shape, builder.placed.cells, loose)
   }
+}
+
+proof fn twinless_are_few(mirror: Mirror, shape: [Cell], placed: [Cell], loose: [Cell]) {
+  require is_symmetric_about(mirror, shape), placed.all_distinct(cell => cell)
+  require every cell in placed { shape.has(cell) }
+  require every cell in shape { placed.has(cell) or loose.has(cell) }
+  claim twinless_count(mirror, placed) <= loose.size
+
+  twins_need_room(mirror, placed.filter(cell => not has_twin(mirror, cell, placed)), loose)
 }
 
 proof fn gap_is_covered(builder: Builder, mirror: Mirror, gap: Cell) {
