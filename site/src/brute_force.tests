@@ -37,7 +37,7 @@ fn join_every_way(shape: [Cell], loose: [List<Cell>], edit found: Set<Form>) {
   }
 }
 
-// Every shift that brings the piece's box up against the shape's, or into it.
+// The shifts that bring the piece's box up against the shape's, or into it.
 fn shifts_near(shape: [Cell], piece: [Cell], must_balance: Bool) -> List<Cell> {
   (box, own) = (bounds(shape), bounds(piece))
   (shape_sums, piece_sums) = (Sums.of(shape), Sums.of(piece))

@@ -101,7 +101,6 @@ fn Builder.cover_border(edit self, mirror: Mirror) {
   spots = border(@placed.cells)
   proof some_neighbor_is_covered(self, mirror)
   for done, spot in spots {
-    invariant @only_adds_to(old self)
     invariant every target: Answer {
       if @misses(target, mirror) {
         every i in 0..done { not target.shape.has(spots[i]) }
@@ -142,10 +141,8 @@ fn Builder.cover_with(edit self, index: Int, spot: Cell, mirror: Mirror) {
   faced = copy @faced
   for way, cells in faced[index] {
     invariant @only_adds_to(old self)
-    invariant @has_tried(index, spot, mirror, way, 0)
 
     for square, cell in cells {
-      invariant @only_adds_to(old self)
       invariant @has_tried(index, spot, mirror, way, square)
 
       pose = Pose { facing: facings[way], at: spot.minus(cell) }
@@ -173,7 +170,6 @@ fn Builder.try_piece(edit self, index: Int, cells: [Cell], pose: Pose, mirror: M
   @squares_left += cells.size
   @poses[index] = none
   @placed.remove_last(cells.size)
-  prove @poses == old @poses and @placed.cells == old @placed.cells
 }
 
 fn Builder.record(edit self) {
@@ -184,12 +180,6 @@ fn Builder.record(edit self) {
   }
 
   poses = @poses.map(pose => pose else panic("with no squares left, every piece is placed"))
-  prove every target: Answer {
-    every mirror: Mirror {
-      if @misses(target, mirror) { target.poses == poses }
-    }
-  }
-
   answer = Answer.of(@pieces, poses) else return
   prove answer.laid[0][0] == @pieces[0][0]
   if not @answers.any(known => is_same_shape(known.shape, answer.shape)) { @answers.push(answer) }

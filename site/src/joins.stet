@@ -105,19 +105,6 @@ pub proof fn stays_joined(pose: Pose, pieces: [List<Cell>], moved: [List<Cell>])
     every j in 0..pieces.size {
       if touch(pieces[i], pieces[j]) { touch(moved[i], moved[j]) }
     }
-  } by {
-    still_touch(pose, pieces[i], pieces[j], moved[i], moved[j])
-  }
-}
-
-proof fn still_touch(pose: Pose, a: [Cell], b: [Cell], moved_a: [Cell], moved_b: [Cell]) {
-  require touch(a, b), lays(pose, a, moved_a), lays(pose, b, moved_b)
-  claim touch(moved_a, moved_b)
-
-  prove every i in 0..a.size {
-    every j in 0..b.size {
-      if are_neighbors(a[i], b[j]) { are_neighbors(moved_a[i], moved_b[j]) }
-    }
   }
 }
 

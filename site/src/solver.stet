@@ -42,11 +42,6 @@ fn mirrors_along(slant: Slant, first: [Cell], bridge: Int) -> List<Mirror> {
   reach = if slant is :upright | :level { bridge + 1 } else { (bridge + 1) / 2 }
   measures = first.map(cell => slant.measure(cell))
   (low, high) = ((measures.min() else 0) - reach, (measures.max() else 0) + reach)
-  prove every cell in first {
-    measure = stripe(slant, cell) * if slant is :upright | :level { 2 } else { 1 }
-    low + reach <= measure <= high - reach
-  }
-
   mirrors = List.filled_by(high - low + 1, step => Mirror { slant, offset: low + step })
   prove every mirror: Mirror {
     if mirror.slant == slant and low <= mirror.offset <= high {

@@ -106,8 +106,6 @@ proof fn stay_twins(pose: Pose, mirror: Mirror, a: Cell, b: Cell, moved_a: Cell,
   require is_within(pose.at, 100), mirror.offset.abs() <= 100
   require are_twins(mirror, a, b), carries(pose, a, moved_a), carries(pose, b, moved_b)
   claim are_twins(mirror_image(pose, mirror), moved_a, moved_b)
-
-  unfold mirror_image(pose, mirror)
 }
 
 proof fn stays_symmetric(pose: Pose, mirror: Mirror, shape: [Cell], moved: [Cell]) {
@@ -115,16 +113,12 @@ proof fn stays_symmetric(pose: Pose, mirror: Mirror, shape: [Cell], moved: [Cell
   require is_symmetric_about(mirror, shape), covers_exactly(pose, shape, moved)
   claim any other: Mirror { is_symmetric_about(other, moved) }
 
-  prove has_twin(mirror, shape[0], shape)
-  prove mirror.offset.abs() <= 100
   prove every cell in moved { has_twin(mirror_image(pose, mirror), cell, moved) } by {
     from = shape.first_where(other => carries(pose, other, cell)) else never
     twin = shape.first_where(other => are_twins(mirror, from, other)) else never
     to = moved.first_where(other => carries(pose, twin, other)) else never
     stay_twins(pose, mirror, from, twin, cell, to)
   }
-
-  prove is_symmetric_about(mirror_image(pose, mirror), moved)
 }
 
 // An answer is still one when all of its pieces are moved in the same way.
@@ -141,13 +135,10 @@ proof fn stays_an_answer(pose: Pose, target: Answer, laid: [List<Cell>]) {
 
   stays_joined(pose, target.laid, laid)
   whole_is_laid(pose, target.laid, laid)
-  laying_covers(pose, target.shape, shape)
   prove every later in 0..laid.size {
     every earlier in 0..later {
       every cell in laid[earlier] { not laid[later].has(cell) }
     }
-  } by {
-    stay_apart(pose, target.laid[earlier], target.laid[later], laid[earlier], laid[later])
   }
 
   prove every mirror: Mirror {
@@ -157,16 +148,6 @@ proof fn stays_an_answer(pose: Pose, target: Answer, laid: [List<Cell>]) {
   } by {
     stays_symmetric(pose, mirror, target.shape, shape)
   }
-}
-
-proof fn stay_apart(pose: Pose, a: [Cell], b: [Cell], moved_a: [Cell], moved_b: [Cell]) {
-  require lays(pose, a, moved_a), lays(pose, b, moved_b), every cell in a { not b.has(cell) }
-  claim every cell in moved_a { not moved_b.has(cell) }
-}
-
-proof fn laying_covers(pose: Pose, shape: [Cell], moved: [Cell]) {
-  require lays(pose, shape, moved)
-  claim covers_exactly(pose, shape, moved)
 }
 
 proof fn whole_is_laid(pose: Pose, pieces: [List<Cell>], laid: [List<Cell>]) {
@@ -244,7 +225,6 @@ pub proof fn holding_still_loses_nothing(pieces: [List<Cell>], answers: [Answer]
     still = moved_back(target, pieces)
     known = answers.first_where(answer => are_congruent(answer.shape, still.shape)) else never
     poses_are_near(pieces, target)
-    prove known.shape.has(pieces[0][0]) and is_within(pieces[0][0], 100)
     congruence_carries_on(known.shape, still.shape, target.poses[0], target.shape)
   }
 }

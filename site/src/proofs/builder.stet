@@ -72,9 +72,6 @@ proof fn loose_squares_add_up(pieces: [List<Cell>], poses: [Pose?], laid: [List<
   if laid.is_empty() { return }
   last = laid.size - 1
   loose_squares_add_up(pieces[..last], poses, laid[..last])
-  added = if poses.get(last) == some(none) { laid[last] } else { [] }
-  prove loose_area(pieces, poses) == loose_area(pieces[..last], poses) + added.size
-  prove loose_squares(laid, poses) == loose_squares(laid[..last], poses) + added
 }
 
 proof fn all_but_first_are_loose(pieces: [List<Cell>], poses: [Pose?]) {
@@ -197,6 +194,5 @@ proof fn answers_have_room(
     }
   } by {
     placed_in_target(builder, mirror, target)
-    prove every i in 0..cells.size { is_shifted(cells[i], pose.at, target.laid[index][i]) }
   }
 }

@@ -34,8 +34,6 @@ proof fn line_is_in_reach(pieces: [List<Cell>], target: Answer, mirror: Mirror) 
   claim is_in_reach(mirror, pieces[0], max(area - 2 * pieces[0].size, 0))
 
   (first, slant, shape) = (pieces[0], mirror.slant, target.shape)
-  prove target.laid[0] == first
-  prove every cell in first { shape.has(cell) }
   area_is_kept(pieces, target.laid)
   prove every i in 0..pieces.size { is_connected(target.laid[i]) } by {
     stays_connected(target.poses[i], pieces[i], target.laid[i])
@@ -44,7 +42,6 @@ proof fn line_is_in_reach(pieces: [List<Cell>], target: Answer, mirror: Mirror) 
   lowest = first.min_by(cell => stripe(slant, cell)) else never
   highest = first.max_by(cell => stripe(slant, cell)) else never
   (low, high) = (stripe(slant, lowest), stripe(slant, highest))
-  prove every cell in first { low <= stripe(slant, cell) <= high }
   if 2 * high < stripe_sum(mirror) {
     gap_is_bridged(target, mirror, first, high, stripe_sum(mirror) - high)
   }
@@ -101,6 +98,8 @@ proof fn no_stripe_is_empty(target: Answer, slant: Slant, below: Cell, number: I
   claim any cell in target.shape { stripe(slant, cell) == number }
 
   if any cell in target.shape { stripe(slant, cell) == number } { return }
+
+  // An empty stripe would be a wall that no two neighbors lie across.
   prove every a in target.shape {
     every b in target.shape {
       if are_neighbors(a, b) { (stripe(slant, a) < number) == (stripe(slant, b) < number) }
@@ -148,9 +147,5 @@ proof fn stripes_take_squares(shape: [Cell], slant: Slant, near: Int, far: Int) 
       + shape.count(cell => stripe(slant, cell) >= far)
     <= shape.size
 
-  if near + 1 < far {
-    stripes_take_squares(shape, slant, near + 1, far)
-    prove shape.count(cell => stripe(slant, cell) <= near)
-      < shape.count(cell => stripe(slant, cell) <= near + 1)
-  }
+  if near + 1 < far { stripes_take_squares(shape, slant, near + 1, far) }
 }
