@@ -1,4 +1,5 @@
 // What a player does, for the page tests. Columns and rows count from 0.
+import json
 import test_tabs { BrowserTab, css }
 
 pub const board = css(".board")
@@ -34,6 +35,11 @@ pub fn play(tab: BrowserTab, tint: Str, keys: Str) {
 pub fn reopen_at(tab: BrowserTab, number: Int) {
   tab.store(:local, "desk", `{"open": ` + "{number}}")
   tab.reload()
+}
+
+// Replaces the saved wild puzzles, as another tab would.
+pub fn save_wild(tab: BrowserTab, lines: List<Text>) {
+  tab.store(:local, "wild", `{"lines": ` + json.encode(lines) + "}")
 }
 
 // From the first puzzle's opening layout, this makes an answer whose line is level.
