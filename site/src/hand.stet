@@ -2,6 +2,7 @@
 // until it ends, so one that's interrupted leaves no trace.
 import ./game
 import ./hint { Hint, hint_for }
+import ./layout { Piece }
 import ./point { Point }
 import ./pose { Facing }
 
@@ -11,6 +12,8 @@ const tap_slack = 0.22
 pub data Grip {
   pointer: Int,
   index: Int,
+  // As it lay when it was picked up.
+  piece: Piece,
   facing: Facing,
   pressed_at: Point,
   piece_at: Point,
@@ -20,6 +23,9 @@ pub data Grip {
 
 var last_touched: Int? = none
 var grip: Grip? = none
+
+// Whatever has happened since a piece was picked up, the board still has that very piece.
+tested claim if @grip is some(grip) { game.layout.pieces.get(grip.index) == grip.piece }
 
 pub live selected: Int? = if @last_touched is some(index) and index < game.layout.pieces.size {
   index
@@ -44,13 +50,14 @@ pub fn press(pointer: Int, point: Point) {
   @grip = none
   @last_touched = game.layout.piece_near(point)
   index = @selected else return
-  pose = game.layout.pieces[index].pose
+  piece = game.layout.pieces[index]
   @grip = Grip {
     pointer,
     index,
-    facing: pose.facing,
+    piece,
+    facing: piece.pose.facing,
     pressed_at: point,
-    piece_at: Point.of(pose.at),
+    piece_at: Point.of(piece.pose.at),
     was_selected: before == index,
   }
 }
@@ -58,7 +65,7 @@ pub fn press(pointer: Int, point: Point) {
 pub fn drag(pointer: Int, point: Point) {
   held = held_by(pointer) else return
   travel = point.minus(held.pressed_at)
-  start = Point.of(game.layout.pieces[held.index].pose.at)
+  start = Point.of(held.piece.pose.at)
   is_lifted = held.is_lifted or travel.length() > tap_slack
   @grip = Grip { ..held, piece_at: start.plus(travel), is_lifted }
 }
