@@ -64,6 +64,12 @@ pub fn open(number: Int) {
   game.open(number)
 }
 
+task leave_vanished_puzzle {
+  run while game.has_vanished
+
+  open(game.number)
+}
+
 pub fn rebuild(shape: [Cell]) {
   hand.let_go()
   game.rebuild(shape)

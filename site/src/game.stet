@@ -34,11 +34,7 @@ pub live nudged = if @head_start is some(start) and start.is_intact(@layout) {
 }
 
 // A wild puzzle vanishes if the browser's storage is cleared while it's open.
-task leave_vanished_puzzle {
-  run while @chosen != @number
-
-  open(@number)
-}
+pub live has_vanished = @chosen != @number
 
 pub fn open(wanted: Int) {
   if wanted == @chosen { return }
