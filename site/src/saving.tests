@@ -1,7 +1,7 @@
 // What's saved can change under an open page, and a save can fail.
 import test_tabs { css, open_tab }
 import ./catalog
-import ./player { drop_at, pick_up, point, reopen_at, save_wild, squares }
+import ./player { drop_at, pick_up, play, point, reopen_at, save_wild, squares }
 
 with test_tabs
 
@@ -17,4 +17,21 @@ test "a piece that's in the air when its puzzle vanishes is let go" {
   save_wild(tab, [])
   drop_at(tab, 7.0, 7.0)
   expect tab.is_visible("Puzzle 1 of 24") and squares(tab, "Coral") == "C4 D4 D5 E5 F5"
+}
+
+test "neither a move nor Undo in an old tab wipes out what was built in another" {
+  (old_tab, tab) = (open_tab("/"), open_tab("/"))
+  play(old_tab, "Mint", "down")
+  play(tab, "Gold", "up left left left left")
+  play(old_tab, "Mint", each("down", "ctrl+z"))
+  tab.reload()
+  expect squares(tab, "Gold") == "E4 F4 G4 H4 G5"
+}
+
+test "if another wild puzzle takes the open one's place, the board gets its pieces" {
+  tab = open_tab("/")
+  save_wild(tab, [catalog.puzzles[1].line()])
+  reopen_at(tab, 24)
+  save_wild(tab, [catalog.puzzles[18].line()])
+  expect tab.count(css(".piece")) == 4
 }
