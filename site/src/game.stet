@@ -23,8 +23,11 @@ pub live puzzle = progress.puzzles[@number]
 pub live found = progress.found[@number]
 pub live verdict = judge(@layout.laid())
 
-// The judge sees the open puzzle's pieces, and all of them, unless that puzzle has just vanished.
-tested claim @chosen != @number or @layout.pieces.map(piece => piece.shape) == @puzzle.pieces
+// The judge sees the open puzzle's pieces, and all of them.
+tested claim @layout.pieces.map(piece => piece.shape) == @puzzle.pieces
+
+// They lie as they were last left in any tab, so a move never saves over work that it hasn't seen.
+tested claim @layout == progress.layout_of(@number)
 
 // How many pieces still lie where the last nudge put them. It's 0 once any of them has moved.
 pub live nudged = if @head_start is some(start) and start.is_intact(@layout) {

@@ -1,5 +1,5 @@
 // What's saved can change under an open page, and a save can fail.
-import test_tabs { css, open_tab }
+import test_tabs { BrowserTab, css, open_tab }
 import ./catalog
 import ./player { drop_at, pick_up, play, point, reopen_at, save_wild, squares }
 
@@ -34,4 +34,38 @@ test "if another wild puzzle takes the open one's place, the board gets its piec
   reopen_at(tab, 24)
   save_wild(tab, [catalog.puzzles[18].line()])
   expect tab.count(css(".piece")) == 4
+}
+
+type Deed = slide | turn | undo | redo | scatter | nudge | change_puzzle | reload
+type Deeds = List<(Bool, Deed)> where it.size <= 10
+
+fn all_squares(tab: BrowserTab) -> List<Text> {
+  ["Coral", "Gold", "Mint"].map(tint => squares(tab, tint))
+}
+
+fn open_name(tab: BrowserTab) -> Text { tab.texts(css("nav h2"))[0] }
+
+test "whatever two tabs do, each shows its puzzle as it was last left in either" (deeds: Deeds) {
+  set_time_limit(5m)
+  tabs = [open_tab("/"), open_tab("/")]
+  var last_left = Map<Text, List<Text>>()
+  for (is_first, deed) in deeds {
+    tab = if is_first { tabs[0] } else { tabs[1] }
+    match deed {
+      :slide => play(tab, "Gold", "up")
+      :turn => play(tab, "Coral", "r")
+      :undo => tab.press("ctrl+z")
+      :redo => tab.press("ctrl+shift+z")
+      :scatter => tab.press("s")
+      :nudge => tab.press("n")
+      :change_puzzle =>
+        tab.click(if open_name(tab) == "Eye" { "Later puzzle" } else { "Earlier puzzle" })
+      :reload => tab.reload()
+    }
+
+    if deed is not (:change_puzzle | :reload) { last_left[open_name(tab)] = all_squares(tab) }
+    for either in tabs {
+      if last_left.get(open_name(either)) is some(left) { expect all_squares(either) == left }
+    }
+  }
 }
