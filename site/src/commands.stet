@@ -64,10 +64,11 @@ pub fn open(number: Int) {
   game.open(number)
 }
 
-task leave_vanished_puzzle {
-  run while game.has_vanished
+task catch_up {
+  run while game.is_stale
 
-  open(game.number)
+  hand.let_go()
+  game.load(game.number)
 }
 
 pub fn rebuild(shape: [Cell]) {

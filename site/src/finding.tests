@@ -27,8 +27,7 @@ test "an answer is counted once, and another with its hole elsewhere is a second
 test "two tabs keep each other's discoveries, and so does a reload" {
   (tab, other) = (open_tab("/"), open_tab("/"))
   solve_first(tab)
-  play(other, "Gold", "up up f left left left left left left")
-  play(other, "Mint", "r r up up up up up up up")
+  play(other, "Gold", "f left")
   tab.reload()
   expect tab.texts(css(".finds h3")) == ["2 of 3 answers found"]
 }

@@ -36,16 +36,22 @@ pub live nudged = if @head_start is some(start) and start.is_intact(@layout) {
   0
 }
 
-// A wild puzzle vanishes if the browser's storage is cleared while it's open.
-pub live has_vanished = @chosen != @number
+// Another tab can move the pieces, and a wild puzzle vanishes if the browser's storage is cleared.
+pub live is_stale = @chosen != @number or @layout != progress.layout_of(@number)
 
 pub fn open(wanted: Int) {
   if wanted == @chosen { return }
+  load(wanted)
+  settle()
+}
+
+// Sets out a puzzle as it's saved. The history goes, or Undo would bring back some other board.
+pub fn load(wanted: Int) {
   @chosen = wanted
   @layout = progress.layout_of(wanted)
   @history.clear()
   @head_start = none
-  settle()
+  dismiss_moth()
 }
 
 pub fn put_down(index: Int, facing: Facing, point: Point) {

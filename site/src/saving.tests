@@ -28,6 +28,15 @@ test "neither a move nor Undo in an old tab wipes out what was built in another"
   expect squares(tab, "Gold") == "E4 F4 G4 H4 G5"
 }
 
+test "play on another puzzle in another tab leaves Undo as it was" {
+  (tab, other) = (open_tab("/"), open_tab("/"))
+  play(tab, "Coral", "up")
+  other.click("Later puzzle")
+  play(other, "Coral", "down")
+  tab.click("Undo")
+  expect tab.is_visible("Eye") and squares(tab, "Coral") == "C4 D4 D5 E5 F5"
+}
+
 test "if another wild puzzle takes the open one's place, the board gets its pieces" {
   tab = open_tab("/")
   save_wild(tab, [catalog.puzzles[1].line()])
