@@ -1,4 +1,5 @@
 // What's saved can change under an open page, and a save can fail.
+import random
 import test_tabs { BrowserTab, css, open_tab }
 import ./catalog
 import ./player { drop_at, pick_up, play, point, reopen_at, save_wild, squares }
@@ -46,7 +47,6 @@ test "if another wild puzzle takes the open one's place, the board gets its piec
 }
 
 type Deed = slide | turn | undo | redo | scatter | nudge | change_puzzle | reload
-type Deeds = List<(Bool, Deed)> where it.size <= 10
 
 fn all_squares(tab: BrowserTab) -> List<Text> {
   ["Coral", "Gold", "Mint"].map(tint => squares(tab, tint))
@@ -54,12 +54,13 @@ fn all_squares(tab: BrowserTab) -> List<Text> {
 
 fn open_name(tab: BrowserTab) -> Text { tab.texts(css("nav h2"))[0] }
 
-test "whatever two tabs do, each shows its puzzle as it was last left in either" (deeds: Deeds) {
+test "whatever two tabs do, each shows its puzzle as it was last left in either" {
   set_time_limit(5m)
   tabs = [open_tab("/"), open_tab("/")]
   var last_left = Map<Text, List<Text>>()
-  for (is_first, deed) in deeds {
-    tab = if is_first { tabs[0] } else { tabs[1] }
+  var rng = random.new(each(0..3))
+  for _ in 0..80 {
+    (tab, deed) = (tabs[rng.below(2)], Deed.all[rng.below(Deed.all.size)])
     match deed {
       :slide => play(tab, "Gold", "up")
       :turn => play(tab, "Coral", "r")
