@@ -2,7 +2,7 @@
 import random
 import test_tabs { BrowserTab, css, open_tab }
 import ./catalog
-import ./player { drop_at, pick_up, play, point, reopen_at, save_wild, squares }
+import ./player { drop_at, pick_up, play, point, reopen_at, save_wild, solve_first, squares }
 
 with test_tabs
 
@@ -78,4 +78,16 @@ test "whatever two tabs do, each shows its puzzle as it was last left in either"
       if last_left.get(open_name(either)) is some(left) { expect all_squares(either) == left }
     }
   }
+}
+
+test "an answer that's left on the board counts, though its discovery couldn't be saved" {
+  tab = open_tab("/")
+  tab.set_storage_full(true)
+  solve_first(tab)
+  tab.set_storage_full(false)
+  tab.click("Later puzzle")
+  tab.reload()
+  tab.click("Earlier puzzle")
+  expect tab.is_visible("Both sides are twins!")
+  expect tab.texts(css(".finds h3")) == ["1 of 3 answers found"]
 }
