@@ -29,6 +29,9 @@ tested claim @layout.pieces.map(piece => piece.shape) == @puzzle.pieces
 // They lie as they were last left in any tab, so a move never saves over work that it hasn't seen.
 tested claim @layout == progress.layout_of(@number)
 
+// However an answer came to be on the board, it's among the player's discoveries.
+tested claim if @verdict is :twins(_) { @found.has(merged(@layout.laid())) }
+
 // How many pieces still lie where the last nudge put them. It's 0 once any of them has moved.
 pub live nudged = if @head_start is some(start) and start.is_intact(@layout) {
   start.count()

@@ -91,3 +91,19 @@ test "an answer that's left on the board counts, though its discovery couldn't b
   expect tab.is_visible("Both sides are twins!")
   expect tab.texts(css(".finds h3")) == ["1 of 3 answers found"]
 }
+
+test "an answer that the notebook has lost counts again when Redo or a reload brings it back" {
+  tab = open_tab("/")
+  solve_first(tab)
+  if each(true, false) {
+    tab.click("Undo")
+    tab.store(:local, "notebook", none)
+    expect tab.texts(css(".finds h3")) == ["0 of 3 answers found"]
+    tab.click("Redo")
+  } else {
+    tab.store(:local, "notebook", none, is_heard: false)
+    tab.reload()
+  }
+
+  expect tab.texts(css(".finds h3")) == ["1 of 3 answers found"]
+}
