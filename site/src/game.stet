@@ -22,6 +22,7 @@ pub live number = if @chosen < progress.puzzles.size { @chosen } else { 0 }
 pub live puzzle = progress.puzzles[@number]
 pub live found = progress.found[@number]
 pub live verdict = judge(@layout.laid())
+live squares = merged(@layout.laid())
 
 // The judge sees the open puzzle's pieces, and all of them.
 tested claim @layout.pieces.map(piece => piece.shape) == @puzzle.pieces
@@ -30,7 +31,7 @@ tested claim @layout.pieces.map(piece => piece.shape) == @puzzle.pieces
 tested claim @layout == progress.layout_of(@number)
 
 // However an answer came to be on the board, it's among the player's discoveries.
-tested claim if @verdict is :twins(_) { @found.has(merged(@layout.laid())) }
+tested claim if @verdict is :twins(_) { @found.has(@squares) }
 
 // How many pieces still lie where the last nudge put them. It's 0 once any of them has moved.
 pub live nudged = if @head_start is some(start) and start.is_intact(@layout) {
@@ -41,6 +42,13 @@ pub live nudged = if @head_start is some(start) and start.is_intact(@layout) {
 
 // Another tab can move the pieces, and a wild puzzle vanishes if the browser's storage is cleared.
 pub live is_stale = @chosen != @number or @layout != progress.layout_of(@number)
+
+// A saved board can outlast its discovery, since they're saved apart and either save can fail.
+task count_missed_answer {
+  run while @puzzle.answer_like(@squares) is not none and not @found.has(@squares)
+
+  _ = progress.record(@puzzle, @squares)
+}
 
 pub fn open(wanted: Int) {
   if wanted == @chosen { return }
@@ -101,9 +109,8 @@ fn move_to(take next: Layout) {
   if next == @layout { return }
   lay_out(next)
   if @verdict is :twins(_) {
-    shape = merged(@layout.laid())
-    is_new = progress.record(@puzzle, shape)
-    @hatchling = Hatchling { shape, is_new }
+    is_new = progress.record(@puzzle, @squares)
+    @hatchling = Hatchling { shape: @squares, is_new }
     @head_start = none
   }
 }
