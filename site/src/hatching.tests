@@ -1,5 +1,9 @@
+import json
 import test_tabs { BrowserTab, css, open_blank_tab, wait }
+import ./catalog
+import ./grid { Cell }
 import ./player { board, pixels, play }
+import ./pose { Facing, Pose }
 
 with test_tabs
 
@@ -23,4 +27,33 @@ test "the tap that turns the last piece into place doesn't press a button that a
   tab.finger_up()
   wait(2s)
   expect tab.texts(css(".caption h2")) == ["Amber Plume"]
+}
+
+// Lays out the first puzzle so that turning Mint about this square makes an answer.
+fn lay_one_turn_short(tab: BrowserTab, x: Int, y: Int) {
+  poses: List<Pose> = [
+    Pose { facing: Facing {}, at: Cell { x: x - 4, y: y + 1 } },
+    Pose { facing: Facing {}, at: Cell { x: x - 2, y: y - 1 } },
+    Pose { facing: Facing { turns: 1 }, at: Cell { x, y } },
+  ]
+  saved = Map.of(catalog.puzzles[..1], puzzle => (puzzle.id(), poses))
+  tab.store(:local, "desk", `{"poses": ` + json.encode(saved) + "}")
+}
+
+test "wherever the winning tap lands, the moth stays to be seen" {
+  set_time_limit(5m)
+  tab = open_on_phone(each(false, true))
+  for y in 10..=12 {
+    for x in 5..=11 by 2 {
+      lay_one_turn_short(tab, x, y)
+      tab.focus("Mint piece")
+      tab.finger_down(board, pixels(tab, F64(x)), pixels(tab, F64(y)))
+      tab.finger_up()
+      expect tab.texts(css(".caption h2")) == ["Amber Plume"]
+    }
+  }
+
+  wait(2s)
+  tab.tap("Next puzzle")
+  expect tab.is_visible("Puzzle 2 of 24")
 }
