@@ -65,6 +65,11 @@ p {
   from { opacity: 0; pointer-events: none; }
 }
 
+/* So the caption still has to wait when nothing else is animated. */
+@media (prefers-reduced-motion: reduce) {
+  .caption { animation: appear 1300ms step-end !important; }
+}
+
 @keyframes rise {
   from { transform: translate(var(--x), var(--y)) rotate(var(--angle)) scale(1); }
 }
