@@ -1,5 +1,5 @@
 import test_tabs { BrowserTab, css, open_tab }
-import ./player { pick_up, play, point, reopen_at, squares }
+import ./player { pick_up, play, point, reopen_at, save_wild, squares }
 
 with test_tabs
 
@@ -93,4 +93,15 @@ test "a fourth piece completes a discovery, and the mirror shows the gap when it
   point(tab, 11.0, 1.0)
   expect_marks(tab, ".unpaired", [(5, 4), (4, 5), (5, 5), (6, 6)])
   expect_marks(tab, ".wanted", [(8, 4), (9, 5), (8, 5), (7, 6)])
+}
+
+test "a nudge toward an answer that reaches a corner leaves the last piece clear of the others" {
+  pieces = "...##/####. ..##/###./#... ###./..##"
+  first = "......aa/...aaaa./..ccc.../.cc...../.bb...../.b....../bb....../b......."
+  second = "......aa/...aaaa./...cc.../.ccc..../.bb...../.b....../bb....../b......."
+  tab = open_tab("/")
+  save_wild(tab, ["{pieces}: {first} {second}"])
+  reopen_at(tab, 24)
+  tab.click("Nudge me")
+  expect tab.texts(css(".standing")) == ["These 2 pieces belong together, just like this."]
 }
