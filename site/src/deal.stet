@@ -1,10 +1,11 @@
 // The layouts that the page makes for the player.
 import ./answer { Answer }
-import ./grid { Cell, board_size, bounds }
+import ./grid { Cell, board_size, board_squares, border, bounds }
 import ./joins { group_of }
-import ./layout { Layout }
+import ./layout { Layout, is_on_board }
 import ./pose { Pose, unmoved }
 import ./puzzle { Puzzle }
+import ./verdict { merged }
 
 const three_spots = [Cell { x: 3, y: 4 }, Cell { x: 10, y: 4 }, Cell { x: 7, y: 10 }]
 
@@ -40,10 +41,30 @@ pub fn HeadStart.is_intact(self, layout: Layout) -> Bool {
 
 // The other pieces wait in the corners.
 pub fn HeadStart.layout(self, puzzle: Puzzle) -> Layout {
-  poses = List.filled_by(puzzle.pieces.size, index => {
+  var taken = merged(@poses.map((index, pose) => pose.lay(puzzle.pieces[index])))
+  var poses = List<Pose>()
+  for index, piece in puzzle.pieces {
     corner = Cell { x: index % 2 * board_size, y: index / 2 * board_size }
-    @poses.get(index) else unmoved.moved(corner)
-  })
+    pose = @poses.get(index) else set_aside(piece, corner, taken)
+    taken.extend(pose.lay(piece))
+    poses.push(pose)
+  }
 
   Layout(puzzle.pieces, poses)
+}
+
+// A piece that touched another would look like part of the hint, so that comes before being near
+// its corner.
+fn set_aside(piece: [Cell], corner: Cell, taken: [Cell]) -> Pose {
+  beside = border(taken)
+  on_board =
+    board_squares.map(at => unmoved.moved(at)).filter(pose => pose.lay(piece).all(is_on_board))
+  best = on_board.min_by(pose => {
+    cells = pose.lay(piece)
+    overlaps = cells.any(cell => taken.has(cell))
+    touches = cells.any(cell => beside.has(cell))
+    (overlaps, touches, pose.at.squared_distance(corner))
+  })
+
+  best else panic("every piece fits on the board")
 }

@@ -13,6 +13,9 @@ Cell is Json
 
 pub const origin = Cell { x: 0, y: 0 }
 
+pub const board_squares: List<Cell> =
+  List.filled_by(board_size * board_size, i => Cell { x: i % board_size, y: i / board_size })
+
 pub fn Cell.plus(self, step: Cell) -> Cell { Cell { x: @x + step.x, y: @y + step.y } }
 
 pub fn Cell.minus(self, step: Cell) -> Cell { Cell { x: @x - step.x, y: @y - step.y } }

@@ -1,5 +1,5 @@
 // The pieces as they lie on the board.
-import ./grid { Cell, board_size }
+import ./grid { Cell, board_size, board_squares }
 import ./point { Point }
 import ./pose { Facing, Pose, covers_exactly, lays }
 
@@ -134,9 +134,7 @@ fn Layout.nearest_fit(self, index: Int, shape: [Cell], facing: Facing, point: Po
   claim result.shape == shape and result.pose.facing == facing
   claim fits_among(@pieces, index, result)
 
-  spots =
-    List.filled_by(board_size * board_size, i => Cell { x: i % board_size, y: i / board_size })
-  for at in spots.sorted_by(spot => Point.of(spot).minus(point).length()) {
+  for at in board_squares.sorted_by(spot => Point.of(spot).minus(point).length()) {
     piece = Piece(shape, Pose { facing, at })
     if @has_room(index, piece) { return piece }
   }
