@@ -1,4 +1,5 @@
 import test_tabs { css, open_tab, wait }
+import ./catalog
 import ./player { reopen_at, save_wild, solve_first }
 
 with test_tabs
@@ -19,4 +20,27 @@ test "a saved set that lists one of its twenty answers is withdrawn" {
   expect tab.is_visible("Puzzle 25 of 25")
   wait(1s)
   expect tab.is_visible("Puzzle 1 of 24")
+}
+
+test "whichever answers a saved puzzle has lost, opening it brings them all back" {
+  set_time_limit(5m)
+  wholes = [1, 6, 12, 18].map(number => catalog.puzzles[number])
+  (from, count) = (each(0..3), each(1, 2))
+  lines = wholes.map(whole => {
+    kept = (whole.answers + whole.answers + whole.answers)[from..][..min(count, whole.answers.size)]
+    Puzzle.of(whole.pieces, kept)?.line() else panic("any of its answers make a puzzle")
+  })
+
+  tab = open_tab("/")
+  save_wild(tab, lines)
+  reopen_at(tab, 23)
+  for whole in wholes {
+    tab.click("Later puzzle")
+    wait(1s)
+    expect tab.count(css(".unknown")) == whole.answers.size
+  }
+
+  // The catalog has 48 answers, and these have 3, 2, 1 and 3.
+  tab.reload()
+  expect tab.texts(css("footer small")) == ["0/57"]
 }
