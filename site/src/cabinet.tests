@@ -113,6 +113,7 @@ test "making an answer that a saved puzzle has lost counts, and brings back the 
   reopen_at(tab, 24)
   expect tab.texts(css(".finds h3")) == ["0 of 1 answer found"]
   solve_first(tab)
+  wait(1s)
   expect tab.texts(css(".caption p")) == ["A new discovery! These pieces hide 2 more."]
   tab.reload()
   expect tab.is_visible("Wild 1") and tab.texts(css(".finds h3")) == ["1 of 3 answers found"]

@@ -7,6 +7,7 @@ import ./point { Point }
 import ./pose { Facing }
 import ./progress
 import ./verdict { judge, merged }
+import ./wild
 
 // An answer that has just been made, as it lies on the board.
 pub data Hatchling { shape: List<Cell>, is_new: Bool }
@@ -30,8 +31,9 @@ tested claim @layout.pieces.map(piece => piece.shape) == @puzzle.pieces
 // They lie as they were last left in any tab, so a move never saves over work that it hasn't seen.
 tested claim @layout == progress.layout_of(@number)
 
-// However an answer came to be on the board, it's among the player's discoveries.
-tested claim if @verdict is :twins(_) { @found.has(@squares) }
+// However an answer came to be on the board, it's among the player's discoveries. A saved puzzle
+// may lack it until that has been solved again.
+tested claim if @verdict is :twins(_) { @found.has(@squares) or wild.solve_again.running }
 
 // How many pieces still lie where the last nudge put them. It's 0 once any of them has moved.
 pub live nudged = if @head_start is some(start) and start.is_intact(@layout) {

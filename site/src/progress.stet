@@ -8,8 +8,7 @@ import ./grid { Cell }
 import ./layout { Layout }
 import ./notebook { Notebook }
 import ./pose { Pose }
-import ./puzzle { Puzzle, most_answers }
-import ./search { sift }
+import ./puzzle { Puzzle }
 
 // The number of the open puzzle, and the poses of each puzzle's pieces by its id.
 data Desk { open: Int = 0, poses: Map<Text, List<Pose>> = Map() }
@@ -41,6 +40,22 @@ pub fn add_wild(puzzle: Puzzle) -> Int? {
   @puzzles.size - 1
 }
 
+pub fn mend_wild(whole: Puzzle) {
+  proved require lists_every_answer(whole.pieces, whole.answers)
+
+  @wild.change(it => {
+    for edit line in it.lines {
+      if Puzzle.from_line(line)?.id() == whole.id() { line = whole.line() }
+    }
+  })
+}
+
+pub fn withdraw_wild(puzzle: Puzzle) {
+  @wild.change(it => it.lines.retain(line => Puzzle.from_line(line)?.id() != puzzle.id()))
+}
+
+pub fn is_wild(number: Int) -> Bool { number >= catalog.puzzles.size }
+
 pub fn is_finished(number: Int) -> Bool {
   @found[number].shapes.size == @puzzles[number].answers.size
 }
@@ -54,20 +69,7 @@ pub fn next_unfinished(number: Int) -> Int? {
 
 // Returns whether the answer is new.
 pub fn record(puzzle: Puzzle, shape: [Cell]) -> Bool {
-  is_new = @notebook.change(it => it.record(puzzle, shape))
-  if puzzle.answer_like(shape) is none { solve_again(puzzle) }
-  is_new
-}
-
-// The search misses nothing, but a saved line can lose an answer. Solving each one as it's read
-// would hold up the page, so it's mended when the player shows that it's short.
-fn solve_again(puzzle: Puzzle) {
-  whole = sift(puzzle.pieces, most_answers) else return
-  @wild.change(it => {
-    for edit line in it.lines {
-      if Puzzle.from_line(line)?.id() == whole.id() { line = whole.line() }
-    }
-  })
+  @notebook.change(it => it.record(puzzle, shape))
 }
 
 pub fn last_open() -> Int { @desk.value.open.clamp(0, @puzzles.size - 1) }

@@ -1,6 +1,7 @@
 // Runs the search in the browser, for those who want more than the catalog has.
 import random
 import ./answer { lists_every_answer }
+import ./game
 import ./grid { Cell }
 import ./progress
 import ./puzzle { Puzzle, most_answers }
@@ -41,6 +42,19 @@ pub view WildSearch(on.found: Int) {
       if @is_searching { "Solving set {@tried}…" }
     </span>
   </div>
+}
+
+// The search misses nothing, but a saved line can be edited. Solving every line as it's read would
+// hold up the page, so each is solved again while it's being played.
+pub task solve_again {
+  run while progress.is_wild(game.number)
+  restart on game.puzzle
+
+  saved = game.puzzle
+  match await sift_with_pauses(saved.pieces) {
+    some(whole) => if whole.answers.size > saved.answers.size { progress.mend_wild(whole) }
+    none => progress.withdraw_wild(saved)
+  }
 }
 
 // Four pieces take a second or so, and the pauses let the page draw and take clicks meanwhile.
