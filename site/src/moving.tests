@@ -94,3 +94,12 @@ test "a second finger doesn't disturb a drag, and an interrupted one moves nothi
   expect squares(tab, "Coral") == "C2 D2 D3 E3 F3"
   expect squares(tab, "Gold") == "I5 J5 K5 L5 K6"
 }
+
+test "a right click on one piece doesn't flip another that a finger is holding" {
+  tab = open_tab("/")
+  tab.finger_down(board, pixels(tab, 3.0), pixels(tab, 4.0))
+  point(tab, 10.0, 4.0)
+  tab.right_click(board)
+  tab.finger_up()
+  expect squares(tab, "Coral") == dealt
+}
