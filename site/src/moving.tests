@@ -103,3 +103,37 @@ test "a right click on one piece doesn't flip another that a finger is holding" 
   tab.finger_up()
   expect squares(tab, "Coral") == dealt
 }
+
+type Meddling = click | right_click | mouse_drag | second_finger
+
+test "nothing that another pointer does on the board disturbs a finger's drag" {
+  set_time_limit(5m)
+  tab = open_tab("/")
+  for meddling in Meddling.all {
+    // These are where the piece was picked up, another piece, and an empty square.
+    for (x, y) in [(3.0, 4.0), (10.0, 4.0), (12.0, 12.0)] {
+      tab.finger_down(board, pixels(tab, 3.0), pixels(tab, 4.0))
+      tab.finger_move(board, pixels(tab, 3.0), pixels(tab, 2.0))
+      point(tab, x, y)
+      match meddling {
+        :click => {
+          tab.pointer_down()
+          tab.pointer_up()
+        }
+        :right_click => tab.right_click(board)
+        :mouse_drag => {
+          tab.pointer_down()
+          drop_at(tab, 7.0, 7.0)
+        }
+        :second_finger => {
+          tab.finger_down(board, pixels(tab, x), pixels(tab, y), finger: 2)
+          tab.finger_up(finger: 2)
+        }
+      }
+
+      tab.finger_up()
+      expect squares(tab, "Coral") == "C2 D2 D3 E3 F3" and squares(tab, "Gold") == "I5 J5 K5 L5 K6"
+      tab.click("Undo")
+    }
+  }
+}
