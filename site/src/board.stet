@@ -33,6 +33,8 @@ pub view Board() {
 }
 
 fn press(event: PointerEvent) {
+  // A second pointer mustn't snatch or flip the piece that the first is holding.
+  if not hand.is_free_for(event.id) { return }
   if event.button == 0 { hand.press(event.id, point_of(event)) }
   if event.button == 2 { hand.flip_at(point_of(event)) }
 }

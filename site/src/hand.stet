@@ -43,9 +43,9 @@ pub live hint: Hint? = if game.shows_mirror {
 
 pub fn select(index: Int?) { @last_touched = index }
 
+pub fn is_free_for(pointer: Int) -> Bool { @grip is none or held_by(pointer) is not none }
+
 pub fn press(pointer: Int, point: Point) {
-  // A second finger mustn't snatch the piece from the first.
-  if @grip is some(grip) and grip.pointer != pointer { return }
   before = @selected
   @grip = none
   @last_touched = game.layout.piece_near(point)
