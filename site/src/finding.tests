@@ -1,4 +1,4 @@
-import test_tabs { css, open_tab }
+import test_tabs { css, open_tab, role, wait }
 import ./player { play, solve_first, squares }
 
 with test_tabs
@@ -86,4 +86,13 @@ test "a moth starts where its pieces lie, and is drawn upright" {
 
   wings = tab.bounding_box(css(".frame .fringe"))
   expect (wings.height / wings.width - 8.0 / 3.0).abs() < 0.1
+}
+
+test "a frame says what it does to the keyboard, as well as to the mouse" {
+  tab = open_tab("/")
+  solve_first(tab)
+  if each(true, false) { tab.press_in("Nudge me", "tab") } else { tab.hover(css("button.frame")) }
+
+  wait(1s)
+  expect tab.texts(role(:tooltip)) == ["Put it back on the board"]
 }
