@@ -1,4 +1,5 @@
 import widgets/shortcuts
+import widgets/tooltips
 import ./board { Board }
 import ./commands
 import ./finds { Finds }
@@ -37,5 +38,6 @@ view Page() {
     <Tools/>
     <Finds/>
     <Links/>
+    <tooltips.Tooltips/>
   </main>
 }

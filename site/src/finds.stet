@@ -15,7 +15,7 @@ pub view Finds() {
           if game.found.shapes.get(slot) is some(shape) {
             <button
               class="frame"
-              title="Put it back on the board"
+              data-tip="Put it back on the board"
               on.click={commands.rebuild(shape)}
             >
               <Specimen shape={shape} aria-hidden="true"/>
