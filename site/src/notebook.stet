@@ -3,20 +3,32 @@ import json { Json }
 import ./answer { is_listed }
 import ./discoveries { Discoveries }
 import ./grid { Cell }
-import ./pose { is_same_shape }
+import ./pose { are_congruent }
 import ./puzzle { Puzzle }
 import ./sketch { drawing_of, drawn }
 
 pub data Notebook { drawings: Map<Text, List<Text>> = Map() }
 Notebook is Json
 
+fn Notebook.shapes_of(self, puzzle: Puzzle) -> List<List<Cell>> {
+  drawings = @drawings.get(puzzle.id()) else return []
+  drawings.map(drawing => drawn(drawing))
+}
+
 // Saved text can be edited by hand, so only the drawings that really are answers count.
 pub fn Notebook.discoveries(self, puzzle: Puzzle) -> Discoveries {
-  claim every shape in result.shapes { is_listed(shape, puzzle.answers) }
+  spec saved = @shapes_of(puzzle)
+  claim every shape in result.shapes { saved.has(shape) and is_listed(shape, puzzle.answers) }
+
+  // No answer that has been saved is left out.
+  claim every shape in saved {
+    if is_listed(shape, puzzle.answers) {
+      any known in result.shapes { known == shape or are_congruent(known, shape) }
+    }
+  }
 
   var found = Discoveries()
-  drawings = @drawings.get(puzzle.id()) else return found
-  for shape in drawings.map(drawing => drawn(drawing)) {
+  for shape in @shapes_of(puzzle) {
     if puzzle.answer_like(shape) is not none { found.add(shape) }
   }
 
@@ -29,6 +41,14 @@ pub fn Notebook.record(edit self, puzzle: Puzzle, shape: [Cell]) -> Bool {
   claim every id, kept in old @drawings {
     @drawings.get(id) is some(now) and kept.is_prefix_of(now)
   }
+
+  // A new answer is written down, and one is only called old if there's a drawing of it.
+  claim @drawings.get(puzzle.id()) is some(kept)
+    and if result {
+      kept.last() == drawing_of(shape)
+    } else {
+      any drawing in kept { are_congruent(drawn(drawing), shape) }
+    }
 
   edit drawings = @drawings.get_or_insert(puzzle.id(), [])
   var found = Discoveries()

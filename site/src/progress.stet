@@ -22,7 +22,8 @@ live desk = storage.slot("desk", Desk {})
 live notebook = storage.slot("notebook", Notebook {})
 live wild = storage.slot("wild", WildPuzzles {})
 
-pub live puzzles = catalog.puzzles + @wild.value.lines.filter_map(line => Puzzle.from_line(line))
+live wild_puzzles = @wild.value.lines.filter_map(line => Puzzle.from_line(line))
+pub live puzzles = catalog.puzzles + @wild_puzzles
 pub live found = @puzzles.map(puzzle => @notebook.value.discoveries(puzzle))
 pub live found_count = @found.sum(discoveries => discoveries.shapes.size)
 pub live answer_count = @puzzles.sum(puzzle => puzzle.answers.size)

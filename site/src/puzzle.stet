@@ -55,6 +55,7 @@ pub fn Puzzle.has_all(self, others: [List<Cell>]) -> Bool {
 
 pub fn Puzzle.answer_like(self, shape: [Cell]) -> Answer? {
   claim (result is not none) == is_listed(shape, @answers)
+  claim if result is some(answer) { @answers.has(answer) and are_congruent(answer.shape, shape) }
 
   @answers.first_where(answer => is_same_shape(answer.shape, shape))
 }
