@@ -68,8 +68,8 @@ wild.stet cabinet.tests
 
 A lopsided shape hatches
 game.stet hints.tests
-if @verdict is :twins(_) {
-if @verdict is not :apart {
+  if @verdict is :twins(_) {
+  if @verdict is not :apart {
 
 Any moth puts the first answer back on the board
 game.stet finding.tests

@@ -2,7 +2,7 @@ import clock
 import json
 import test_tabs { BrowserTab, becomes_true, css, open_tab, wait }
 import ./notebook { Notebook }
-import ./player { play, reopen_at, solve_first, squares }
+import ./player { play, reopen_at, save_wild, solve_first, squares }
 
 with test_tabs
 
@@ -71,7 +71,7 @@ test "the cabinet ticks just the puzzles that are finished" {
 
 test "Next puzzle goes round from the last to the first" {
   tab = open_tab("/")
-  tab.store(:local, "wild", `{"lines": ["` + catalog.puzzles[0].line() + `"]}`)
+  save_wild(tab, [catalog.puzzles[0].line()])
   reopen_at(tab, 24)
   solve_first(tab)
   expect tab.is_visible("Puzzle 25 of 25")
@@ -97,7 +97,7 @@ test "the page still opens if what was saved makes no sense" {
 test "a saved puzzle whose answer isn't a real one isn't offered" {
   apart = "##./.## ###/#.. ##/##/#.: aa..bbb.cc/.aa.b...cc/........c."
   tab = open_tab("/")
-  tab.store(:local, "wild", `{"lines": ["` + apart + `"]}`)
+  save_wild(tab, [apart])
   reopen_at(tab, 24)
   tab.click("Nudge me")
   expect tab.is_visible("Puzzle 24 of 24")
@@ -109,7 +109,7 @@ test "making an answer that a saved puzzle has lost counts, and brings back the 
   short = "##../.### ####/..#. ...#/####: .b.../bbbb./.cccc/.aa.c/..aaa"
   other = catalog.puzzles[1].line()
   tab = open_tab("/")
-  tab.store(:local, "wild", `{"lines": ` + json.encode([short, other]) + "}")
+  save_wild(tab, [short, other])
   reopen_at(tab, 24)
   expect tab.texts(css(".finds h3")) == ["0 of 1 answer found"]
   solve_first(tab)

@@ -64,16 +64,17 @@ pub fn open(number: Int) {
   game.open(number)
 }
 
+pub fn rebuild(shape: [Cell]) {
+  hand.let_go()
+  game.rebuild(shape)
+}
+
+// This is here, and not in game.stet, because the hand has to be empty before the board changes.
 task catch_up {
   run while game.is_stale
 
   hand.let_go()
   game.load(game.number)
-}
-
-pub fn rebuild(shape: [Cell]) {
-  hand.let_go()
-  game.rebuild(shape)
 }
 
 fn slide(step: Cell) {

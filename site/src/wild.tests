@@ -4,6 +4,8 @@ import ./player { reopen_at, save_wild, solve_first }
 
 with test_tabs
 
+const one_of_twenty = "##./.## ###/#.. ##/##/#.: .cc.aa./ccc.baa/..bbb.."
+
 test "a saved puzzle that has lost answers doesn't say too soon that it hides no more" {
   tab = open_tab("/")
   save_wild(tab, ["##../.### ####/..#. ...#/####: .bbbb.../aa.bcccc/.aaac..."])
@@ -15,11 +17,20 @@ test "a saved puzzle that has lost answers doesn't say too soon that it hides no
 
 test "a saved set that lists one of its twenty answers is withdrawn" {
   tab = open_tab("/")
-  save_wild(tab, ["##./.## ###/#.. ##/##/#.: .cc.aa./ccc.baa/..bbb.."])
+  save_wild(tab, [one_of_twenty])
   reopen_at(tab, 24)
   expect tab.is_visible("Puzzle 25 of 25")
   wait(1s)
   expect tab.is_visible("Puzzle 1 of 24")
+}
+
+test "withdrawing one set keeps those on either side of it" {
+  (before, after) = (catalog.puzzles[1].line(), catalog.puzzles[6].line())
+  tab = open_tab("/")
+  save_wild(tab, [before, one_of_twenty, after])
+  reopen_at(tab, 25)
+  wait(2s)
+  expect tab.stored(:local, "wild") == `{"lines":["` + before + `","` + after + `"]}`
 }
 
 test "whichever answers a saved puzzle has lost, opening it brings them all back" {
