@@ -11,6 +11,7 @@
   --faint: #a3b8b7;
   --gold: #f0c05a;
   --glass: #d6f4ff;
+  --pinned: #ff8fd0;
   --font-heading: "Iowan Old Style", "Palatino Linotype", Palatino, Georgia, serif;
 }
 

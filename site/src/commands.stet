@@ -14,6 +14,7 @@ pub table Command | label: Str      | keys: Str {
   move_up         | "Move up"       | "up"
   move_down       | "Move down"     | "down"
   mirror          | "Mirror line"   | "m"
+  pin             | "Pin line"      | "p"
   nudge           | "Nudge me"      | "n"
   undo            | "Undo"          | "mod+z"
   redo            | "Redo"          | "mod+shift+z"
@@ -33,7 +34,7 @@ pub fn can_run(command: Command) -> Bool {
     :undo => game.history.can_undo()
     :redo => game.history.can_redo()
     :nudge => not progress.is_finished(game.number)
-    :mirror | :scatter | :cancel => true
+    :mirror | :pin | :scatter | :cancel => true
     else => hand.selected is not none and game.hatchling is none
   }
 }
@@ -50,6 +51,7 @@ pub fn run(command: Command) {
     :move_left => slide(steps[2])
     :move_up => slide(steps[3])
     :mirror => game.toggle_mirror()
+    :pin => game.toggle_pin()
     :nudge => game.nudge()
     :undo => game.undo()
     :redo => game.redo()

@@ -2,9 +2,12 @@
 import extra/undo { History }
 import ./deal { HeadStart }
 import ./grid { Cell }
+import ./hint { hint_for }
 import ./layout { Layout }
+import ./pin { Pin }
 import ./point { Point }
 import ./pose { Facing }
+import ./position { Position }
 import ./progress
 import ./verdict { judge, merged }
 import ./wild
@@ -13,23 +16,27 @@ import ./wild
 pub data Hatchling { shape: List<Cell>, is_new: Bool }
 
 var chosen = progress.last_open()
-pub var layout = progress.layout_of(progress.last_open())
-pub var history = History<Layout>.new()
-pub var shows_mirror = false
+var position = progress.position_of(progress.last_open())
+pub var history = History<Position>.new()
+var shows_free_line = false
 pub var hatchling: Hatchling? = none
 var head_start: HeadStart? = none
 
 pub live number = if @chosen < progress.puzzles.size { @chosen } else { 0 }
 pub live puzzle = progress.puzzles[@number]
 pub live found = progress.found[@number]
+pub live layout = @position.layout
+pub live pin = @position.pin
+pub live shows_mirror = @shows_free_line or @pin is not none
 pub live verdict = judge(@layout.laid())
 live squares = merged(@layout.laid())
 
 // The judge sees the open puzzle's pieces, and all of them.
 tested claim @layout.pieces.map(piece => piece.shape) == @puzzle.pieces
 
-// They lie as they were last left in any tab, so a move never saves over work that it hasn't seen.
-tested claim @layout == progress.layout_of(@number)
+// They and the pinned line lie as they were last left in any tab, so a move never saves over work
+// that it hasn't seen.
+tested claim @position == progress.position_of(@number)
 
 // However an answer came to be on the board, it's among the player's discoveries. A saved puzzle
 // may lack it until that has been solved again.
@@ -43,7 +50,7 @@ pub live nudged = if @head_start is some(start) and start.is_intact(@layout) {
 }
 
 // Another tab can move the pieces, and a wild puzzle vanishes if the browser's storage is cleared.
-pub live is_stale = @chosen != @number or @layout != progress.layout_of(@number)
+pub live is_stale = @chosen != @number or @position != progress.position_of(@number)
 
 // A saved board can outlast its discovery, since they're saved apart and either save can fail.
 task count_missed_answer {
@@ -61,7 +68,7 @@ pub fn open(wanted: Int) {
 // Sets out a puzzle as it's saved. The history goes, or Undo would bring back some other board.
 pub fn load(wanted: Int) {
   @chosen = wanted
-  @layout = progress.layout_of(wanted)
+  @position = progress.position_of(wanted)
   @history.clear()
   @head_start = none
   dismiss_moth()
@@ -96,14 +103,28 @@ pub fn rebuild(shape: [Cell]) {
 }
 
 pub fn undo() {
-  if @history.undo(edit @layout) { settle() }
+  if @history.undo(edit @position) { settle() }
 }
 
 pub fn redo() {
-  if @history.redo(edit @layout) { settle() }
+  if @history.redo(edit @position) { settle() }
 }
 
-pub fn toggle_mirror() { @shows_mirror = not @shows_mirror }
+pub fn toggle_mirror() {
+  @shows_free_line = not @shows_mirror
+  if @pin is not none { set_pin(none) }
+}
+
+pub fn toggle_pin() {
+  if @pin is none {
+    set_pin(hint_for(@layout.laid()).mirror)
+  } else {
+    @shows_free_line = true
+    set_pin(none)
+  }
+}
+
+pub fn set_pin(line: Pin?) { step_to(Position { ..@position, pin: line }) }
 
 pub fn dismiss_moth() { @hatchling = none }
 
@@ -117,14 +138,16 @@ fn move_to(take next: Layout) {
   }
 }
 
-fn lay_out(take next: Layout) {
-  if next != @layout { @history.record(@layout) }
-  @layout = next
+fn lay_out(take next: Layout) { step_to(Position { ..@position, layout: next }) }
+
+fn step_to(take next: Position) {
+  if next != @position { @history.record(@position) }
+  @position = next
   settle()
 }
 
-// This follows every change of layout.
+// This follows every change of position.
 fn settle() {
   dismiss_moth()
-  progress.keep_layout(@number, @layout)
+  progress.keep_position(@number, @position)
 }

@@ -36,7 +36,7 @@ pub live selected: Int? = if @last_touched is some(index) and index < game.layou
 pub live carried: Grip? = if @grip is some(grip) and grip.is_lifted { grip } else { none }
 
 pub live hint: Hint? = if game.shows_mirror {
-  hint_for(game.layout.laid(), lifted: @carried?.index)
+  hint_for(game.layout.laid(), lifted: @carried?.index, pinned: game.pin)
 } else {
   none
 }

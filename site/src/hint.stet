@@ -36,10 +36,14 @@ spec fn resting_squares(pieces: [List<Cell>], lifted: Int?) -> [Cell] {
 
 // A piece that's `lifted` isn't shaded and is nobody's twin. But it still counts in choosing the
 // line, so that the line holds still while the player aims at it.
-pub fn hint_for(pieces: [List<Cell>], lifted: Int? = none) -> Hint {
+pub fn hint_for(pieces: [List<Cell>], lifted: Int? = none, pinned: Mirror? = none) -> Hint {
   spec on_board = resting_squares(pieces, lifted)
-  claim every other: Mirror {
-    twinless_count(result.mirror, attempt_in(pieces)) <= twinless_count(other, attempt_in(pieces))
+  claim if pinned is some(line) {
+    result.mirror == line
+  } else {
+    every other: Mirror {
+      twinless_count(result.mirror, attempt_in(pieces)) <= twinless_count(other, attempt_in(pieces))
+    }
   }
 
   claim result.unpaired == on_board.filter(cell => not has_twin(result.mirror, cell, on_board))
@@ -52,7 +56,7 @@ pub fn hint_for(pieces: [List<Cell>], lifted: Int? = none) -> Hint {
   }
 
   attempt = attempt_in(pieces)
-  mirror = most_promising(attempt)
+  mirror = pinned else most_promising(attempt)
   var resting = merged(pieces)
   if lifted is some(index) { resting.retain(cell => not pieces[index].has(cell)) }
 

@@ -1,12 +1,7 @@
 import test_tabs { BrowserTab, css, open_tab }
-import ./player { pick_up, play, point, reopen_at, save_wild, squares }
+import ./player { expect_marks, pick_up, play, point, reopen_at, save_wild, squares }
 
 with test_tabs
-
-fn expect_marks(tab: BrowserTab, kind: Str, expected: [(Int, Int)]) {
-  expect tab.count(css(kind)) == expected.size
-  for (x, y) in expected { expect tab.count(css("{kind}[x='{x}'][y='{y}']")) == 1 }
-}
 
 // Coral and Gold make a symmetric pair in columns 2 to 7 of rows 3 and 4.
 //     ccgggg

@@ -1,12 +1,15 @@
 // Mirror symmetry, judged on a bare list of squares. Such a list has no seams, and its holes are
 // just the squares that it lacks, so they have to be symmetric too.
+import json { Json }
 import ./grid { Cell }
 
 // A mirror takes squares to squares only if it runs in one of these directions.
 pub type Slant = upright | level | rising | falling
+Slant is Json
 
 // The line on which `slant.measure` is `offset`, for the middles of the squares.
 pub data Mirror { slant: Slant, offset: Int }
+Mirror is Json
 
 // Upright and level lines count in half squares, since they can also run between two squares.
 pub fn Slant.measure(self, cell: Cell) -> Int {

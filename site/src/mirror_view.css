@@ -24,3 +24,6 @@
   stroke: rgb(110 205 255 / 0.22);
   stroke-width: 0.24px;
 }
+
+.pinned .mirror-line { stroke: var(--pinned); stroke-width: 0.09px; }
+.pinned .glow { stroke: rgb(11 22 25 / 0.55); stroke-width: 0.17px; }

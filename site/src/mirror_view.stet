@@ -5,8 +5,8 @@ import ./layer { Layer }
 import ./mirror { Mirror }
 import ./point { Point }
 
-pub view MirrorOverlay(hint: Hint) {
-  <div class="overlay">
+pub view MirrorOverlay(hint: Hint, is_pinned: Bool) {
+  <div class="overlay" class.pinned={is_pinned}>
     <Layer aria-hidden="true">
       <pattern
         id="hatch"

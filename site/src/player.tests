@@ -1,6 +1,9 @@
 // What a player does, for the page tests. Columns and rows count from 0.
 import json
 import test_tabs { BrowserTab, css }
+import ./catalog
+import ./grid { Cell }
+import ./pose { Pose, pose_onto }
 
 pub const board = css(".board")
 
@@ -49,4 +52,37 @@ pub fn save_wild(tab: BrowserTab, lines: List<Text>) {
 pub fn solve_first(tab: BrowserTab) {
   play(tab, "Gold", "up up left left left left left")
   play(tab, "Mint", "r r up up up up up up up")
+}
+
+// Reads squares as the page names them, such as "E4 F4".
+pub fn named(names: Str) -> List<Cell> {
+  names.words().list().map(name => {
+    row = name[1..].to_int() else panic("{name} has no row")
+    Cell { x: Int(name[0] - 'A'), y: row - 1 }
+  })
+}
+
+pub fn poses_on(pieces: [List<Cell>], laid: [List<Cell>]) -> List<Pose> {
+  List.filled_by(pieces.size, i => pose_onto(pieces[i], laid[i]) else panic("that isn't piece {i}"))
+}
+
+// Opens a catalog puzzle with Coral, Gold and Mint on these squares.
+pub fn set_out(tab: BrowserTab, number: Int, places: [Str]) {
+  puzzle = catalog.puzzles[number]
+  var saved = Map<Text, List<Pose>>()
+  saved[puzzle.id()] = poses_on(puzzle.pieces, places.map(place => named(place)))
+  tab.store(:local, "desk", `{"open": ` + "{number}, " + `"poses": ` + json.encode(saved) + "}")
+  tab.reload()
+}
+
+// The path of the mirror line on the board, after "pinned" or "free". It's "hidden" if there's none.
+pub fn line_of(tab: BrowserTab) -> Text {
+  if tab.count(css(".board .mirror-line")) == 0 { return "hidden" }
+  kind = if tab.count(css(".pinned .mirror-line")) == 1 { "pinned" } else { "free" }
+  "{kind} {tab.attribute(css(".board .mirror-line"), "d") else ""}"
+}
+
+pub fn expect_marks(tab: BrowserTab, kind: Str, expected: [(Int, Int)]) {
+  expect tab.count(css(kind)) == expected.size
+  for (x, y) in expected { expect tab.count(css("{kind}[x='{x}'][y='{y}']")) == 1 }
 }

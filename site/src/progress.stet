@@ -1,4 +1,4 @@
-// What the browser keeps between visits: the discoveries, and the pieces as they were left.
+// What the browser keeps between visits: the discoveries, and the boards as they were left.
 import json { Json }
 import storage
 import ./answer { lists_every_answer }
@@ -6,12 +6,15 @@ import ./catalog
 import ./deal
 import ./grid { Cell }
 import ./layout { Layout }
+import ./mirror { Mirror }
 import ./notebook { Notebook }
+import ./pin { Pin }
 import ./pose { Pose }
+import ./position { Position }
 import ./puzzle { Puzzle }
 
-// The number of the open puzzle, and the poses of each puzzle's pieces by its id.
-data Desk { open: Int = 0, poses: Map<Text, List<Pose>> = Map() }
+// The number of the open puzzle, and by each puzzle's id, its pieces' poses and any pinned line.
+data Desk { open: Int = 0, poses: Map<Text, List<Pose>> = Map(), pins: Map<Text, Mirror> = Map() }
 Desk is Json
 
 // The line of each puzzle that a search in this browser has found.
@@ -75,8 +78,14 @@ pub fn record(puzzle: Puzzle, shape: [Cell]) -> Bool {
 
 pub fn last_open() -> Int { @desk.value.open.clamp(0, @puzzles.size - 1) }
 
-pub fn layout_of(number: Int) -> Layout {
+pub fn position_of(number: Int) -> Position {
   puzzle = @puzzles[number]
+  Position { layout: layout_of(puzzle), pin: pin_of(puzzle) }
+}
+
+fn pin_of(puzzle: Puzzle) -> Pin? { Pin.of(try @desk.value.pins.get(puzzle.id())) }
+
+fn layout_of(puzzle: Puzzle) -> Layout {
   if @desk.value.poses.get(puzzle.id()) is some(poses) and poses.size == puzzle.pieces.size {
     return Layout(puzzle.pieces, poses)
   }
@@ -84,10 +93,11 @@ pub fn layout_of(number: Int) -> Layout {
   deal.scattered(puzzle)
 }
 
-pub fn keep_layout(number: Int, layout: Layout) {
+pub fn keep_position(number: Int, position: Position) {
   id = @puzzles[number].id()
   @desk.change(it => {
     it.open = number
-    it.poses[id] = layout.poses()
+    it.poses[id] = position.layout.poses()
+    if position.pin is some(line) { it.pins[id] = line } else { _ = it.pins.swap_remove(id) }
   })
 }

@@ -14,7 +14,7 @@ button {
 }
 
 button.aid {
-  grid-column: span 3;
+  grid-column: span 2;
   flex-direction: row;
   gap: 0.45rem;
   font-size: 0.95rem;

@@ -13,6 +13,9 @@ pub view Tools() {
     <Tool command={:mirror} class="aid" aria-pressed={game.shows_mirror}>
       <Icon name={icons.square_split_horizontal}/>
     </Tool>
+    <Tool command={:pin} class="aid" aria-pressed={game.pin is not none}>
+      <Icon name={icons.pin}/>
+    </Tool>
     <Tool command={:nudge} class="aid"><Icon name={icons.lightbulb}/></Tool>
   </div>
 }
