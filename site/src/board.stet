@@ -6,6 +6,7 @@ import ./hand
 import ./mirror_view { MirrorOverlay }
 import ./outline { outline }
 import ./piece_view { PieceOnBoard }
+import ./pin_view { PinHandle }
 import ./point { Point }
 
 pub view Board() {
@@ -29,6 +30,7 @@ pub view Board() {
     </Layer>
     for index, piece in game.layout.pieces key index { <PieceOnBoard index={index} piece={piece}/> }
     if hand.hint is some(hint) { <MirrorOverlay hint={hint} is_pinned={game.pin is not none}/> }
+    if hand.line is some(line) { <PinHandle line={line}/> }
   </div>
 }
 

@@ -22,7 +22,7 @@ pub table Command | label: Str      | keys: Str {
   cancel          | "Cancel a drag" | "escape"
 }
 
-// Until a piece is selected, the arrow keys are left to scroll the page.
+// Until something is selected, the arrow keys are left to scroll the page.
 pub live available = Command.all.filter(command => can_run(command)).map(shortcut)
 
 pub fn shortcut(command: Command) -> shortcuts.Command<Command> {
@@ -35,7 +35,8 @@ pub fn can_run(command: Command) -> Bool {
     :redo => game.history.can_redo()
     :nudge => not progress.is_finished(game.number)
     :mirror | :pin | :scatter | :cancel => true
-    else => hand.selected is not none and game.hatchling is none
+    :flip => hand.selected is not none and game.hatchling is none
+    else => (hand.selected is not none or hand.is_line_selected) and game.hatchling is none
   }
 }
 
@@ -46,12 +47,21 @@ pub fn run(command: Command) {
     :turn_right => hand.turn(1)
     :turn_left => hand.turn(-1)
     :flip => hand.flip()
-    :move_right => slide(steps[0])
-    :move_down => slide(steps[1])
-    :move_left => slide(steps[2])
-    :move_up => slide(steps[3])
-    :mirror => game.toggle_mirror()
-    :pin => game.toggle_pin()
+    :move_right => hand.slide(steps[0])
+    :move_down => hand.slide(steps[1])
+    :move_left => hand.slide(steps[2])
+    :move_up => hand.slide(steps[3])
+    :mirror => {
+      hand.let_go_of_line()
+      game.toggle_mirror()
+    }
+    :pin => {
+      game.toggle_pin()
+      if game.pin is not none {
+        hand.select(:line)
+        Window.focus("pinned-line")
+      }
+    }
     :nudge => game.nudge()
     :undo => game.undo()
     :redo => game.redo()
@@ -77,8 +87,4 @@ task catch_up {
 
   hand.let_go()
   game.load(game.number)
-}
-
-fn slide(step: Cell) {
-  if hand.selected is some(index) { game.slide(index, step) }
 }

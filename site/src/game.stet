@@ -29,7 +29,7 @@ pub live layout = @position.layout
 pub live pin = @position.pin
 pub live shows_mirror = @shows_free_line or @pin is not none
 pub live verdict = judge(@layout.laid())
-live squares = merged(@layout.laid())
+pub live squares = merged(@layout.laid())
 
 // The judge sees the open puzzle's pieces, and all of them.
 tested claim @layout.pieces.map(piece => piece.shape) == @puzzle.pieces

@@ -24,6 +24,11 @@ pub fn Cell.squared_distance(self, other: Cell) -> Int {
   (@x - other.x).pow(2) + (@y - other.y).pow(2)
 }
 
+// For a screen reader, columns have letters and rows have numbers.
+pub fn Cell.name(self) -> Text { "{column_name(@x)}{@y + 1}" }
+
+pub fn column_name(x: Int) -> Text { "{Char(u8('A' + x))}" }
+
 pub spec fn are_neighbors(a: Cell, b: Cell) -> Bool { (a.x - b.x).abs() + (a.y - b.y).abs() == 1 }
 
 pub fn Cell.shares_edge(self, other: Cell) -> Bool {

@@ -43,7 +43,7 @@ pub view MirrorLine(mirror: Mirror) {
 }
 
 // The line runs on past the board's edges, where it's cut off.
-fn line_path(mirror: Mirror) -> Text {
+pub fn line_path(mirror: Mirror) -> Text {
   "M{point_on(mirror, -2.0).text()}L{point_on(mirror, F64(board_size)).text()}"
 }
 

@@ -31,7 +31,7 @@ pub view PieceOnBoard(index: Int, piece: Piece) {
         aria-label="{tint.title} piece"
         aria-description={squares_in_words(piece)}
         style.transform="translate({@at.x}px, {@at.y}px)"
-        on.focus={hand.select(index)}
+        on.focus={hand.select(:piece(index))}
       >
         <g class="turner" style.transform="scaleX({side}) rotate({@quarters * 90}deg)">
           <Tile cells={piece.shape} tint={tint}/>
@@ -41,8 +41,7 @@ pub view PieceOnBoard(index: Int, piece: Piece) {
   </div>
 }
 
-// For a screen reader, columns have letters and rows have numbers.
 fn squares_in_words(piece: Piece) -> Text {
   in_order = piece.cells.sorted_by(cell => (cell.y, cell.x))
-  in_order.map(cell => "{Char(u8('A' + cell.x))}{cell.y + 1}").join(" ")
+  in_order.map(cell => cell.name()).join(" ")
 }

@@ -15,5 +15,9 @@ pub fn Point.toward(self, step: Cell, distance: F64) -> Point {
   Point { x: @x + F64(step.x) * distance, y: @y + F64(step.y) * distance }
 }
 
+pub fn Point.is_in(self, cell: Cell) -> Bool {
+  max((@x - F64(cell.x)).abs(), (@y - F64(cell.y)).abs()) <= 0.5
+}
+
 // As it's written in an SVG path.
 pub fn Point.text(self) -> Text { "{@x.to_fixed(2)},{@y.to_fixed(2)}" }

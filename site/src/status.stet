@@ -17,6 +17,7 @@ fn standing() -> Text {
     :lopsided => "All joined, but the sides don’t match yet."
     :apart if game.nudged == joined => "These {joined} pieces belong together, just like this."
     :apart if joined > 1 => "{joined} of {game.layout.pieces.size} pieces are joined along an edge."
+    :apart if hand.is_line_selected => "Drag the line, or tap it to turn it."
     :apart if hand.selected is not none => "Tap the piece again to turn it, or press Flip."
     :apart => "Drag the pieces together, edge to edge."
   }
