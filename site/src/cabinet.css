@@ -40,7 +40,9 @@ h3 small {
   place-items: center;
 }
 
-.moths :global(svg) { width: 100%; height: 5.2rem; }
+.mounted { position: relative; width: 100%; }
+.mounted > :global(svg) { display: block; width: 100%; height: 5.2rem; }
+.mounted > :global(.star) { position: absolute; top: 0.15rem; right: 0; font-size: 0.75rem; }
 
 .pin {
   color: #5c7c81;

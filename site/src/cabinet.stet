@@ -7,6 +7,7 @@ import ./grid { Cell, bounds }
 import ./moth_view { Specimen }
 import ./popup { Popup }
 import ./progress
+import ./star { Star }
 import ./tile { Tile, Tint }
 import ./wild { WildSearch }
 
@@ -17,7 +18,11 @@ pub view Cabinet(on.close) {
   }
 
   <Popup title="The cabinet" class="cabinet" on.close={on.close()}>
-    <p class="total">"You’ve found {progress.found_count} of {progress.answer_count} moths."</p>
+    <p class="total">
+      <span>"You’ve found {progress.found_count} of {progress.answer_count} moths."</span>
+      " "
+      <span>"You’ve earned {progress.star_counts.sum().with_noun("star", "stars")}."</span>
+    </p>
     for drawer in Drawer.all {
       first = Int(drawer) * drawer_size
       <section>
@@ -43,9 +48,11 @@ view Case(number: Int, ...button) {
   puzzle = progress.puzzles[number]
   shapes = progress.found[number].shapes
   name = progress.name_of(number)
+  stars = progress.star_counts[number]
+  earned = if stars > 0 { ", {stars.with_noun("star", "stars")}" } else { "" }
   <button
     class="case"
-    aria-label="{name}, {shapes.size} of {puzzle.answers.size} found"
+    aria-label="{name}, {shapes.size} of {puzzle.answers.size} found{earned}"
     aria-current={number == game.number}
     autofocus={number == game.number}
     ...
@@ -53,7 +60,10 @@ view Case(number: Int, ...button) {
     <span class="moths">
       for slot in 0..puzzle.answers.size {
         if shapes.get(slot) is some(shape) {
-          <Specimen shape={shape}/>
+          <span class="mounted">
+            <Specimen shape={shape}/>
+            if progress.cards[number].has_star(shape) { <Star/> }
+          </span>
         } else {
           <span class="pin">"?"</span>
         }

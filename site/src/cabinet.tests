@@ -16,7 +16,7 @@ test "the cabinet adds up the discoveries, and opens a puzzle" {
 
   // The drawers have 18, 12, 6 and 12 answers.
   expect tab.is_visible("You’ve found 1 of 48 moths.")
-  expect tab.is_visible("Eye, 1 of 3 found") and tab.count(css(".case .moth")) == 1
+  expect tab.is_visible("Eye, 1 of 3 found, 1 star") and tab.count(css(".case .moth")) == 1
   tab.click("Rotator, 0 of 1 found")
   expect tab.is_visible("Puzzle 24 of 24") and tab.is_disabled("Later puzzle")
   expect tab.count(css(".piece")) == 4 and tab.count(css(".hatching")) == 0

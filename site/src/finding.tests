@@ -10,7 +10,7 @@ test "an answer is counted once, and another with its hole elsewhere is a second
   expect tab.is_visible("Both sides are twins!")
   expect tab.texts(css(".finds h3")) == ["1 of 3 answers found"]
   expect tab.texts(css(".caption p")) == ["A new discovery! These pieces hide 2 more."]
-  expect tab.texts(css(".caption h2")) == tab.texts(css(".frame span"))
+  expect tab.texts(css(".caption h2")) == tab.texts(css(".frame .name"))
   tab.click("Keep looking")
 
   for tint in ["Gold", "Coral", "Mint"] { play(tab, tint, "up") }
@@ -47,7 +47,7 @@ test "a moth that has been found can be put back on the board, and isn't counted
   solve_first(tab)
   tab.click("Scatter")
   expect not tab.is_visible("Both sides are twins!")
-  tab.click("Amber Plume")
+  tab.click("Amber Plume with a star")
   expect tab.is_visible("Both sides are twins!")
   expect tab.texts(css(".finds h3")) == ["1 of 3 answers found"]
 }

@@ -21,6 +21,7 @@ ul {
 li { width: calc((100% - 0.8rem) / 3); margin: 0; }
 
 .frame {
+  position: relative;
   display: grid;
   grid-template: minmax(0, 1fr) 2rem / minmax(0, 1fr);
   place-items: center;
@@ -36,7 +37,8 @@ li { width: calc((100% - 0.8rem) / 3); margin: 0; }
   white-space: normal;
 }
 
-.frame :global(svg) { width: 100%; height: 100%; }
+.frame > :global(svg) { width: 100%; height: 100%; }
+.frame > :global(.star) { position: absolute; top: 0.4rem; right: 0.4rem; }
 
 .unknown {
   grid-template-rows: 1fr;

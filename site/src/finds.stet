@@ -3,6 +3,7 @@ import ./commands
 import ./game
 import ./moth { Moth }
 import ./moth_view { Specimen }
+import ./star { Star }
 
 pub view Finds() {
   live total = game.puzzle.answers.size
@@ -19,7 +20,8 @@ pub view Finds() {
               on.click={commands.rebuild(shape)}
             >
               <Specimen shape={shape} aria-hidden="true"/>
-              <span>{Moth(shape).name}</span>
+              <span class="name">{Moth(shape).name}</span>
+              if game.card.has_star(shape) { <Star/> }
             </button>
           } else {
             <div class="frame unknown" role="img" aria-label="Not found yet">"?"</div>

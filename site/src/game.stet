@@ -25,6 +25,7 @@ var head_start: HeadStart? = none
 pub live number = if @chosen < progress.puzzles.size { @chosen } else { 0 }
 pub live puzzle = progress.puzzles[@number]
 pub live found = progress.found[@number]
+pub live card = progress.cards[@number]
 pub live layout = @position.layout
 pub live pin = @position.pin
 pub live shows_mirror = @shows_free_line or @pin is not none
@@ -92,6 +93,7 @@ pub fn scatter() { move_to(deal.scattered(@puzzle)) }
 pub fn nudge() {
   answer = @puzzle.answers.first_where(it => not @found.has(it.shape)) else return
   start = HeadStart(answer, (@nudged + 1).clamp(2, @puzzle.pieces.size - 1))
+  progress.note_nudge(@puzzle, answer.shape, 1)
   move_to(start.layout(@puzzle))
   @head_start = start
 }
@@ -133,6 +135,7 @@ fn move_to(take next: Layout) {
   lay_out(next)
   if @verdict is :twins(_) {
     is_new = progress.record(@puzzle, @squares)
+    if is_new { progress.note_discovery(@puzzle, @squares) }
     @hatchling = Hatchling { shape: @squares, is_new }
     @head_start = none
   }

@@ -48,6 +48,8 @@ h2 {
   line-height: 1.1;
 }
 
+h2 :global(.star) { margin-left: 0.3em; font-size: 0.75em; }
+
 p {
   margin: 0.7cqw 0 2.2cqw;
   color: var(--faint);

@@ -5,6 +5,7 @@ import ./layer { Layer }
 import ./moth { Moth }
 import ./moth_view { MothArt }
 import ./progress
+import ./star { Star }
 
 pub view Hatching(hatchling: Hatchling) {
   live moth = Moth(hatchling.shape)
@@ -26,7 +27,10 @@ pub view Hatching(hatchling: Hatchling) {
       </Layer>
     </div>
     <div class="caption">
-      <h2>{@moth.name}</h2>
+      <h2>
+        {@moth.name}
+        if game.card.has_star(hatchling.shape) { <Star/> }
+      </h2>
       <p>{news(hatchling.is_new, @left)}</p>
       <div class="choices">
         <button class.primary={@left > 0} autofocus on.click={game.dismiss_moth()}>

@@ -2,8 +2,10 @@
 import json
 import test_tabs { BrowserTab, css }
 import ./catalog
-import ./grid { Cell }
-import ./pose { Pose, pose_onto }
+import ./grid { Cell, bounds, origin, steps }
+import ./layout { Layout }
+import ./pose { Pose, facings, pose_onto }
+import ./tile { Tint }
 
 pub const board = css(".board")
 
@@ -66,13 +68,40 @@ pub fn poses_on(pieces: [List<Cell>], laid: [List<Cell>]) -> List<Pose> {
   List.filled_by(pieces.size, i => pose_onto(pieces[i], laid[i]) else panic("that isn't piece {i}"))
 }
 
+fn save_board(tab: BrowserTab, number: Int, poses: List<Pose>) {
+  var saved = Map<Text, List<Pose>>()
+  saved[catalog.puzzles[number].id()] = poses
+  tab.store(:local, "desk", `{"open": ` + "{number}, " + `"poses": ` + json.encode(saved) + "}")
+}
+
 // Opens a catalog puzzle with Coral, Gold and Mint on these squares.
 pub fn set_out(tab: BrowserTab, number: Int, places: [Str]) {
-  puzzle = catalog.puzzles[number]
-  var saved = Map<Text, List<Pose>>()
-  saved[puzzle.id()] = poses_on(puzzle.pieces, places.map(place => named(place)))
-  tab.store(:local, "desk", `{"open": ` + "{number}, " + `"poses": ` + json.encode(saved) + "}")
+  laid = places.map(place => named(place))
+  save_board(tab, number, poses_on(catalog.puzzles[number].pieces, laid))
   tab.reload()
+}
+
+// Makes one of a catalog puzzle's answers by a move of the last piece, which starts a square out of
+// place. The answer lies in one of the eight facings.
+pub fn make_answer(tab: BrowserTab, number: Int, which: Int, way: Int = 0) {
+  puzzle = catalog.puzzles[number]
+  answer = puzzle.answers[which]
+  facing = Pose { facing: facings[way], at: origin }
+  placing = facing.moved(Cell { x: 2, y: 2 }.minus(bounds(facing.lay(answer.shape)).corner))
+  poses = poses_on(puzzle.pieces, answer.laid.map(piece => placing.lay(piece)))
+  var layout = Layout(puzzle.pieces, poses)
+  last = poses.size - 1
+  layout.slide(last, steps[1])
+  save_board(tab, number, layout.poses())
+  play(tab, Tint.all[last].title, "up")
+  expect tab.count(css(".hatching")) == 1
+}
+
+// Which of the open puzzle's frames have a star, as in "*-*".
+pub fn framed_stars(tab: BrowserTab) -> Text {
+  List.filled_by(tab.count(css("button.frame")), slot => {
+    if tab.count(css(".finds li:nth-child({slot + 1}) .star")) == 1 { "*" } else { "-" }
+  }).join("")
 }
 
 // The path of the mirror line on the board, after "pinned" or "free". It's "hidden" if there's none.

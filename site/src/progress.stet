@@ -1,4 +1,4 @@
-// What the browser keeps between visits: the discoveries, and the boards as they were left.
+// What the browser keeps between visits: the discoveries and stars, and the boards as they were left.
 import json { Json }
 import storage
 import ./answer { lists_every_answer }
@@ -12,6 +12,7 @@ import ./pin { Pin }
 import ./pose { Pose }
 import ./position { Position }
 import ./puzzle { Puzzle }
+import ./stars { Scorecard, Shape }
 
 // The number of the open puzzle, and by each puzzle's id, its pieces' poses and any pinned line.
 data Desk { open: Int = 0, poses: Map<Text, List<Pose>> = Map(), pins: Map<Text, Mirror> = Map() }
@@ -21,8 +22,14 @@ Desk is Json
 data WildPuzzles { lines: List<Text> = [] }
 WildPuzzles is Json
 
+// Each puzzle's scorecard by its id. These aren't in the notebook, where a tab that's still running
+// an older page would drop them.
+data Scorecards { cards: Map<Text, Scorecard> = Map() }
+Scorecards is Json
+
 live desk = storage.slot("desk", Desk {})
 live notebook = storage.slot("notebook", Notebook {})
+live scorecards = storage.slot("scorecards", Scorecards {})
 live wild = storage.slot("wild", WildPuzzles {})
 
 live wild_puzzles = @wild.value.lines.filter_map(line => Puzzle.from_line(line))
@@ -30,6 +37,11 @@ pub live puzzles = catalog.puzzles + @wild_puzzles
 pub live found = @puzzles.map(puzzle => @notebook.value.discoveries(puzzle))
 pub live found_count = @found.sum(discoveries => discoveries.shapes.size)
 pub live answer_count = @puzzles.sum(puzzle => puzzle.answers.size)
+
+pub live cards = @puzzles.map(puzzle => @scorecards.value.cards.get(puzzle.id()) else Scorecard())
+pub live star_counts = List.filled_by(@puzzles.size, number => {
+  @found[number].shapes.count(shape => @cards[number].has_star(shape))
+})
 
 pub fn name_of(number: Int) -> Text {
   catalog.names.get(number) else "Wild {number - catalog.names.size + 1}"
@@ -76,6 +88,14 @@ pub fn record(puzzle: Puzzle, shape: [Cell]) -> Bool {
   @notebook.change(it => it.record(puzzle, shape))
 }
 
+pub fn note_discovery(puzzle: Puzzle, shape: Shape) {
+  @scorecards.change(it => it.cards.get_or_insert(puzzle.id(), Scorecard()).note_discovery(shape))
+}
+
+pub fn note_nudge(puzzle: Puzzle, shape: Shape, step: Int) {
+  @scorecards.change(it => it.cards.get_or_insert(puzzle.id(), Scorecard()).note_nudge(shape, step))
+}
+
 pub fn last_open() -> Int { @desk.value.open.clamp(0, @puzzles.size - 1) }
 
 pub fn position_of(number: Int) -> Position {
@@ -94,6 +114,8 @@ fn layout_of(puzzle: Puzzle) -> Layout {
 }
 
 pub fn keep_position(number: Int, position: Position) {
+  // A board that was built with help mustn't outlast the record of that help.
+  if @scorecards.has_failed { @scorecards.change(_ => {}) }
   id = @puzzles[number].id()
   @desk.change(it => {
     it.open = number

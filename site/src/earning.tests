@@ -1,0 +1,100 @@
+// Which moths get a star, and where it shows.
+import test_tabs { css, open_tab, role, wait }
+import ./player {
+  framed_stars, make_answer, play, reopen_at, save_wild, set_out, solve_first, squares,
+}
+
+with test_tabs
+
+const cabinet_button = css("footer button", showing: "Cabinet")
+
+test "a moth that's made beside a pinned line has a star at its hatching, its frame and its case" {
+  tab = open_tab("/")
+  set_out(tab, 0, ["E4 F4 G4 D5 E5", "G5 E6 F6 G6 H6", "D13 A14 B14 C14 D14"])
+  tab.click("Pin line")
+  for key in ("r r" + " left".repeat(12)).words() { tab.press(key) }
+
+  expect tab.attribute("Pinned line", "aria-valuetext") == "Upright, between columns A and B"
+  play(tab, "Mint", "f" + " right".repeat(6) + " up".repeat(7))
+  expect squares(tab, "Mint") == "H4 H5 I5 J5 K5"
+  expect tab.count(css(".hatching .star")) == 1 and framed_stars(tab) == "*"
+  wait(2s)
+  expect tab.is_visible(role(:heading, "Amber Plume with a star"))
+  expect tab.is_visible(role(:button, "Amber Plume with a star"))
+
+  tab.reload()
+  tab.click(cabinet_button)
+  expect tab.texts(css(".total")) == ["You’ve found 1 of 48 moths. You’ve earned 1 star."]
+  expect tab.is_visible("Eye, 1 of 3 found, 1 star") and tab.count(css(".case .star")) == 1
+}
+
+test "a nudge forfeits one star, despite Undo and a reload, and making it again earns none" {
+  set_time_limit(5m)
+  order = each([0, 1, 2], [2, 0, 1], [1, 2, 0])
+  tab = open_tab("/")
+  tab.click("Nudge me")
+  tab.click("Nudge me")
+  tab.click("Undo")
+  tab.reload()
+  for which in order {
+    make_answer(tab, 0, which, way: 5)
+    expect tab.count(css(".hatching .star")) == if which == 0 { 0 } else { 1 }
+  }
+
+  make_answer(tab, 0, 0, way: 2)
+  expect framed_stars(tab) == order.map(which => if which == 0 { "-" } else { "*" }).join("")
+  tab.click(cabinet_button)
+  expect tab.texts(css(".total")) == ["You’ve found 3 of 48 moths. You’ve earned 2 stars."]
+  expect tab.is_visible("Eye, 3 of 3 found, 2 stars") and tab.count(css(".case .star")) == 2
+}
+
+test "a moth from before there were stars stays, and making it again earns none" {
+  tab = open_tab("/")
+  drawings = `{"##../.### ####/..#. ...#/####": [".####.../##.#####/.####..."]}`
+  tab.store(:local, "notebook", `{"drawings": ` + drawings + "}")
+  tab.reload()
+  expect framed_stars(tab) == "-"
+  solve_first(tab)
+  expect tab.count(css(".hatching")) == 1 and tab.count(css(".star")) == 0
+}
+
+test "later help takes no star away, and help with one puzzle costs nothing in another" {
+  tab = open_tab("/")
+  solve_first(tab)
+  tab.click("Nudge me")
+  make_answer(tab, 0, 1)
+  make_answer(tab, 0, 0, way: 3)
+  expect framed_stars(tab) == "*-" and tab.count(css(".hatching .star")) == 1
+  tab.click("Later puzzle")
+  make_answer(tab, 1, 1)
+  expect framed_stars(tab) == "*"
+}
+
+test "an answer that a saved wild puzzle had lost earns its star" {
+  tab = open_tab("/")
+  save_wild(tab, ["##../.### ####/..#. ...#/####: .b.../bbbb./.cccc/.aa.c/..aaa"])
+  reopen_at(tab, 24)
+  solve_first(tab)
+  wait(1s)
+  expect framed_stars(tab) == "*"
+}
+
+test "help that couldn't be saved still costs its star, and is saved with the next move" {
+  tab = open_tab("/")
+  tab.set_storage_full(true)
+  tab.click("Nudge me")
+  has_room_again = each(true, false)
+  tab.set_storage_full(not has_room_again)
+  tab.click("Scatter")
+  if has_room_again { tab.reload() }
+  solve_first(tab)
+  expect framed_stars(tab) == "-"
+}
+
+test "a star comes back with its moth if the notebook is lost" {
+  tab = open_tab("/")
+  solve_first(tab)
+  tab.store(:local, "notebook", none, is_heard: false)
+  tab.reload()
+  expect framed_stars(tab) == "*"
+}

@@ -1,0 +1,2 @@
+.star { display: inline-flex; color: var(--gold); }
+.star :global(svg) { fill: currentColor; }
