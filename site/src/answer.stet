@@ -1,7 +1,7 @@
 // One way to make some pieces into a symmetric shape. No other kind of Answer can be made.
 import ./grid { Cell, board_size, origin }
 import ./joins { is_joined, stays_joined }
-import ./mirror { Mirror, Slant, are_twins, has_twin, is_symmetric_about }
+import ./mirror { Mirror, Slant, are_twins, has_twin, is_symmetric_about, line_of_symmetry }
 import ./polyomino { is_polyomino }
 import ./pose { Facing, Pose, are_congruent, carries, covers_exactly, lays, unmoved }
 import ./verdict { judge, merged }
@@ -75,6 +75,15 @@ pub fn Answer.is_made_of(self, pieces: [List<Cell>]) -> Bool {
   claim result == are_posed(pieces, @poses, @laid)
 
   @poses.size == pieces.size and @laid == lay_all(pieces, @poses)
+}
+
+pub fn Answer.line(self) -> Mirror {
+  line_of_symmetry(@shape) else panic("every answer is symmetric")
+}
+
+pub fn Answer.moved(self, step: Cell) -> Answer {
+  laid = @laid.map(piece => unmoved.moved(step).lay(piece))
+  Answer { poses: @poses.map(pose => pose.moved(step)), laid, shape: merged(laid) }
 }
 
 fn lay_all(pieces: [List<Cell>], poses: [Pose]) -> List<List<Cell>> {

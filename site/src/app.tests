@@ -13,8 +13,9 @@ test "the help shows two answers and a near miss, and keys don't reach the board
   tab.click("How to play")
   expect tab.count(css("figure")) == 3 and tab.count(css("figure .mirror-line")) == 2
   tab.press("n")
+  tab.press("n")
   tab.click("Close")
-  expect tab.is_disabled("Undo")
+  expect tab.is_disabled("Undo") and tab.count(css(".nudge")) == 0
 }
 
 test "the board and its tools fit a phone's first screen" {

@@ -29,7 +29,9 @@ pub view Board() {
       }
     </Layer>
     for index, piece in game.layout.pieces key index { <PieceOnBoard index={index} piece={piece}/> }
-    if hand.hint is some(hint) { <MirrorOverlay hint={hint} is_pinned={game.pin is not none}/> }
+    if hand.hint is some(hint) {
+      <MirrorOverlay hint={hint} is_pinned={game.pin is not none}/>
+    }
     if hand.line is some(line) { <PinHandle line={line}/> }
   </div>
 }

@@ -2,7 +2,7 @@ import clock
 import json
 import test_tabs { BrowserTab, becomes_true, css, open_tab, wait }
 import ./notebook { Notebook }
-import ./player { play, reopen_at, save_wild, solve_first, squares }
+import ./player { nudge_times, play, reopen_at, save_wild, solve_first, squares }
 
 with test_tabs
 
@@ -99,7 +99,7 @@ test "a saved puzzle whose answer isn't a real one isn't offered" {
   tab = open_tab("/")
   save_wild(tab, [apart])
   reopen_at(tab, 24)
-  tab.click("Nudge me")
+  nudge_times(tab, 3)
   expect tab.is_visible("Puzzle 24 of 24")
   expect tab.is_visible("These 2 pieces belong together, just like this.")
 }
@@ -165,7 +165,7 @@ test "a search for four pieces finds four, and a nudge joins two of them" {
   tab.click("Search for four pieces")
   expect becomes_true(2m, () => tab.is_visible("Puzzle 25 of 25"))
   expect tab.count(css(".piece")) == 4
-  tab.click("Nudge me")
+  nudge_times(tab, 3)
   expect tab.is_visible("These 2 pieces belong together, just like this.")
 }
 

@@ -62,7 +62,7 @@ pub fn run(command: Command) {
         Window.focus("pinned-line")
       }
     }
-    :nudge => game.nudge()
+    :nudge => game.give_nudge()
     :undo => game.undo()
     :redo => game.redo()
     :scatter => game.scatter()

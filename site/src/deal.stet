@@ -21,31 +21,29 @@ pub fn scattered(puzzle: Puzzle) -> Layout {
   Layout(puzzle.pieces, spots.map(spot => unmoved.moved(spot)))
 }
 
-// Some of an answer's pieces, posed so that the whole of it would lie in the middle of the board.
-pub type HeadStart { poses: Map<Int, Pose> }
+// An answer in the middle of the board, and which of its pieces are to be set out there.
+pub type HeadStart { pub readonly goal: Answer, pub readonly shown: List<Int> }
 
 // The pieces are chosen so that they're joined to each other.
 pub fn HeadStart.new(answer: Answer, count: Int) -> HeadStart {
   box = bounds(answer.shape)
   corner = Cell { x: (board_size - box.width) / 2, y: (board_size - box.height) / 2 }
-  order = group_of(0, answer.laid)
-  shift = corner.minus(box.corner)
-  HeadStart { poses: Map.of(order[..count], index => (index, answer.poses[index].moved(shift))) }
+  goal = answer.moved(corner.minus(box.corner))
+  HeadStart { goal, shown: group_of(0, goal.laid)[..count] }
 }
 
-pub fn HeadStart.count(self) -> Int { @poses.size }
-
+// This goes by squares, since a piece can look the same after half a turn.
 pub fn HeadStart.is_intact(self, layout: Layout) -> Bool {
-  @poses.all((index, pose) => layout.pieces[index].pose == pose)
+  @shown.all(index => @goal.laid[index].all(cell => layout.pieces[index].cells.has(cell)))
 }
 
 // The other pieces wait in the corners.
 pub fn HeadStart.layout(self, puzzle: Puzzle) -> Layout {
-  var taken = merged(@poses.map((index, pose) => pose.lay(puzzle.pieces[index])))
+  var taken = merged(@shown.map(index => @goal.laid[index]))
   var poses = List<Pose>()
   for index, piece in puzzle.pieces {
     corner = Cell { x: index % 2 * board_size, y: index / 2 * board_size }
-    pose = @poses.get(index) else set_aside(piece, corner, taken)
+    pose = if @shown.has(index) { @goal.poses[index] } else { set_aside(piece, corner, taken) }
     taken.extend(pose.lay(piece))
     poses.push(pose)
   }

@@ -17,7 +17,7 @@ test "every head start joins just the pieces that it says, and all of them make 
   wild = List.filled_by(300, _ => sift(mismatched_pieces([6, 6, 5], edit rng), 3))
   for puzzle in puzzles + wild.filter_map(kept => kept) {
     for answer in puzzle.answers {
-      for count in 2..=puzzle.pieces.size {
+      for count in 1..=puzzle.pieces.size {
         start = HeadStart(answer, count)
         layout = start.layout(puzzle)
         expect start.is_intact(layout) and largest_group(layout.laid()).size == count
@@ -53,12 +53,12 @@ test "however an answer sprawls, a head start lies as it should and the rest tou
   while tried < 150 {
     puzzle = sprawling_puzzle(sizes, edit rng) else continue
     tried += 1
-    for count in 2..=sizes.size {
+    for count in 1..=sizes.size {
       start = HeadStart(puzzle.answers[0], count)
       layout = start.layout(puzzle)
       expect start.is_intact(layout)
       for index in 0..sizes.size {
-        expect group_of(index, layout.laid()).size == if start.poses.has(index) { count } else { 1 }
+        expect group_of(index, layout.laid()).size == if start.shown.has(index) { count } else { 1 }
       }
     }
   }

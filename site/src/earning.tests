@@ -79,16 +79,19 @@ test "an answer that a saved wild puzzle had lost earns its star" {
   expect framed_stars(tab) == "*"
 }
 
-test "help that couldn't be saved still costs its star, and is saved with the next move" {
+type Chance = no_room | next_move | leaving
+
+test "help that couldn't be saved still costs its star, and is saved once there's room" {
   tab = open_tab("/")
   tab.set_storage_full(true)
   tab.click("Nudge me")
-  has_room_again = each(true, false)
-  tab.set_storage_full(not has_room_again)
-  tab.click("Scatter")
-  if has_room_again { tab.reload() }
-  solve_first(tab)
-  expect framed_stars(tab) == "-"
+  chance = each(Chance.no_room, Chance.next_move, Chance.leaving)
+  tab.set_storage_full(chance == :no_room)
+  if chance == :next_move { play(tab, "Coral", "up down") }
+  if chance == :leaving { tab.reload() }
+  solver = if chance == :next_move { open_tab("/") } else { tab }
+  solve_first(solver)
+  expect framed_stars(solver) == "-"
 }
 
 test "a star comes back with its moth if the notebook is lost" {

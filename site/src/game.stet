@@ -4,6 +4,7 @@ import ./deal { HeadStart }
 import ./grid { Cell }
 import ./hint { hint_for }
 import ./layout { Layout }
+import ./nudge
 import ./pin { Pin }
 import ./point { Point }
 import ./pose { Facing }
@@ -20,7 +21,6 @@ var position = progress.position_of(progress.last_open())
 pub var history = History<Position>.new()
 var shows_free_line = false
 pub var hatchling: Hatchling? = none
-var head_start: HeadStart? = none
 
 pub live number = if @chosen < progress.puzzles.size { @chosen } else { 0 }
 pub live puzzle = progress.puzzles[@number]
@@ -43,12 +43,7 @@ tested claim @position == progress.position_of(@number)
 // may lack it until that has been solved again.
 tested claim if @verdict is :twins(_) { @found.has(@squares) or wild.solve_again.running }
 
-// How many pieces still lie where the last nudge put them. It's 0 once any of them has moved.
-pub live nudged = if @head_start is some(start) and start.is_intact(@layout) {
-  start.count()
-} else {
-  0
-}
+pub live latest_nudge = nudge.latest(@puzzle, @found, @card)
 
 // Another tab can move the pieces, and a wild puzzle vanishes if the browser's storage is cleared.
 pub live is_stale = @chosen != @number or @position != progress.position_of(@number)
@@ -71,7 +66,6 @@ pub fn load(wanted: Int) {
   @chosen = wanted
   @position = progress.position_of(wanted)
   @history.clear()
-  @head_start = none
   dismiss_moth()
 }
 
@@ -89,13 +83,11 @@ pub fn slide(index: Int, step: Cell) {
 
 pub fn scatter() { move_to(deal.scattered(@puzzle)) }
 
-// Joins two pieces of an answer that's still hidden, or one more, but always leaves the last.
-pub fn nudge() {
-  answer = @puzzle.answers.first_where(it => not @found.has(it.shape)) else return
-  start = HeadStart(answer, (@nudged + 1).clamp(2, @puzzle.pieces.size - 1))
-  progress.note_nudge(@puzzle, answer.shape, 1)
-  move_to(start.layout(@puzzle))
-  @head_start = start
+// The forfeit is saved before the help is shown.
+pub fn give_nudge() {
+  given = nudge.next(@puzzle, @found, @card, @position) else return
+  progress.note_nudge(@puzzle, given.start.goal.shape, given.step)
+  step_to(given.set_out(@puzzle, @position))
 }
 
 // Puts an answer that has been found back on the board.
@@ -137,7 +129,6 @@ fn move_to(take next: Layout) {
     is_new = progress.record(@puzzle, @squares)
     if is_new { progress.note_discovery(@puzzle, @squares) }
     @hatchling = Hatchling { shape: @squares, is_new }
-    @head_start = none
   }
 }
 

@@ -1,5 +1,5 @@
 import test_tabs { BrowserTab, css, open_tab }
-import ./player { expect_marks, pick_up, play, point, reopen_at, save_wild, squares }
+import ./player { expect_marks, nudge_times, pick_up, play, point, reopen_at, save_wild, squares }
 
 with test_tabs
 
@@ -44,23 +44,23 @@ test "lifting a piece shows the squares that it was covering for" {
 
 test "a nudge joins two pieces of a hidden answer, which the last piece completes" {
   tab = open_tab("/")
-  tab.click("Nudge me")
-  tab.click("Nudge me")
+  nudge_times(tab, 4)
   expect tab.is_visible("These 2 pieces belong together, just like this.")
   expect squares(tab, "Coral") == "D7 E7 E8 F8 G8" and squares(tab, "Gold") == "E6 F6 G6 H6 G7"
   play(tab, "Mint", "up r r" + " right".repeat(6) + " up".repeat(6))
   expect tab.texts(css(".finds h3")) == ["1 of 3 answers found"]
 
-  tab.click("Nudge me")
+  nudge_times(tab, 3)
   expect squares(tab, "Gold") == "E6 F6 G6 H6 F7"
   play(tab, "Gold", "f")
   expect not tab.is_visible("These 2 pieces belong together, just like this.")
 }
 
-test "with four pieces, a second nudge adds a third piece, and no nudge adds the last" {
+test "with four pieces, a fourth nudge adds a third piece, and no nudge adds the last" {
   tab = open_tab("/")
   tab.click(css("footer button", showing: "Cabinet"))
   tab.click("Wow, 0 of 3 found")
+  nudge_times(tab, 2)
   for joined in [2, 3, 3] {
     tab.click("Nudge me")
     expect tab.is_visible("These {joined} pieces belong together, just like this.")
@@ -70,8 +70,7 @@ test "with four pieces, a second nudge adds a third piece, and no nudge adds the
 test "a fourth piece completes a discovery, and the mirror shows the gap when it's lifted" {
   tab = open_tab("/")
   reopen_at(tab, 18)
-  tab.click("Nudge me")
-  tab.click("Nudge me")
+  nudge_times(tab, 4)
 
   // This lies in columns 4 to 9 of rows 4 to 8.
   //     .m..l.
@@ -82,7 +81,7 @@ test "a fourth piece completes a discovery, and the mirror shows the gap when it
   play(tab, "Lilac", "up ".repeat(7) + "left left left")
   expect tab.texts(css(".finds h3")) == ["1 of 3 answers found"]
   tab.click("Keep looking")
-  tab.click("Mirror line")
+  tab.click("Pin line")
   expect tab.is_visible("Every square has a twin.")
   pick_up(tab, 8.0, 5.0)
   point(tab, 11.0, 1.0)
@@ -97,6 +96,7 @@ test "a nudge toward an answer that reaches a corner leaves the last piece clear
   tab = open_tab("/")
   save_wild(tab, ["{pieces}: {first} {second}"])
   reopen_at(tab, 24)
-  tab.click("Nudge me")
-  expect tab.texts(css(".standing")) == ["These 2 pieces belong together, just like this."]
+  nudge_times(tab, 3)
+  expect tab.texts(css(".standing span"))[..1]
+    == ["These 2 pieces belong together, just like this."]
 }

@@ -42,6 +42,10 @@ pub fn reopen_at(tab: BrowserTab, number: Int) {
   tab.reload()
 }
 
+pub fn nudge_times(tab: BrowserTab, presses: Int) {
+  for _ in 0..presses { tab.click("Nudge me") }
+}
+
 // Replaces the saved wild puzzles, as another tab would.
 pub fn save_wild(tab: BrowserTab, lines: List<Text>) {
   tab.store(:local, "wild", `{"lines": ` + json.encode(lines) + "}")
@@ -99,12 +103,15 @@ pub fn make_answer(tab: BrowserTab, number: Int, which: Int, way: Int = 0) {
 
 // Which of the open puzzle's frames have a star, as in "*-*".
 pub fn framed_stars(tab: BrowserTab) -> Text {
-  List.filled_by(tab.count(css("button.frame")), slot => {
-    if tab.count(css(".finds li:nth-child({slot + 1}) .star")) == 1 { "*" } else { "-" }
-  }).join("")
+  List
+    .filled_by(tab.count(css("button.frame")), slot => {
+      if tab.count(css(".finds li:nth-child({slot + 1}) .star")) == 1 { "*" } else { "-" }
+    })
+    .join("")
 }
 
-// The path of the mirror line on the board, after "pinned" or "free". It's "hidden" if there's none.
+// The path of the mirror line on the board, after "pinned" or "free". It's "hidden" if there's
+// none.
 pub fn line_of(tab: BrowserTab) -> Text {
   if tab.count(css(".board .mirror-line")) == 0 { return "hidden" }
   kind = if tab.count(css(".pinned .mirror-line")) == 1 { "pinned" } else { "free" }

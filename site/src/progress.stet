@@ -1,4 +1,5 @@
-// What the browser keeps between visits: the discoveries and stars, and the boards as they were left.
+// What the browser keeps between visits: the discoveries and stars, and the boards as they were
+// left.
 import json { Json }
 import storage
 import ./answer { lists_every_answer }
@@ -39,6 +40,7 @@ pub live found_count = @found.sum(discoveries => discoveries.shapes.size)
 pub live answer_count = @puzzles.sum(puzzle => puzzle.answers.size)
 
 pub live cards = @puzzles.map(puzzle => @scorecards.value.cards.get(puzzle.id()) else Scorecard())
+
 pub live star_counts = List.filled_by(@puzzles.size, number => {
   @found[number].shapes.count(shape => @cards[number].has_star(shape))
 })
@@ -92,7 +94,7 @@ pub fn note_discovery(puzzle: Puzzle, shape: Shape) {
   @scorecards.change(it => it.cards.get_or_insert(puzzle.id(), Scorecard()).note_discovery(shape))
 }
 
-pub fn note_nudge(puzzle: Puzzle, shape: Shape, step: Int) {
+pub fn note_nudge(puzzle: Puzzle, take shape: Shape, step: Int) {
   @scorecards.change(it => it.cards.get_or_insert(puzzle.id(), Scorecard()).note_nudge(shape, step))
 }
 
@@ -115,11 +117,25 @@ fn layout_of(puzzle: Puzzle) -> Layout {
 
 pub fn keep_position(number: Int, position: Position) {
   // A board that was built with help mustn't outlast the record of that help.
-  if @scorecards.has_failed { @scorecards.change(_ => {}) }
+  save_scorecards_again()
   id = @puzzles[number].id()
   @desk.change(it => {
     it.open = number
     it.poses[id] = position.layout.poses()
     if position.pin is some(line) { it.pins[id] = line } else { _ = it.pins.swap_remove(id) }
   })
+}
+
+// Some help moves nothing, so there may be no later move to save it with.
+task save_on_leaving {
+  loop {
+    await Window.wait_for(["pagehide"])
+    save_scorecards_again()
+  }
+}
+
+fn save_scorecards_again() {
+  if @scorecards.has_failed {
+    @scorecards.change(_ => {})
+  }
 }

@@ -14,6 +14,7 @@ pub type Scorecard {
   // Whether Am I warm? has been asked.
   was_asked: Bool = false,
 }
+
 pub Scorecard is Json
 
 pub fn Scorecard.new() -> Scorecard { Scorecard {} }

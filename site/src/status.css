@@ -11,3 +11,4 @@
 }
 
 .count { color: #9fdcf5; }
+.nudge { color: var(--gold); }

@@ -2,11 +2,14 @@
 import ./game
 import ./hand
 import ./joins { largest_group }
+import ./nudge { Nudge }
+import ./tile { Tint }
 
 pub view Status() {
   <p class="standing" role="status">
     <span>{standing()}</span>
     if hand.hint is some(hint) { <span class="count">{shortfall(hint.unpaired.size)}</span> }
+    if game.latest_nudge is some(nudge) { <span class="nudge">{step_reached(nudge)}</span> }
   </p>
 }
 
@@ -15,12 +18,30 @@ fn standing() -> Text {
   match game.verdict {
     :twins(_) => "Both sides are twins!"
     :lopsided => "All joined, but the sides don’t match yet."
-    :apart if game.nudged == joined => "These {joined} pieces belong together, just like this."
+    :apart if what_is_set_out(joined) is some(sentence) => sentence
     :apart if joined > 1 => "{joined} of {game.layout.pieces.size} pieces are joined along an edge."
     :apart if hand.is_line_selected => "Drag the line, or tap it to turn it."
     :apart if hand.selected is not none => "Tap the piece again to turn it, or press Flip."
     :apart => "Drag the pieces together, edge to edge."
   }
+}
+
+// This is said only while it's true of the board.
+fn what_is_set_out(joined: Int) -> Text? {
+  nudge = try game.latest_nudge
+  shown = nudge.start.shown
+  if shown.size != joined or not nudge.start.is_intact(game.layout) { return none }
+  if joined > 1 {
+    return "These {joined} pieces belong together, just like this."
+  }
+
+  if game.pin != nudge.line { return none }
+  "The line runs just like this for {Tint.all[shown[0]].title}."
+}
+
+fn step_reached(nudge: Nudge) -> Text {
+  slant = if nudge.is_diagonal() { "diagonal" } else { "straight" }
+  "Step {nudge.step} of {game.puzzle.pieces.size}: a hidden answer’s line is {slant}."
 }
 
 fn shortfall(unpaired: Int) -> Text {

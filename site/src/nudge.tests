@@ -1,0 +1,50 @@
+import random
+import ./catalog { puzzles }
+import ./deal { scattered }
+import ./joins { largest_group }
+import ./layout { is_on_board }
+import ./pose { is_same_shape }
+import ./search { mismatched_pieces, sift }
+import ./verdict { judge }
+
+test "each press goes a step toward one answer, which can be finished about the pinned line" {
+  set_time_limit(5m)
+  var rng = random.new(2)
+  wild = List.filled_by(200, _ => sift(mismatched_pieces([6, 6, 5], edit rng), 3))
+  for puzzle in puzzles + wild.filter_map(kept => kept) {
+    var found = Discoveries(), card = Scorecard()
+    var position = Position { layout: scattered(puzzle), pin: none }
+    for answer in puzzle.answers {
+      expect latest(puzzle, found, card) is none
+      for press in 1..=puzzle.pieces.size + 1 {
+        given = next(puzzle, found, card, position) else panic("an answer is hidden")
+        goal = given.start.goal
+        card.note_nudge(goal.shape, given.step)
+        before = replace(edit position, given.set_out(puzzle, position))
+        expect given.step == min(press, puzzle.pieces.size) and latest(puzzle, found, card) == given
+        expect is_same_shape(goal.shape, answer.shape) and goal.is_made_of(puzzle.pieces)
+        expect goal.shape.all(cell => is_on_board(cell) and goal.shape.has(given.line.twin(cell)))
+        if press == 1 or press > puzzle.pieces.size { expect position == before }
+        if press == 1 { continue }
+
+        laid = position.layout.laid()
+        expect position.pin == given.line and judge(laid) is :apart
+        expect largest_group(laid).size == given.step - 1
+        expect laid.count(piece => goal.laid.has(piece)) == given.step - 1
+      }
+
+      found.add(answer.shape)
+    }
+
+    expect next(puzzle, found, card, position) is none
+  }
+}
+
+test "a scorecard with too many steps still leaves a piece to place" {
+  puzzle = puzzles[0]
+  var card = Scorecard()
+  for step in 1..=9 { card.note_nudge(puzzle.answers[0].shape, step) }
+
+  position = Position { layout: scattered(puzzle), pin: none }
+  expect next(puzzle, Discoveries(), card, position)?.start.shown.size == 2
+}
