@@ -10,6 +10,22 @@ pub fn expect_answers(pieces: [List<Cell>], shapes: [List<Cell>]) {
   expect Set.of(shapes.map(shape => form_of(shape))).same_as(expected)
 }
 
+// Which of these shapes can be made by adding the loose pieces to a start that's held still.
+pub fn can_reach(start: [Cell], loose: [List<Cell>], shapes: [List<Cell>]) -> List<Bool> {
+  var reached = Set<Form>()
+  join_every_way(start, loose, edit reached)
+  shapes.map(shape => reached.has(form_of(shape)))
+}
+
+// Every way for a piece to lie against a shape.
+pub fn ways_to_join(shape: [Cell], piece: [Cell]) -> List<List<Cell>> {
+  facings.flat_map(facing => {
+    faced = piece.map(cell => facing.apply(cell))
+    near = shifts_near(shape, faced, false).map(shift => faced.map(cell => cell.plus(shift)))
+    near.filter(laid => lies_against(laid, shape))
+  })
+}
+
 // A shape's squares as they come first in order, which is the same however the shape lies.
 type Form = List<(Int, Int)>
 
