@@ -15,6 +15,7 @@ pub table Command | label: Str      | keys: Str {
   move_down       | "Move down"     | "down"
   mirror          | "Mirror line"   | "m"
   pin             | "Pin line"      | "p"
+  ask             | "Am I warm?"    | "w"
   nudge           | "Nudge me"      | "n"
   undo            | "Undo"          | "mod+z"
   redo            | "Redo"          | "mod+shift+z"
@@ -33,6 +34,7 @@ pub fn can_run(command: Command) -> Bool {
   match command {
     :undo => game.history.can_undo()
     :redo => game.history.can_redo()
+    :ask => game.can_ask
     :nudge => not progress.is_finished(game.number)
     :mirror | :pin | :scatter | :cancel => true
     :flip => hand.selected is not none and game.hatchling is none
@@ -62,6 +64,7 @@ pub fn run(command: Command) {
         Window.focus("pinned-line")
       }
     }
+    :ask => game.ask()
     :nudge => game.give_nudge()
     :undo => game.undo()
     :redo => game.redo()

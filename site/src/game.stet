@@ -11,6 +11,7 @@ import ./pose { Facing }
 import ./position { Position }
 import ./progress
 import ./verdict { judge, merged }
+import ./warmth { Reply, Warmth, group_to_ask_about, reply_for }
 import ./wild
 
 // An answer that has just been made, as it lies on the board.
@@ -21,6 +22,7 @@ var position = progress.position_of(progress.last_open())
 pub var history = History<Position>.new()
 var shows_free_line = false
 pub var hatchling: Hatchling? = none
+var asked_about: Layout? = none
 
 pub live number = if @chosen < progress.puzzles.size { @chosen } else { 0 }
 pub live puzzle = progress.puzzles[@number]
@@ -45,6 +47,17 @@ tested claim if @verdict is :twins(_) { @found.has(@squares) or wild.solve_again
 
 pub live latest_nudge = nudge.latest(@puzzle, @found, @card)
 
+pub live can_ask = group_to_ask_about(@layout) is not none
+
+pub live reply: Reply? = if @asked_about == @layout {
+  reply_for(@layout, @puzzle.answers, @found)
+} else {
+  none
+}
+
+// A saved wild puzzle may have lost the very answer that the pieces are part of.
+pub live is_reply_in_doubt = wild.solve_again.running and @reply?.warmth != Warmth.warm
+
 // Another tab can move the pieces, and a wild puzzle vanishes if the browser's storage is cleared.
 pub live is_stale = @chosen != @number or @position != progress.position_of(@number)
 
@@ -66,7 +79,7 @@ pub fn load(wanted: Int) {
   @chosen = wanted
   @position = progress.position_of(wanted)
   @history.clear()
-  dismiss_moth()
+  clear_news()
 }
 
 pub fn put_down(index: Int, facing: Facing, point: Point) {
@@ -88,6 +101,11 @@ pub fn give_nudge() {
   given = nudge.next(@puzzle, @found, @card, @position) else return
   progress.note_nudge(@puzzle, given.start.goal.shape, given.step)
   step_to(given.set_out(@puzzle, @position))
+}
+
+pub fn ask() {
+  progress.note_question(@puzzle)
+  @asked_about = @layout
 }
 
 // Puts an answer that has been found back on the board.
@@ -142,6 +160,12 @@ fn step_to(take next: Position) {
 
 // This follows every change of position.
 fn settle() {
-  dismiss_moth()
+  clear_news()
   progress.keep_position(@number, @position)
+}
+
+// A reply outlasts a move of the line, but doesn't come back if a piece does.
+fn clear_news() {
+  dismiss_moth()
+  if @asked_about != @layout { @asked_about = none }
 }

@@ -8,6 +8,7 @@ import ./mirror { Slant }
 import ./pin { Pin, board_middle, foot_on, heads, nearest_line }
 import ./point { Point }
 import ./pose { Facing }
+import ./warmth { Reply }
 
 // A press that strays less than this many squares is a tap.
 const tap_slack = 0.22
@@ -70,6 +71,9 @@ pub live line: Pin? = if @line_grip is some(held) and held.is_lifted {
 } else {
   game.pin
 }
+
+// The reply isn't about a piece that's in the air.
+pub live reply: Reply? = if @carried is none { game.reply } else { none }
 
 pub live hint: Hint? = if game.shows_mirror {
   hint_for(game.layout.laid(), lifted: @carried?.index, pinned: @line)

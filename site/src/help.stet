@@ -25,9 +25,26 @@ pub view Help(on.close) {
         "Shows the line that best fits what you’ve joined. Shaded squares lack a twin, "
         "and dashed ones show where twins would go."
       </dd>
+      <dt>"Pin line"</dt>
+      <dd>
+        "Holds the line still, so that you can build toward it. Drag it to slide it, and tap it to "
+        "turn it. The arrows and the Turn buttons move it too, while it’s selected."
+      </dd>
+      <dt>"Am I warm?"</dt>
+      <dd>
+        "Join some of the pieces, but not all, and it says whether your largest group is part of "
+        "an answer that you haven’t found."
+      </dd>
       <dt>"Nudge me"</dt>
       <dd>
-        "Joins two pieces as they lie in a hidden answer. With four pieces, ask again for a third."
+        "Gives away one hidden answer a step at a time: whether its line is straight or diagonal, "
+        "then one piece and the line, then more pieces. The last is always yours to place."
+      </dd>
+      <dt>"Stars"</dt>
+      <dd>
+        "A moth that you find without help gets a star. A nudge forfeits the star of the answer "
+        "that it’s about. Am I warm? forfeits those of all the puzzle’s hidden answers. "
+        "The mirror line, pinned or free, costs nothing."
       </dd>
     </dl>
     <shortcuts.Sheet class="keys" commands={Command.all.map(shortcut)}/>

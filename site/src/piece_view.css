@@ -10,6 +10,10 @@
   z-index: 1;
 }
 
+/* Am I warm? lights up the pieces that it's about. */
+.meant { filter: drop-shadow(0 0 2px var(--cream)) drop-shadow(0 0 7px var(--cream)); }
+.not-meant { opacity: 0.35; }
+
 .lifted {
   z-index: 3;
   filter: drop-shadow(0 10px 9px rgb(0 0 0 / 0.45));

@@ -22,7 +22,13 @@ pub view PieceOnBoard(index: Int, piece: Piece) {
   tint = Tint.all[index]
   side = if @facing.is_flipped { -1 } else { 1 }
 
-  <div class="piece" class.selected={hand.selected == index} class.lifted={@grip is not none}>
+  <div
+    class="piece"
+    class.selected={hand.selected == index}
+    class.lifted={@grip is not none}
+    class.meant={hand.reply?.group.has(index) == true}
+    class.not-meant={hand.reply?.group.has(index) == false}
+  >
     <Layer>
       <g
         class="handle"

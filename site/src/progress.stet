@@ -98,6 +98,10 @@ pub fn note_nudge(puzzle: Puzzle, take shape: Shape, step: Int) {
   @scorecards.change(it => it.cards.get_or_insert(puzzle.id(), Scorecard()).note_nudge(shape, step))
 }
 
+pub fn note_question(puzzle: Puzzle) {
+  @scorecards.change(it => it.cards.get_or_insert(puzzle.id(), Scorecard()).note_question())
+}
+
 pub fn last_open() -> Int { @desk.value.open.clamp(0, @puzzles.size - 1) }
 
 pub fn position_of(number: Int) -> Position {

@@ -12,3 +12,4 @@
 
 .count { color: #9fdcf5; }
 .nudge { color: var(--gold); }
+.reply { font-weight: 600; }

@@ -7,10 +7,21 @@ import ./tile { Tint }
 
 pub view Status() {
   <p class="standing" role="status">
-    <span>{standing()}</span>
+    if hand.reply is some(reply) {
+      <span class="sr-only">"About {names_of(reply.group)}."</span>
+      <span class="reply">
+        if game.is_reply_in_doubt { "Checking these pieces…" } else { {reply.warmth.sentence} }
+      </span>
+    } else {
+      <span>{standing()}</span>
+    }
     if hand.hint is some(hint) { <span class="count">{shortfall(hint.unpaired.size)}</span> }
     if game.latest_nudge is some(nudge) { <span class="nudge">{step_reached(nudge)}</span> }
   </p>
+}
+
+fn names_of(group: [Int]) -> Text {
+  group.sorted().map(index => Tint.all[index].title).join(" and ")
 }
 
 fn standing() -> Text {

@@ -1,12 +1,12 @@
 .tools {
   grid-area: tools;
   display: grid;
-  grid-template-columns: repeat(6, minmax(0, 1fr));
+  grid-template-columns: repeat(12, minmax(0, 1fr));
   gap: 0.4rem;
 }
 
 button {
-  grid-column: span 2;
+  grid-column: span 4;
   min-height: 2.75rem;
   padding: 0.3rem 0;
   white-space: nowrap;
@@ -14,10 +14,20 @@ button {
 }
 
 button.aid {
-  grid-column: span 2;
-  flex-direction: row;
-  gap: 0.45rem;
-  font-size: 0.95rem;
+  grid-column: span 3;
+  flex-direction: column;
+  gap: 0.15rem;
+  font-size: 0.8rem;
+}
+
+p {
+  grid-column: 1 / -1;
+  margin: 0;
+  color: var(--faint);
+  font-size: 0.72rem;
+  line-height: 1.25;
+  text-align: center;
+  text-wrap: balance;
 }
 
 button[aria-pressed="true"] {
@@ -29,7 +39,7 @@ button[aria-pressed="true"] {
   .tools { gap: 0.3rem; }
 
   button {
-    grid-column: span 1;
+    grid-column: span 2;
     flex-direction: column;
     gap: 0.15rem;
     font-size: 0.68rem;

@@ -16,7 +16,13 @@ pub view Tools() {
     <Tool command={:pin} class="aid" aria-pressed={game.pin is not none}>
       <Icon name={icons.pin}/>
     </Tool>
-    <Tool command={:nudge} class="aid"><Icon name={icons.lightbulb}/></Tool>
+    <Tool command={:ask} class="aid" aria-describedby="cost">
+      <Icon name={icons.thermometer}/>
+    </Tool>
+    <Tool command={:nudge} class="aid" aria-describedby="cost"><Icon name={icons.lightbulb}/></Tool>
+    <p id="cost">
+      "Am I warm? forfeits the stars of all this puzzle’s hidden moths, and a nudge forfeits one."
+    </p>
   </div>
 }
 
