@@ -9,7 +9,7 @@ main {
     "table status" auto
     "table tools" auto
     / min(max(100dvh - 3rem, 32rem), 100vw - var(--side) - 6rem, 56rem) var(--side);
-  gap: clamp(0.5rem, 8dvh - 2.6rem, 1.3rem) 2.5rem;
+  gap: clamp(0.4rem, 6dvh - 2.3rem, 1.3rem) 2.5rem;
   justify-content: center;
   padding: 1.5rem;
   background: none;
@@ -47,7 +47,7 @@ header p {
 @media (max-width: 52rem) {
   main {
     grid-template: "title" "picker" "table" "status" "tools" "finds" "links" / minmax(0, min(36rem, max(62dvh, 23rem)));
-    gap: 0.65rem;
+    gap: 0.45rem;
     padding: 0.8rem 0.6rem 1.5rem;
   }
 
@@ -55,4 +55,17 @@ header p {
   h1 { font-size: 1.5rem; }
   header p { margin-top: 0.25rem; font-size: 0.82rem; }
   .table { padding: 0.25rem; border-radius: 0.7rem; box-shadow: none; }
+}
+
+/* On a short phone the introduction goes below the tools, so that they're on the first screen. */
+@media (max-width: 52rem) and (max-height: 48rem) {
+  main {
+    grid-template-areas: "title" "picker" "table" "status" "tools" "about" "finds" "links";
+    gap: 0.35rem;
+    padding-top: 0.4rem;
+  }
+
+  header { display: contents; }
+  h1 { grid-area: title; font-size: 1.3rem; }
+  header p { grid-area: about; margin: 0.5rem 0; }
 }

@@ -1,4 +1,5 @@
 import test_tabs { css, open_tab }
+import ./player { nudge_times }
 
 with test_tabs
 
@@ -24,6 +25,19 @@ test "the board and its tools fit a phone's first screen" {
   expect not tab.overflows_horizontally(css("html"))
   tools = tab.bounding_box(css(".tools"))
   expect tools.y + tools.height <= 700.0
+}
+
+test "the tools stay put and on the screen, however much is being said" {
+  tab = open_tab("/")
+  (width, height) = each((360, 640), (375, 667), (390, 780), (1280, 720), (1280, 800))
+  tab.resize(width, height)
+  quiet = tab.bounding_box(css(".tools"))
+  nudge_times(tab, 3)
+  tab.click("Am I warm?")
+  for said in [".reply", ".count", ".nudge"] { expect tab.is_visible(css(said)) }
+
+  expect (tab.bounding_box(css(".tools")).y - quiet.y).abs() < 0.5
+  expect quiet.y + quiet.height <= F64(height) and not tab.overflows_horizontally(css("html"))
 }
 
 test "random clicking breaks nothing" {

@@ -1,12 +1,12 @@
-/* There's always room for two lines, so that the buttons below never move. */
+/* There's always room for four lines, so that the buttons below never move. */
 .standing {
   grid-area: status;
   display: grid;
   align-content: center;
-  min-height: 2lh;
+  min-height: 4lh;
   margin: 0;
-  font-size: 0.98rem;
-  line-height: 1.35;
+  font-size: 0.9rem;
+  line-height: 1.22;
   text-align: center;
 }
 

@@ -8,6 +8,6 @@
 }
 
 /* The tools need the room more than this does. */
-@media (max-width: 52rem), (max-height: 47.5rem) {
+@media (max-width: 52rem), (max-height: 49rem) {
   .teaser { display: none; }
 }

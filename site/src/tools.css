@@ -45,5 +45,6 @@ button[aria-pressed="true"] {
     font-size: 0.68rem;
   }
 
+  button.aid { padding: 0.2rem 0; font-size: 0.75rem; }
   button :global(svg) { width: 1.15rem; height: 1.15rem; }
 }
