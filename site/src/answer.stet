@@ -78,12 +78,33 @@ pub fn Answer.is_made_of(self, pieces: [List<Cell>]) -> Bool {
 }
 
 pub fn Answer.line(self) -> Mirror {
+  claim is_symmetric_about(result, @shape)
+
   line_of_symmetry(@shape) else panic("every answer is symmetric")
 }
 
 pub fn Answer.moved(self, step: Cell) -> Answer {
-  laid = @laid.map(piece => unmoved.moved(step).lay(piece))
-  Answer { poses: @poses.map(pose => pose.moved(step)), laid, shape: merged(laid) }
+  claim lays(unmoved.moved(step), @shape, result.shape) and are_congruent(@shape, result.shape)
+  claim result.laid.size == @laid.size
+  claim every pieces: List<List<Cell>> {
+    if are_posed(pieces, @poses, @laid) { are_posed(pieces, result.poses, result.laid) }
+  }
+
+  slide = unmoved.moved(step)
+  laid = @laid.map(piece => slide.lay(piece))
+  proof slides_whole(slide, self, laid)
+  line = @line()
+  moved_line = Mirror { ..line, offset: line.offset + line.slant.measure(step) }
+  shape = merged(laid)
+  prove every cell in shape { has_twin(moved_line, cell, shape) } by {
+    from = @shape.first_where(other => carries(slide, other, cell)) else never
+    twin = @shape.first_where(other => are_twins(line, from, other)) else never
+    to = shape.first_where(other => carries(slide, twin, other)) else never
+    prove are_twins(moved_line, cell, to)
+  }
+
+  prove is_symmetric_about(moved_line, shape)
+  Answer { poses: @poses.map(pose => pose.moved(step)), laid, shape }
 }
 
 fn lay_all(pieces: [List<Cell>], poses: [Pose]) -> List<List<Cell>> {

@@ -253,3 +253,17 @@ proof fn this_answer_is_listed(pieces: [List<Cell>], answers: [Answer], target: 
   require are_posed(pieces, target.poses, target.laid), is_on_board(target.shape)
   claim is_listed(target.shape, answers)
 }
+
+// An answer is still one when it's slid, even from off the board.
+proof fn slides_whole(slide: Pose, target: Answer, laid: [List<Cell>]) {
+  spec shape = laid.flat_map(piece => piece)
+
+  require slide.facing == unmoved.facing, laid.size == target.laid.size
+  require every i in 0..laid.size { lays(slide, target.laid[i], laid[i]) }
+
+  claim lays(slide, target.shape, shape) and covers_exactly(slide, target.shape, shape)
+  claim is_joined(laid) and has_no_overlap(laid)
+
+  stays_joined(slide, target.laid, laid)
+  whole_is_laid(slide, target.laid, laid)
+}
