@@ -3,16 +3,22 @@
 import ./answer { Answer }
 import ./deal { HeadStart }
 import ./discoveries { Discoveries }
+import ./mirror { is_symmetric_about }
 import ./pin { Pin }
 import ./position { Position }
 import ./puzzle { Puzzle }
 import ./stars { Scorecard }
 
+// The line is the mirror of the whole answer, as that lies under the pieces that are set out.
 pub type Nudge { pub readonly step: Int, pub readonly start: HeadStart, pub readonly line: Pin }
+  claim is_symmetric_about(@line, @start.goal.shape)
+  claim @start.shown.size == @step - 1
+  // There's always a piece left to place.
+  claim @start.shown.size < @start.goal.laid.size
 
-// There are as many steps as pieces, so the last still leaves one to place.
 pub fn Nudge.new(answer: Answer, step: Int) -> Nudge {
   require 1 <= step <= answer.laid.size
+  claim result.step == step and result.start.leads_to(answer)
 
   start = HeadStart(answer, step - 1)
   Nudge { step, start, line: start.goal.line() }
@@ -27,25 +33,44 @@ pub fn Nudge.is_intact(self, position: Position) -> Bool {
 
 // The board once this step has been taken.
 pub fn Nudge.set_out(self, puzzle: Puzzle, position: Position) -> Position {
+  require @start.goal.is_made_of(puzzle.pieces)
+  claim if @step == 1 { result == position } else { result.pin == @line }
+  claim every index in @start.shown { result.layout.pieces[index].cells == @start.goal.laid[index] }
+
   if @step == 1 { position } else { Position { layout: @start.layout(puzzle), pin: @line } }
+}
+
+spec fn Nudge.is_about_a_hidden_answer(self, puzzle: Puzzle, found: Discoveries) -> Bool {
+  any answer in puzzle.answers { not found.has(answer.shape) and @start.leads_to(answer) }
 }
 
 // The step that has been reached, with an answer that's still hidden.
 pub fn latest(puzzle: Puzzle, found: Discoveries, card: Scorecard) -> Nudge? {
-  answer = try puzzle.answers.first_where(it => {
-    card.nudge_step(it.shape) > 0 and not found.has(it.shape)
-  })
+  claim if result is some(nudge) { nudge.is_about_a_hidden_answer(puzzle, found) }
 
-  // A saved scorecard can be edited to hold more steps than there are.
-  Nudge(answer, min(card.nudge_step(answer.shape), answer.laid.size))
+  answer = try subject(puzzle, found, card)
+  step = steps_taken(answer, card)
+  if step == 0 { none } else { Nudge(answer, step) }
 }
 
 // What the next press gives.
 pub fn next(puzzle: Puzzle, found: Discoveries, card: Scorecard, position: Position) -> Nudge? {
-  if latest(puzzle, found, card) is some(reached) {
-    goes_on = reached.step < puzzle.pieces.size and reached.is_intact(position)
-    return if goes_on { Nudge(reached.start.goal, reached.step + 1) } else { reached }
-  }
+  claim (result is none) == every answer in puzzle.answers { found.has(answer.shape) }
+  claim if result is some(nudge) { nudge.is_about_a_hidden_answer(puzzle, found) }
 
-  Nudge(try puzzle.answers.first_where(it => not found.has(it.shape)), 1)
+  answer = try subject(puzzle, found, card)
+  step = steps_taken(answer, card)
+  goes_on = step == 0 or (step < answer.laid.size and Nudge(answer, step).is_intact(position))
+  Nudge(answer, if goes_on { step + 1 } else { step })
+}
+
+// A wild puzzle's answers can change places when it's mended, so one that's begun comes first.
+fn subject(puzzle: Puzzle, found: Discoveries, card: Scorecard) -> Answer? {
+  hidden = puzzle.answers.filter(answer => not found.has(answer.shape))
+  hidden.first_where(answer => card.nudge_step(answer.shape) > 0) else try hidden.first()
+}
+
+// A saved scorecard can be edited to hold more steps than there are.
+fn steps_taken(answer: Answer, card: Scorecard) -> Int {
+  min(card.nudge_step(answer.shape), answer.laid.size)
 }

@@ -1,5 +1,6 @@
 // The help that the player has had with one puzzle, and the stars that were earned without any.
 import json { Json }
+import ./answer { alike_through }
 import ./grid { Cell }
 import ./layout { is_on_board }
 import ./pose { are_congruent, is_same_shape }
@@ -14,12 +15,28 @@ pub type Scorecard {
   // Whether Am I warm? has been asked.
   was_asked: Bool = false,
 }
+  // No star is ever taken away, and no help is ever forgotten.
+  claim every method {
+    (old @starred).is_prefix_of(@starred)
+      and (old @nudged).is_prefix_of(@nudged)
+      and if old @was_asked { @was_asked }
+  }
 
 pub Scorecard is Json
+
+spec fn Scorecard.has_helped_with(self, shape: [Cell]) -> Bool {
+  @was_asked or any known in @nudged { are_congruent(known, shape) }
+}
+
+spec fn Scorecard.is_starred(self, shape: [Cell]) -> Bool {
+  any known in @starred { are_congruent(known, shape) }
+}
 
 pub fn Scorecard.new() -> Scorecard { Scorecard {} }
 
 pub fn Scorecard.has_star(self, shape: [Cell]) -> Bool {
+  claim result == @is_starred(shape)
+
   @starred.any(known => is_same_shape(known, shape))
 }
 
@@ -28,12 +45,38 @@ pub fn Scorecard.nudge_step(self, shape: [Cell]) -> Int {
 }
 
 pub fn Scorecard.note_nudge(edit self, shape: Shape, step: Int) {
+  require step > 0
+  claim @has_helped_with(shape)
+  claim @starred == old @starred and @was_asked == old @was_asked
+  claim @nudged == old @nudged or @nudged == old @nudged + [shape]
+
   if @nudge_step(shape) < step { @nudged.push(shape) }
 }
 
-pub fn Scorecard.note_question(edit self) { @was_asked = true }
+pub fn Scorecard.note_question(edit self) {
+  claim @was_asked and @starred == old @starred
+
+  @was_asked = true
+}
 
 // This is for an answer that has just been made for the first time.
 pub fn Scorecard.note_discovery(edit self, shape: Shape) {
+  claim @starred
+    == if (old self).has_helped_with(shape) { old @starred } else { old @starred + [shape] }
+  claim @nudged == old @nudged and @was_asked == old @was_asked
+
+  // However it's turned, a moth that the player had help with never comes to show a star.
+  claim every moth: Shape {
+    if @has_helped_with(moth) and not (old self).is_starred(moth) { not @is_starred(moth) }
+  }
+
+  prove every moth: Shape {
+    every known in @nudged {
+      if are_congruent(known, moth) and are_congruent(shape, moth) { are_congruent(known, shape) }
+    }
+  } by {
+    alike_through(known, moth, shape)
+  }
+
   if not @was_asked and @nudge_step(shape) == 0 { @starred.push(shape) }
 }

@@ -267,3 +267,25 @@ proof fn slides_whole(slide: Pose, target: Answer, laid: [List<Cell>]) {
   stays_joined(slide, target.laid, laid)
   whole_is_laid(slide, target.laid, laid)
 }
+
+// Two shapes on the board that are both like a third are like each other.
+pub proof fn alike_through(first: [Cell], shared: [Cell], second: [Cell]) {
+  require is_on_board(first), is_on_board(shared), is_on_board(second)
+  require are_congruent(first, shared), are_congruent(second, shared)
+  claim are_congruent(first, second)
+
+  if first.is_empty() {
+    prove shared.is_empty() and second.is_empty()
+    prove covers_exactly(unmoved, first, second)
+    return
+  }
+
+  prove every pose: Pose {
+    if covers_exactly(pose, second, shared) { are_congruent(first, second) }
+  } by {
+    prove shared.size > 0
+    from = second.first_where(cell => carries(pose, cell, shared[0])) else never
+    prove is_within(pose.at, 100)
+    congruence_carries_on(first, shared, inverse(pose), second)
+  }
+}
