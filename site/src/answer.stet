@@ -93,17 +93,13 @@ pub fn Answer.moved(self, step: Cell) -> Answer {
   slide = unmoved.moved(step)
   laid = @laid.map(piece => slide.lay(piece))
   proof slides_whole(slide, self, laid)
+
+  // It's still symmetric, about the line that has moved with it.
   line = @line()
   moved_line = Mirror { ..line, offset: line.offset + line.slant.measure(step) }
   shape = merged(laid)
-  prove every cell in shape { has_twin(moved_line, cell, shape) } by {
-    from = @shape.first_where(other => carries(slide, other, cell)) else never
-    twin = @shape.first_where(other => are_twins(line, from, other)) else never
-    to = shape.first_where(other => carries(slide, twin, other)) else never
-    prove are_twins(moved_line, cell, to)
-  }
+  prove every cell in shape { has_twin(moved_line, cell, shape) }
 
-  prove is_symmetric_about(moved_line, shape)
   Answer { poses: @poses.map(pose => pose.moved(step)), laid, shape }
 }
 

@@ -102,23 +102,12 @@ spec fn mirror_image(pose: Pose, mirror: Mirror) -> Mirror {
   Mirror { slant, offset: offset + slant.measure(pose.at) }
 }
 
-proof fn stay_twins(pose: Pose, mirror: Mirror, a: Cell, b: Cell, moved_a: Cell, moved_b: Cell) {
-  require is_within(pose.at, 100), mirror.offset.abs() <= 100
-  require are_twins(mirror, a, b), carries(pose, a, moved_a), carries(pose, b, moved_b)
-  claim are_twins(mirror_image(pose, mirror), moved_a, moved_b)
-}
-
 proof fn stays_symmetric(pose: Pose, mirror: Mirror, shape: [Cell], moved: [Cell]) {
   require is_within(pose.at, 100), shape.size > 0, is_on_board(shape)
   require is_symmetric_about(mirror, shape), covers_exactly(pose, shape, moved)
   claim any other: Mirror { is_symmetric_about(other, moved) }
 
-  prove every cell in moved { has_twin(mirror_image(pose, mirror), cell, moved) } by {
-    from = shape.first_where(other => carries(pose, other, cell)) else never
-    twin = shape.first_where(other => are_twins(mirror, from, other)) else never
-    to = moved.first_where(other => carries(pose, twin, other)) else never
-    stay_twins(pose, mirror, from, twin, cell, to)
-  }
+  prove every cell in moved { has_twin(mirror_image(pose, mirror), cell, moved) }
 }
 
 // An answer is still one when all of its pieces are moved in the same way.
@@ -274,18 +263,12 @@ pub proof fn alike_through(first: [Cell], shared: [Cell], second: [Cell]) {
   require are_congruent(first, shared), are_congruent(second, shared)
   claim are_congruent(first, second)
 
-  if first.is_empty() {
-    prove shared.is_empty() and second.is_empty()
-    prove covers_exactly(unmoved, first, second)
-    return
-  }
+  if first.is_empty() { return }
 
   prove every pose: Pose {
     if covers_exactly(pose, second, shared) { are_congruent(first, second) }
   } by {
-    prove shared.size > 0
     from = second.first_where(cell => carries(pose, cell, shared[0])) else never
-    prove is_within(pose.at, 100)
     congruence_carries_on(first, shared, inverse(pose), second)
   }
 }
