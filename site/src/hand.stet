@@ -15,7 +15,7 @@ const tap_slack = 0.22
 
 // A press takes the pinned line from this many squares away, and one of its heads from this many.
 const line_reach = 0.5
-const head_reach = 0.33
+pub const head_reach = 0.33
 
 pub type Target = piece(Int) | line
 

@@ -11,12 +11,7 @@
 
 .heads g { outline: none; }
 
-circle {
-  fill: var(--pinned);
-  stroke: var(--night);
-  stroke-width: 0.06px;
-  pointer-events: auto;
-  cursor: grab;
-}
+.target { fill: none; pointer-events: all; cursor: grab; }
 
-.selected circle { stroke: var(--cream); stroke-width: 0.12px; }
+.head { fill: var(--pinned); stroke: var(--night); stroke-width: 0.06px; }
+.selected .head { stroke: var(--cream); stroke-width: 0.12px; }

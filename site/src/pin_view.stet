@@ -22,7 +22,11 @@ pub view PinHandle(line: Pin) {
         aria-valuetext={in_words(line)}
         on.focus={hand.select(:line)}
       >
-        for end, head in heads(line) key end { <circle cx={head.x} cy={head.y} r="0.22"/> }
+        for end, head in heads(line) key end {
+          <circle class="head" cx={head.x} cy={head.y} r="0.22"/>
+          // A piece under this mustn't get the focus from a press that takes the line.
+          <circle class="target" cx={head.x} cy={head.y} r={hand.head_reach}/>
+        }
       </g>
     </Layer>
   </div>

@@ -1,4 +1,4 @@
-import test_tabs { BrowserTab, css, open_tab }
+import test_tabs { BrowserTab, css, open_tab, wait }
 import ./player {
   board, drop_at, expect_marks, line_of, pick_up, pixels, play, point, set_out, squares,
 }
@@ -156,9 +156,12 @@ test "a piece under the line can be dragged, and the line by its head over a pie
   pick_up(tab, 3.0, 4.0)
   drop_at(tab, 0.0, 4.0)
   expect squares(tab, "Coral") == "B4 C4 D4 A5 B5" and place(tab) == "Level, through row 5"
-  pick_up(tab, -0.3, 4.0)
-  drop_at(tab, -0.3, 5.0)
+  wait(1s)
+  tab.click(css("h1"))
+  pick_up(tab, -0.06, 4.0)
+  drop_at(tab, -0.06, 5.0)
   expect squares(tab, "Coral") == "B4 C4 D4 A5 B5" and place(tab) == "Level, through row 6"
+  expect tab.is_focused("Pinned line") and tab.is_disabled("Flip")
 }
 
 test "a line turns in the hand, and a second finger doesn't disturb it" {
