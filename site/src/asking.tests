@@ -1,8 +1,9 @@
 import test_tabs { BrowserTab, css, open_tab, wait }
 import ./player {
-  drop_at, framed_stars, make_answer, pick_up, play, point, reopen_at, save_wild, set_out,
-  solve_first, squares,
+  drop_at, framed_stars, make_answer, nudge_times, pick_up, play, point, reopen_at, save_wild,
+  set_out, solve_first, squares,
 }
+import ./sketch { drawing_of, sketched }
 
 with test_tabs
 
@@ -115,4 +116,19 @@ test "what help costs is said before it's asked for, and in How to play" {
   tab.click("How to play")
   expect tab.has_text(css(".advice"), "A nudge forfeits the star")
   expect tab.has_text(css(".advice"), "Am I warm? forfeits")
+}
+
+test "a hand-written set of four pieces of 20 squares can be nudged and asked about" {
+  set_time_limit(5m)
+  sketch =
+    "aaaaabbbb/aaaabbbbb/aaaaabbbb/aaaaabbbb/dadd.bbcc/ddddccccc/ddddccccc/ddddccccc/dddddcccc"
+  tab = open_tab("/")
+  save_wild(tab, ["{sketched(sketch).map(piece => drawing_of(piece)).join(" ")}: {sketch}"])
+  reopen_at(tab, 24)
+  nudge_times(tab, 2)
+  for step in 3..=4 {
+    tab.click("Nudge me")
+    expect tab.is_visible("Wild 1") and tab.has_text(css(".nudge"), "Step {step} of 4")
+    expect ask(tab) == warm
+  }
 }

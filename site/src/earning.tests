@@ -101,3 +101,37 @@ test "a star comes back with its moth if the notebook is lost" {
   tab.reload()
   expect framed_stars(tab) == "*"
 }
+
+test "saving a forfeit late doesn't wipe out a star that another tab has earned meanwhile" {
+  (tab, other) = (open_tab("/"), open_tab("/"))
+  tab.click("Later puzzle")
+  tab.set_storage_full(true)
+  tab.click("Nudge me")
+  tab.set_storage_full(false)
+  solve_first(other)
+  play(tab, "Coral", "up")
+  tab.close()
+  other.reload()
+  if not other.is_visible("Eye") { other.click("Earlier puzzle") }
+  expect framed_stars(other) == "*"
+}
+
+test "help in another tab costs the star, even if this tab hasn't yet heard of it" {
+  tab = open_tab("/")
+  cards = `{"cards": {"##../.### ####/..#. ...#/####": {"was_asked": true}}}`
+  play(tab, "Gold", "up up left left left left left")
+  play(tab, "Mint", "r r up up up up up up")
+  tab.store(:local, "scorecards", cards, is_heard: false)
+  play(tab, "Mint", "up")
+  expect framed_stars(tab) == "-"
+}
+
+test "the page still plays if the scorecards make no sense" {
+  tab = open_tab("/")
+  far =
+    `{"cards": {"##../.### ####/..#. ...#/####": {"nudged": [[{"x": 9007199254740991, "y": 0}]]}}}`
+  tab.store(:local, "scorecards", each("[", far))
+  tab.reload()
+  solve_first(tab)
+  expect framed_stars(tab) == "*"
+}

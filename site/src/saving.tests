@@ -2,7 +2,9 @@
 import random
 import test_tabs { BrowserTab, css, open_tab }
 import ./catalog
-import ./player { drop_at, pick_up, play, point, reopen_at, save_wild, solve_first, squares }
+import ./player {
+  drop_at, line_of, pick_up, play, point, reopen_at, save_wild, solve_first, squares,
+}
 
 with test_tabs
 
@@ -46,10 +48,12 @@ test "if another wild puzzle takes the open one's place, the board gets its piec
   expect tab.count(css(".piece")) == 4
 }
 
-type Deed = slide | turn | undo | redo | scatter | nudge | change_puzzle | reload
+type Deed = slide | turn | undo | redo | scatter | nudge | pin | turn_line | change_puzzle | reload
 
-fn all_squares(tab: BrowserTab) -> List<Text> {
-  ["Coral", "Gold", "Mint"].map(tint => squares(tab, tint))
+// The pieces, any pinned line, and any nudge's sentence.
+fn all_that_lasts(tab: BrowserTab) -> List<Text> {
+  line = if line_of(tab).starts_with("pinned") { line_of(tab) } else { "" }
+  ["Coral", "Gold", "Mint"].map(tint => squares(tab, tint)) + [line] + tab.texts(css(".nudge"))
 }
 
 fn open_name(tab: BrowserTab) -> Text { tab.texts(css("nav h2"))[0] }
@@ -68,14 +72,16 @@ test "whatever two tabs do, each shows its puzzle as it was last left in either"
       :redo => tab.press("ctrl+shift+z")
       :scatter => tab.press("s")
       :nudge => tab.press("n")
+      :pin => tab.press("p")
+      :turn_line => if line_of(tab).starts_with("pinned") { tab.press_in("Pinned line", "r") }
       :change_puzzle =>
         tab.click(if open_name(tab) == "Eye" { "Later puzzle" } else { "Earlier puzzle" })
       :reload => tab.reload()
     }
 
-    if deed is not (:change_puzzle | :reload) { last_left[open_name(tab)] = all_squares(tab) }
+    if deed is not (:change_puzzle | :reload) { last_left[open_name(tab)] = all_that_lasts(tab) }
     for either in tabs {
-      if last_left.get(open_name(either)) is some(left) { expect all_squares(either) == left }
+      if last_left.get(open_name(either)) is some(left) { expect all_that_lasts(either) == left }
     }
   }
 }
