@@ -8,8 +8,8 @@ links.stet cabinet.tests
 
 Undo isn't saved
 game.stet cabinet.tests
-if @history.undo(edit @layout) { settle() }
-if @history.undo(edit @layout) { dismiss_moth() }
+if @history.undo(edit @position) { settle() }
+if @history.undo(edit @position) { dismiss_moth() }
 
 Next puzzle offers one that's finished
 progress.stet cabinet.tests
@@ -43,8 +43,8 @@ Point.of(piece.pose.at)
 
 Redo isn't saved
 game.stet cabinet.tests
-if @history.redo(edit @layout) { settle() }
-if @history.redo(edit @layout) { dismiss_moth() }
+if @history.redo(edit @position) { settle() }
+if @history.redo(edit @position) { dismiss_moth() }
 
 Next puzzle doesn't go round from the last to the first
 progress.stet cabinet.tests
@@ -82,9 +82,9 @@ finds.stet finding.tests
 <Specimen shape={game.found.shapes[0]}
 
 A nudge leads to an answer that has been found
-game.stet hints.tests
-@puzzle.answers.first_where(it => not @found.has(it.shape))
-@puzzle.answers.first()
+nudge.stet hints.tests
+puzzle.answers.filter(answer => not found.has(answer.shape))
+puzzle.answers.filter(answer => not found.has(answer.shape) or found.shapes.size == 1)
 
 The mirror leaves out the fourth piece
 hand.stet hints.tests
@@ -120,3 +120,63 @@ The search in the page stops at its third answer
 wild.stet prove
 size <= most_answers and
 size < most_answers and
+
+The shading ignores the pinned line
+hand.stet pinning.tests
+pinned: @line)
+pinned: none)
+
+A freed line stays saved
+progress.stet pinning.tests
+_ = it.pins.swap_remove(id)
+_ = it.pins.get(id)
+
+The line gets in the way of the pieces under it
+hand.stet pinning.tests
+is_near and not game.squares.any(cell => point.is_in(cell))
+is_near
+
+A nudge goes on though its line has moved
+nudge.stet nudging.tests
+position.pin == @line and
+position.pin is not none and
+
+A nudge calls a falling line straight
+nudge.stet nudging.tests
+@line.slant is :rising | :falling
+@line.slant is :rising
+
+The last nudge sets out every piece
+nudge.stet prove
+HeadStart(answer, step - 1)
+HeadStart(answer, step)
+
+Am I warm? leaves out the mirrored ways to build an answer
+warmth.stet prove
+  facings.any(facing => {
+  facings[..4].any(facing => {
+
+Am I warm? trusts a wild puzzle before it has been solved again
+game.stet asking.tests
+@reply?.warmth != Warmth.warm
+@reply?.warmth == Warmth.already_found
+
+Am I warm? costs nothing
+game.stet asking.tests
+  progress.note_question(@puzzle)
+  _ = @puzzle
+
+Making an old moth again earns a star
+game.stet earning.tests
+if is_new { progress.note_discovery(@puzzle, @squares) }
+progress.note_discovery(@puzzle, @squares)
+
+The first nudge costs nothing
+stars.stet prove
+@nudge_step(shape) == 0
+@nudge_step(shape) <= 1
+
+The cabinet counts every moth as a star
+progress.stet earning.tests
+shapes.count(shape => @cards[number].has_star(shape))
+shapes.size
