@@ -46,6 +46,7 @@ tested claim @position == progress.position_of(@number)
 tested claim if @verdict is :twins(_) { @found.has(@squares) or wild.solve_again.running }
 
 pub live latest_nudge = nudge.latest(@puzzle, @found, @card)
+pub live singled_out = @latest_nudge?.singled_out(@puzzle, @position)
 
 pub live can_ask = group_to_ask_about(@layout) is not none
 

@@ -35,8 +35,14 @@ spec fn resting_squares(pieces: [List<Cell>], lifted: Int?) -> [Cell] {
 }
 
 // A piece that's `lifted` isn't shaded and is nobody's twin. But it still counts in choosing the
-// line, so that the line holds still while the player aims at it.
-pub fn hint_for(pieces: [List<Cell>], lifted: Int? = none, pinned: Mirror? = none) -> Hint {
+// line, so that the line holds still while the player aims at it. If some squares are
+// `singled_out`, their twins are marked in place of the attempt's.
+pub fn hint_for(
+  pieces: [List<Cell>],
+  lifted: Int? = none,
+  pinned: Mirror? = none,
+  singled_out: List<Cell>? = none,
+) -> Hint {
   spec on_board = resting_squares(pieces, lifted)
   claim if pinned is some(line) {
     result.mirror == line
@@ -50,7 +56,7 @@ pub fn hint_for(pieces: [List<Cell>], lifted: Int? = none, pinned: Mirror? = non
   claim every spot: Cell {
     is_free = 0 <= spot.x < board_size and 0 <= spot.y < board_size and not on_board.has(spot)
     result.wanted.has(spot)
-      == (is_free and any cell in attempt_in(pieces) {
+      == (is_free and any cell in (singled_out else attempt_in(pieces)) {
         on_board.has(cell) and are_twins(result.mirror, cell, spot)
       })
   }
@@ -62,10 +68,11 @@ pub fn hint_for(pieces: [List<Cell>], lifted: Int? = none, pinned: Mirror? = non
 
   prove resting == on_board
   unpaired = mirror.unpaired(resting)
+  asking = singled_out else attempt
   Hint {
     mirror,
     unpaired,
-    wanted: twins_on_board(mirror, unpaired.filter(cell => attempt.has(cell))),
+    wanted: twins_on_board(mirror, unpaired.filter(cell => asking.has(cell))),
   }
 }
 

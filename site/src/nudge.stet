@@ -3,11 +3,14 @@
 import ./answer { Answer }
 import ./deal { HeadStart }
 import ./discoveries { Discoveries }
+import ./grid { Cell }
+import ./joins { largest_group }
 import ./mirror { is_symmetric_about }
 import ./pin { Pin }
 import ./position { Position }
 import ./puzzle { Puzzle }
 import ./stars { Scorecard }
+import ./verdict { merged }
 
 // The line is the mirror of the whole answer, as that lies under the pieces that are set out.
 pub type Nudge { pub readonly step: Int, pub readonly start: HeadStart, pub readonly line: Pin }
@@ -38,6 +41,20 @@ pub fn Nudge.set_out(self, puzzle: Puzzle, position: Position) -> Position {
   claim every index in @start.shown { result.layout.pieces[index].cells == @start.goal.laid[index] }
 
   if @step == 1 { position } else { Position { layout: @start.layout(puzzle), pin: @line } }
+}
+
+// The squares that this step set out, while theirs are the only twins to mark. Those of a waiting
+// piece would look like part of the hint.
+pub fn Nudge.singled_out(self, puzzle: Puzzle, position: Position) -> List<Cell>? {
+  require @start.goal.is_made_of(puzzle.pieces)
+
+  if @step == 1 or not @is_intact(position) { return none }
+
+  // Once pieces are joined, the mirror ignores the rest. But a huge piece may have had no room to
+  // wait apart, and that's no join of the player's.
+  are_any_joined = largest_group(position.layout.laid()).size > 1
+  if are_any_joined and position.layout != @start.layout(puzzle) { return none }
+  merged(@start.shown.map(index => @start.goal.laid[index]))
 }
 
 spec fn Nudge.is_about_a_hidden_answer(self, puzzle: Puzzle, found: Discoveries) -> Bool {

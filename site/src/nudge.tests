@@ -1,6 +1,7 @@
 import random
 import ./catalog { puzzles }
 import ./deal { scattered }
+import ./hint { hint_for }
 import ./joins { largest_group }
 import ./layout { is_on_board }
 import ./pose { is_same_shape }
@@ -31,6 +32,15 @@ test "each press goes a step toward one answer, which can be finished about the 
         expect position.pin == given.line and judge(laid) is :apart
         expect largest_group(laid).size == given.step - 1
         expect laid.count(piece => goal.laid.has(piece)) == given.step - 1
+
+        // The marks are the twins that the set-out pieces lack, and the shading is as ever.
+        plain = hint_for(laid, pinned: given.line)
+        hint = hint_for(laid, pinned: given.line, singled_out: given.singled_out(puzzle, position))
+        set_out = merged(laid.filter(piece => goal.laid.has(piece)))
+        gaps = goal.shape.filter(cell => not merged(laid).has(cell))
+        expected = gaps.filter(cell => set_out.has(given.line.twin(cell)))
+        expect Set.of(hint.wanted).same_as(Set.of(expected)) and hint.unpaired == plain.unpaired
+        if press > 2 { expect hint == plain }
       }
 
       found.add(answer.shape)
@@ -47,4 +57,22 @@ test "a scorecard with too many steps still leaves a piece to place" {
 
   position = Position { layout: scattered(puzzle), pin: none }
   expect next(puzzle, Discoveries(), card, position)?.start.shown.size == 2
+}
+
+test "a huge piece that has to wait against the others gets no marks" {
+  stem = "....ccccc/".repeat(4) + "....dccdd/" + "....ddddd/".repeat(3)
+  sketch = stem + "aaaaaddddbbbb/.aaaa...bbbb" + "/aaaaa...bbbbb".repeat(3)
+  pieces = [
+    "#####/####./#####/#####/#####", "#####/#####/#####/.####/####.",
+    "####./####./#####/#####/####.", ".####/####./####./#####/#####",
+  ]
+
+  puzzle = Puzzle.from_line("{pieces.join(" ")}: {sketch}") else panic("that's a puzzle")
+  given = Nudge(puzzle.answers[0], 4)
+  position = given.set_out(puzzle, Position { layout: scattered(puzzle), pin: none })
+  laid = position.layout.laid()
+  expect largest_group(laid).size == 4
+
+  hint = hint_for(laid, pinned: given.line, singled_out: given.singled_out(puzzle, position))
+  expect not hint.wanted.is_empty() and hint.wanted.all(cell => given.start.goal.shape.has(cell))
 }
