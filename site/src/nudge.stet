@@ -81,10 +81,11 @@ pub fn next(puzzle: Puzzle, found: Discoveries, card: Scorecard, position: Posit
   Nudge(answer, if goes_on { step + 1 } else { step })
 }
 
-// A wild puzzle's answers can change places when it's mended, so one that's begun comes first.
+// A wild puzzle's answers can change places when it's mended, so one whose star has already been
+// forfeited comes first.
 fn subject(puzzle: Puzzle, found: Discoveries, card: Scorecard) -> Answer? {
   hidden = puzzle.answers.filter(answer => not found.has(answer.shape))
-  hidden.first_where(answer => card.nudge_step(answer.shape) > 0) else try hidden.first()
+  hidden.first_where(answer => card.was_nudged(answer.shape)) else try hidden.first()
 }
 
 // A saved scorecard can be edited to hold more steps than there are.

@@ -76,3 +76,28 @@ test "a huge piece that has to wait against the others gets no marks" {
   hint = hint_for(laid, pinned: given.line, singled_out: given.singled_out(puzzle, position))
   expect not hint.wanted.is_empty() and hint.wanted.all(cell => given.start.goal.shape.has(cell))
 }
+
+test "after each start over, the steps begin again with the same answer, which gets no star" {
+  puzzle = puzzles[18]
+  position = Position { layout: scattered(puzzle), pin: none }
+  shape = Nudge(puzzle.answers[1], 1).start.goal.shape
+  var card = Scorecard()
+  for step in 1..=each(1, 2, 4) { card.note_nudge(shape, step) }
+
+  for presses in [2, 4, 0, 1] {
+    card.start_over()
+    expect latest(puzzle, Discoveries(), card) is none
+    var board = position
+    for press in 1..=presses {
+      given = next(puzzle, Discoveries(), card, board) else panic("an answer is hidden")
+      expect given == Nudge(puzzle.answers[1], press)
+      card.note_nudge(given.start.goal.shape, given.step)
+      board = given.set_out(puzzle, board)
+      expect latest(puzzle, Discoveries(), card) == given
+    }
+  }
+
+  card.start_over()
+  card.note_discovery(shape)
+  expect not card.has_star(shape)
+}

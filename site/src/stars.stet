@@ -10,10 +10,13 @@ pub type Shape = List<Cell> where it.all(is_on_board)
 
 pub type Scorecard {
   starred: List<Shape> = [],
-  // An answer is here once for each step of its nudge.
+  // An answer is here once for each step that its nudge has ever reached.
   nudged: List<Shape> = [],
   // Whether Am I warm? has been asked.
   was_asked: Bool = false,
+  // How often the puzzle has been started over, and the steps that were taken since the last time.
+  pub readonly restarts: Size = 0,
+  nudged_since_restart: List<Shape> = [],
 }
   // No star is ever taken away, and no help is ever forgotten.
   claim every method {
@@ -40,8 +43,14 @@ pub fn Scorecard.has_star(self, shape: [Cell]) -> Bool {
   @starred.any(known => is_same_shape(known, shape))
 }
 
+fn count_like(shape: [Cell], shapes: [Shape]) -> Int {
+  shapes.count(known => is_same_shape(known, shape))
+}
+
+pub fn Scorecard.was_nudged(self, shape: [Cell]) -> Bool { count_like(shape, @nudged) > 0 }
+
 pub fn Scorecard.nudge_step(self, shape: [Cell]) -> Int {
-  @nudged.count(known => is_same_shape(known, shape))
+  if @restarts == 0 { count_like(shape, @nudged) } else { count_like(shape, @nudged_since_restart) }
 }
 
 pub fn Scorecard.note_nudge(edit self, shape: Shape, step: Int) {
@@ -50,7 +59,17 @@ pub fn Scorecard.note_nudge(edit self, shape: Shape, step: Int) {
   claim @starred == old @starred and @was_asked == old @was_asked
   claim @nudged == old @nudged or @nudged == old @nudged + [shape]
 
-  if @nudge_step(shape) < step { @nudged.push(shape) }
+  if count_like(shape, @nudged) < step { @nudged.push(shape) }
+  if @restarts > 0 and @nudge_step(shape) < step { @nudged_since_restart.push(shape) }
+}
+
+// The nudges begin again, but the stars that they've cost stay forfeited.
+pub fn Scorecard.start_over(edit self) {
+  claim every shape: List<Cell> { @nudge_step(shape) == 0 }
+  claim @starred == old @starred and @nudged == old @nudged and @was_asked == old @was_asked
+
+  @restarts += 1
+  @nudged_since_restart.clear()
 }
 
 pub fn Scorecard.note_question(edit self) {
@@ -78,5 +97,5 @@ pub fn Scorecard.note_discovery(edit self, shape: Shape) {
     alike_through(known, moth, shape)
   }
 
-  if not @was_asked and @nudge_step(shape) == 0 { @starred.push(shape) }
+  if not @was_asked and not @was_nudged(shape) { @starred.push(shape) }
 }
