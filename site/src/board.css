@@ -2,6 +2,7 @@
   position: relative;
   isolation: isolate;
   aspect-ratio: 1;
+  outline: none;
   touch-action: none;
   user-select: none;
   -webkit-user-select: none;

@@ -11,10 +11,12 @@ import ./point { Point }
 
 pub view Board() {
   <div
+    id="board"
     class="board"
     class.carrying={hand.carried is not none}
     role="group"
     aria-label="Board"
+    tabindex="-1"
     on.pointerdown={press(event)}
     on.pointermove={hand.drag(event.id, point_of(event))}
     on.pointerup={hand.release(event.id)}

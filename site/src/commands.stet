@@ -20,6 +20,7 @@ pub table Command | label: Str      | keys: Str {
   undo            | "Undo"          | "mod+z"
   redo            | "Redo"          | "mod+shift+z"
   scatter         | "Scatter"       | "s"
+  start_over      | "Start over"    | "o"
   cancel          | "Cancel a drag" | "escape"
 }
 
@@ -36,6 +37,7 @@ pub fn can_run(command: Command) -> Bool {
     :redo => game.history.can_redo()
     :ask => game.can_ask
     :nudge => not progress.is_finished(game.number)
+    :start_over => hand.selected is not none or not game.is_as_at_first
     :mirror | :pin | :scatter | :cancel => true
     :flip => hand.selected is not none and game.hatchling is none
     else => (hand.selected is not none or hand.is_line_selected) and game.hatchling is none
@@ -69,8 +71,18 @@ pub fn run(command: Command) {
     :undo => game.undo()
     :redo => game.redo()
     :scatter => game.scatter()
+    :start_over => {
+      deselect()
+      game.start_over()
+    }
     :cancel => game.dismiss_moth()
   }
+}
+
+// A piece that kept the focus would be selected again on coming back to the window.
+fn deselect() {
+  hand.select(none)
+  Window.focus("board")
 }
 
 pub fn open(number: Int) {

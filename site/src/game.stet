@@ -59,6 +59,14 @@ pub live reply: Reply? = if @asked_about == @layout {
 // A saved wild puzzle may have lost the very answer that the pieces are part of.
 pub live is_reply_in_doubt = wild.solve_again.running and @reply?.warmth != Warmth.warm
 
+live first_position = Position { layout: deal.scattered(@puzzle), pin: none }
+
+pub live is_as_at_first = @layout.looks_like(@first_position.layout)
+  and not @shows_mirror
+  and @latest_nudge is none
+  and @reply is none
+  and @hatchling is none
+
 // Another tab can move the pieces, and a wild puzzle vanishes if the browser's storage is cleared.
 pub live is_stale = @chosen != @number or @position != progress.position_of(@number)
 
@@ -96,6 +104,13 @@ pub fn slide(index: Int, step: Cell) {
 }
 
 pub fn scatter() { move_to(deal.scattered(@puzzle)) }
+
+pub fn start_over() {
+  progress.note_restart(@puzzle)
+  @shows_free_line = false
+  @asked_about = none
+  step_to(@first_position)
+}
 
 // The forfeit is saved before the help is shown.
 pub fn give_nudge() {

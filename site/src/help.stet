@@ -40,6 +40,12 @@ pub view Help(on.close) {
         "Gives away one hidden answer a step at a time: whether its line is straight or diagonal, "
         "then one piece and the line, then more pieces. The last is always yours to place."
       </dd>
+      <dt>"Start over"</dt>
+      <dd>
+        "Puts this puzzle’s pieces back, frees and hides the line, and begins the nudges again. "
+        "Your moths and stars stay, and a forfeited star stays forfeited. Undo brings back the "
+        "pieces and the pinned line."
+      </dd>
       <dt>"Stars"</dt>
       <dd>
         "A moth that you find without help gets a star. A nudge forfeits the star of the answer "

@@ -15,6 +15,8 @@ pub fn Piece.new(shape: [Cell], pose: Pose) -> Piece {
   Piece { shape, pose, cells: pose.lay(shape) }
 }
 
+pub fn Piece.squares_in_order(self) -> List<Cell> { @cells.sorted_by(cell => (cell.y, cell.x)) }
+
 fn Piece.distance_to(self, point: Point) -> F64 {
   @cells.map(cell => Point.of(cell).minus(point).length()).min() else F64(board_size)
 }
@@ -67,6 +69,12 @@ pub fn Layout.new(shapes: [List<Cell>], wanted: [Pose]) -> Layout {
 pub fn Layout.laid(self) -> List<List<Cell>> { @pieces.map(piece => piece.cells) }
 
 pub fn Layout.poses(self) -> List<Pose> { @pieces.map(piece => piece.pose) }
+
+// This goes by squares, since a piece can look the same after half a turn.
+pub fn Layout.looks_like(self, other: Layout) -> Bool {
+  @pieces.map(piece => piece.squares_in_order())
+    == other.pieces.map(piece => piece.squares_in_order())
+}
 
 // The piece under a point. A finger is blunt, so a near miss counts.
 pub fn Layout.piece_near(self, point: Point) -> Int? {

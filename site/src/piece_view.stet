@@ -48,6 +48,5 @@ pub view PieceOnBoard(index: Int, piece: Piece) {
 }
 
 fn squares_in_words(piece: Piece) -> Text {
-  in_order = piece.cells.sorted_by(cell => (cell.y, cell.x))
-  in_order.map(cell => cell.name()).join(" ")
+  piece.squares_in_order().map(cell => cell.name()).join(" ")
 }

@@ -102,6 +102,10 @@ pub fn note_question(puzzle: Puzzle) {
   @scorecards.change(it => it.cards.get_or_insert(puzzle.id(), Scorecard()).note_question())
 }
 
+pub fn note_restart(puzzle: Puzzle) {
+  @scorecards.change(it => it.cards.get_or_insert(puzzle.id(), Scorecard()).start_over())
+}
+
 pub fn last_open() -> Int { @desk.value.open.clamp(0, @puzzles.size - 1) }
 
 pub fn position_of(number: Int) -> Position {

@@ -1,27 +1,29 @@
+/* The buttons lie in rows of three, four and four, or on a phone, of six and five. */
 .tools {
   grid-area: tools;
-  display: grid;
-  grid-template-columns: repeat(12, minmax(0, 1fr));
+  display: flex;
+  flex-wrap: wrap;
   gap: 0.4rem;
 }
 
 button {
-  grid-column: span 4;
+  flex: 1 0 30%;
+  min-width: 0;
   min-height: 2.75rem;
   padding: 0.3rem 0;
   white-space: nowrap;
   touch-action: manipulation;
 }
 
-button.aid {
-  grid-column: span 3;
+button:nth-child(n + 4) {
+  flex-basis: 22%;
   flex-direction: column;
   gap: 0.15rem;
   font-size: 0.8rem;
 }
 
 p {
-  grid-column: 1 / -1;
+  flex-basis: 100%;
   margin: 0;
   color: var(--faint);
   font-size: 0.72rem;
@@ -38,13 +40,13 @@ button[aria-pressed="true"] {
 @media (max-width: 52rem) {
   .tools { gap: 0.3rem; }
 
-  button {
-    grid-column: span 2;
+  button, button:nth-child(n + 4) {
+    flex-basis: 14.5%;
     flex-direction: column;
     gap: 0.15rem;
     font-size: 0.68rem;
   }
 
-  button.aid { padding: 0.2rem 0; font-size: 0.75rem; }
+  button:nth-child(n + 7) { flex-basis: 18%; padding: 0.2rem 0; }
   button :global(svg) { width: 1.15rem; height: 1.15rem; }
 }

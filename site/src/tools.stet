@@ -10,16 +10,17 @@ pub view Tools() {
     <Tool command={:undo}><Icon name={icons.undo_2}/></Tool>
     <Tool command={:redo}><Icon name={icons.redo_2}/></Tool>
     <Tool command={:scatter}><Icon name={icons.expand}/></Tool>
-    <Tool command={:mirror} class="aid" aria-pressed={game.shows_mirror}>
+    <Tool command={:start_over}><Icon name={icons.brush_cleaning}/></Tool>
+    <Tool command={:mirror} aria-pressed={game.shows_mirror}>
       <Icon name={icons.square_split_horizontal}/>
     </Tool>
-    <Tool command={:pin} class="aid" aria-pressed={game.pin is not none}>
+    <Tool command={:pin} aria-pressed={game.pin is not none}>
       <Icon name={icons.pin}/>
     </Tool>
-    <Tool command={:ask} class="aid" aria-describedby="cost">
+    <Tool command={:ask} aria-describedby="cost">
       <Icon name={icons.thermometer}/>
     </Tool>
-    <Tool command={:nudge} class="aid" aria-describedby="cost"><Icon name={icons.lightbulb}/></Tool>
+    <Tool command={:nudge} aria-describedby="cost"><Icon name={icons.lightbulb}/></Tool>
     <p id="cost">
       "Am I warm? forfeits the stars of all this puzzle’s hidden moths, and a nudge forfeits one."
     </p>

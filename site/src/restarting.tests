@@ -1,0 +1,215 @@
+// Start over.
+import test_tabs { BrowserTab, css, open_blank_tab, open_tab, wait }
+import ./catalog
+import ./player {
+  drop_at, framed_stars, line_of, make_answer, nudge_times, pick_up, play, point, reopen_at,
+  save_wild, solve_first, squares,
+}
+
+with test_tabs
+
+// All that the board shows, and the words under it.
+fn table_of(tab: BrowserTab) -> List<Text> {
+  tints = ["Coral", "Gold", "Mint", "Lilac"][..tab.count(css(".piece"))]
+  extras = [".selected", ".lifted", ".square", ".meant", ".not-meant", ".hatching"]
+  tints.map(tint => squares(tab, tint))
+    + [line_of(tab)]
+    + extras.filter(extra => tab.count(css(extra)) > 0).map(extra => "{extra}")
+    + tab.texts(css(".standing span"))
+}
+
+const eye_at_first: List<Text> = [
+  "C4 D4 D5 E5 F5",
+  "I5 J5 K5 L5 K6",
+  "I10 F11 G11 H11 I11",
+  "hidden",
+  "Drag the pieces together, edge to edge.",
+]
+
+fn step_of(tab: BrowserTab) -> Text { tab.texts(css(".nudge")).join("") }
+
+fn pinned(tab: BrowserTab) -> Text { tab.attribute("Pinned line", "aria-valuetext") else "" }
+
+fn join_coral_and_gold(tab: BrowserTab) {
+  play(tab, "Coral", "r r f up right")
+  play(tab, "Gold", "r r f down left left left left")
+  expect squares(tab, "Coral") == "E4 F4 G4 D5 E5" and squares(tab, "Gold") == "G5 E6 F6 G6 H6"
+}
+
+test "Start over clears Eye's table, and one Undo brings back the pieces and the line" {
+  tab = open_tab("/")
+  expect tab.is_disabled("Start over") and table_of(tab) == eye_at_first
+  join_coral_and_gold(tab)
+  tab.click("Pin line")
+  if each(true, false) { tab.click("Start over") } else { tab.press("o") }
+  expect tab.is_disabled("Start over") and table_of(tab) == eye_at_first
+
+  tab.click("Undo")
+  expect squares(tab, "Coral") == "E4 F4 G4 D5 E5" and squares(tab, "Gold") == "G5 E6 F6 G6 H6"
+  expect pinned(tab) == "Level, through row 5"
+  tab.click("Redo")
+  expect table_of(tab) == eye_at_first
+}
+
+test "Solos loses its step and line in both tabs, and its nudges begin again" {
+  tab = open_tab("/")
+  reopen_at(tab, 17)
+  other = open_tab("/")
+  first = table_of(tab)
+  nudge_times(tab, 3)
+  tab.click("Start over")
+  for either in [tab, other] {
+    expect table_of(either) == first
+    either.reload()
+    expect table_of(either) == first and either.is_disabled("Start over")
+  }
+
+  tab.click("Nudge me")
+  expect table_of(tab) == first + ["Step 1 of 3: a hidden answer’s line is diagonal."]
+  tab.click("Nudge me")
+  expect squares(tab, "Coral") == "F6 G6 E7 F7 E8 E9" and pinned(tab) == "Falling, from A1 to N14"
+  expect table_of(other) == table_of(tab)
+}
+
+test "a first nudge is enough to start Reviver over, and Undo doesn't bring back a step" {
+  tab = open_tab("/")
+  reopen_at(tab, 22)
+  first = table_of(tab)
+  tab.click("Nudge me")
+  tab.click("Start over")
+  expect table_of(tab) == first and tab.is_disabled("Undo")
+
+  nudge_times(tab, 3)
+  expect step_of(tab).starts_with("Step 3 of 4")
+  pair = table_of(tab)[..5]
+  tab.click("Start over")
+  tab.click("Undo")
+  expect table_of(tab)[..5] == pair and step_of(tab) == ""
+  expect tab.is_visible("2 of 4 pieces are joined along an edge.")
+  tab.click("Nudge me")
+  expect step_of(tab).starts_with("Step 1 of 4") and table_of(tab)[..5] == pair
+}
+
+test "starting over while a moth hatches keeps the moth" {
+  set_time_limit(2m)
+  tab = open_tab("/")
+  join_coral_and_gold(tab)
+  tab.click("Am I warm?")
+  play(tab, "Mint", "f right right up up up up up up left")
+  expect squares(tab, "Mint") == "H4 H5 I5 J5 K5" and tab.count(css(".hatching")) == 1
+  tab.click("Start over")
+  expect table_of(tab) == eye_at_first
+  expect tab.texts(css(".finds h3")) == ["1 of 3 answers found"]
+  expect tab.texts(css(".frame .name")) == ["Amber Plume"]
+  tab.click(css("footer button", showing: "Cabinet"))
+  expect tab.is_visible("Eye, 1 of 3 found") and tab.count(css(".case .mounted")) == 1
+}
+
+test "starting Eye over leaves Noon at its step" {
+  tab = open_tab("/")
+  tab.click("Later puzzle")
+  nudge_times(tab, 2)
+  tab.click("Earlier puzzle")
+  play(tab, "Gold", "up")
+  tab.click("Start over")
+  tab.click("Later puzzle")
+  expect step_of(tab).starts_with("Step 2 of 3") and squares(tab, "Coral") == "G8 H8 F9 G9 H9"
+  expect pinned(tab) == "Upright, through column G"
+}
+
+type Mess = selection | free_line | pin | unpinned | nudge | move | reply
+
+test "any one change is enough to start over from, in a wild puzzle too" {
+  set_time_limit(2m)
+  tab = open_tab("/")
+  if each(false, true) {
+    save_wild(tab, [catalog.puzzles[0].line()])
+    reopen_at(tab, 24)
+  }
+
+  for mess in Mess.all {
+    match mess {
+      :selection => tab.focus("Gold piece")
+      :free_line => tab.press("m")
+      :pin => tab.press("p")
+      :unpinned => for _ in 0..2 { tab.press("p") }
+      :nudge => tab.press("n")
+      :move => {
+        play(tab, "Gold", "up")
+        tab.reload()
+      }
+      :reply => play(tab, "Gold", "up left left left left w")
+    }
+
+    expect table_of(tab) != eye_at_first
+    tab.click("Start over")
+    expect table_of(tab) == eye_at_first and tab.is_disabled("Start over")
+  }
+}
+
+test "a piece that looks the same after half a turn is nothing to start over from" {
+  tab = open_tab("/")
+  reopen_at(tab, 17)
+  first = table_of(tab)
+  play(tab, "Mint", "r r down right")
+  tab.reload()
+  expect table_of(tab) == first and tab.is_disabled("Start over")
+}
+
+test "starting over keeps a star, gives none back, and costs no other" {
+  set_time_limit(5m)
+  tab = open_tab("/")
+  make_answer(tab, 0, 2)
+  tab.click("Nudge me")
+  tab.click("Start over")
+  if each(false, true) { tab.click("Nudge me") }
+  tab.reload()
+  make_answer(tab, 0, 0)
+  make_answer(tab, 0, 1)
+  expect framed_stars(tab) == "*-*"
+}
+
+test "starting over doesn't take back a question" {
+  tab = open_tab("/")
+  play(tab, "Gold", "up left left left left w o")
+  solve_first(tab)
+  expect framed_stars(tab) == "-"
+}
+
+test "a step that the last version saved still shows, and can be started over" {
+  tab = open_tab("/")
+  nudge_times(tab, 2)
+  saved = tab.stored(:local, "scorecards") else panic("the nudges are saved")
+  older = saved.replace(`,"restarts":0,"nudged_since_restart":[]`, "")
+  expect not older.contains("restart")
+  tab.store(:local, "scorecards", older)
+  tab.reload()
+  expect step_of(tab).starts_with("Step 2 of 3")
+  tab.click("Start over")
+  expect table_of(tab) == eye_at_first
+}
+
+test "the key drops a piece that's in the air, and takes the focus off it" {
+  tab = open_tab("/")
+  pick_up(tab, 3.0, 4.0)
+  point(tab, 7.0, 7.0)
+  expect tab.is_focused("Coral piece")
+  tab.press("o")
+  drop_at(tab, 7.0, 7.0)
+  expect table_of(tab) == eye_at_first and tab.is_focused("Board")
+  tab.press("tab")
+  expect tab.is_focused("Coral piece")
+}
+
+test "a finger can start over, and How to play explains it" {
+  tab = open_blank_tab()
+  tab.add_touch_screen()
+  tab.resize(360, 640)
+  tab.visit("/")
+  for _ in 0..2 { tab.tap("Nudge me") }
+
+  tab.tap("Start over")
+  expect table_of(tab) == eye_at_first
+  tab.tap("How to play")
+  expect tab.texts(css(".advice dt")).has("Start over") and tab.has_text(css(".keys"), "Start over")
+}
