@@ -103,3 +103,11 @@ task catch_up {
   hand.let_go()
   game.load(game.number)
 }
+
+task follow_restart {
+  run while game.was_restarted_elsewhere
+
+  hand.let_go()
+  deselect()
+  game.follow_restart()
+}

@@ -23,6 +23,7 @@ pub var history = History<Position>.new()
 var shows_free_line = false
 pub var hatchling: Hatchling? = none
 var asked_about: Layout? = none
+var restarts_seen = progress.cards[progress.last_open()].restarts
 
 pub live number = if @chosen < progress.puzzles.size { @chosen } else { 0 }
 pub live puzzle = progress.puzzles[@number]
@@ -70,6 +71,8 @@ pub live is_as_at_first = @layout.looks_like(@first_position.layout)
 // Another tab can move the pieces, and a wild puzzle vanishes if the browser's storage is cleared.
 pub live is_stale = @chosen != @number or @position != progress.position_of(@number)
 
+pub live was_restarted_elsewhere = @restarts_seen != @card.restarts
+
 // A saved board can outlast its discovery, since they're saved apart and either save can fail.
 task count_missed_answer {
   run while @puzzle.answer_like(@squares) is not none and not @found.has(@squares)
@@ -80,6 +83,7 @@ task count_missed_answer {
 pub fn open(wanted: Int) {
   if wanted == @chosen { return }
   load(wanted)
+  @restarts_seen = @card.restarts
   settle()
 }
 
@@ -107,9 +111,16 @@ pub fn scatter() { move_to(deal.scattered(@puzzle)) }
 
 pub fn start_over() {
   progress.note_restart(@puzzle)
+  follow_restart()
+  step_to(@first_position)
+}
+
+// Each tab has to clear these for itself, since they aren't saved.
+pub fn follow_restart() {
+  @restarts_seen = @card.restarts
   @shows_free_line = false
   @asked_about = none
-  step_to(@first_position)
+  dismiss_moth()
 }
 
 // The forfeit is saved before the help is shown.

@@ -119,6 +119,23 @@ test "starting Eye over leaves Noon at its step" {
 
 type Mess = selection | free_line | pin | unpinned | nudge | move | reply
 
+fn make_mess(tab: BrowserTab, mess: Mess) {
+  match mess {
+    :selection => tab.focus("Gold piece")
+    :free_line => tab.press("m")
+    :pin => tab.press("p")
+    :unpinned => for _ in 0..2 { tab.press("p") }
+    :nudge => tab.press("n")
+    :move => {
+      play(tab, "Gold", "up")
+      tab.reload()
+    }
+    :reply => play(tab, "Gold", "up left left left left w")
+  }
+
+  expect table_of(tab) != eye_at_first
+}
+
 test "any one change is enough to start over from, in a wild puzzle too" {
   set_time_limit(2m)
   tab = open_tab("/")
@@ -128,23 +145,32 @@ test "any one change is enough to start over from, in a wild puzzle too" {
   }
 
   for mess in Mess.all {
-    match mess {
-      :selection => tab.focus("Gold piece")
-      :free_line => tab.press("m")
-      :pin => tab.press("p")
-      :unpinned => for _ in 0..2 { tab.press("p") }
-      :nudge => tab.press("n")
-      :move => {
-        play(tab, "Gold", "up")
-        tab.reload()
-      }
-      :reply => play(tab, "Gold", "up left left left left w")
-    }
-
-    expect table_of(tab) != eye_at_first
+    make_mess(tab, mess)
     tab.click("Start over")
     expect table_of(tab) == eye_at_first and tab.is_disabled("Start over")
   }
+}
+
+test "another tab follows, whatever it was showing" {
+  set_time_limit(2m)
+  (tab, other) = (open_tab("/"), open_tab("/"))
+  for mess in Mess.all {
+    make_mess(other, mess)
+    tab.focus("Mint piece")
+    tab.click("Start over")
+    expect table_of(other) == eye_at_first and other.is_disabled("Start over")
+  }
+}
+
+test "a tab on another puzzle is left alone, even when it comes to the one that was started over" {
+  (tab, other) = (open_tab("/"), open_tab("/"))
+  other.click("Later puzzle")
+  play(other, "Gold", "up m")
+  before = table_of(other)
+  play(tab, "Gold", "up o")
+  expect table_of(other) == before and not other.is_disabled("Undo")
+  other.click("Earlier puzzle")
+  expect line_of(other).starts_with("free")
 }
 
 test "a piece that looks the same after half a turn is nothing to start over from" {

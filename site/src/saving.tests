@@ -48,7 +48,18 @@ test "if another wild puzzle takes the open one's place, the board gets its piec
   expect tab.count(css(".piece")) == 4
 }
 
-type Deed = slide | turn | undo | redo | scatter | nudge | pin | turn_line | change_puzzle | reload
+type Deed =
+  | slide
+  | turn
+  | undo
+  | redo
+  | scatter
+  | start_over
+  | nudge
+  | pin
+  | turn_line
+  | change_puzzle
+  | reload
 
 // The pieces, any pinned line, and any nudge's sentence.
 fn all_that_lasts(tab: BrowserTab) -> List<Text> {
@@ -71,6 +82,7 @@ test "whatever two tabs do, each shows its puzzle as it was last left in either"
       :undo => tab.press("ctrl+z")
       :redo => tab.press("ctrl+shift+z")
       :scatter => tab.press("s")
+      :start_over => tab.press("o")
       :nudge => tab.press("n")
       :pin => tab.press("p")
       :turn_line => if line_of(tab).starts_with("pinned") { tab.press_in("Pinned line", "r") }
