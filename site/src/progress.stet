@@ -124,8 +124,9 @@ fn layout_of(puzzle: Puzzle) -> Layout {
 }
 
 pub fn keep_position(number: Int, position: Position) {
-  // A board that was built with help mustn't outlast the record of that help.
-  save_scorecards_again()
+  // A board that was built with help mustn't outlast the record of that help. And the board that
+  // this replaces may be the only saved trace of a moth.
+  retry_failed_saves()
   id = @puzzles[number].id()
   @desk.change(it => {
     it.open = number
@@ -138,12 +139,16 @@ pub fn keep_position(number: Int, position: Position) {
 task save_on_leaving {
   loop {
     await Window.wait_for(["pagehide"])
-    save_scorecards_again()
+    retry_failed_saves()
   }
 }
 
-fn save_scorecards_again() {
+fn retry_failed_saves() {
   if @scorecards.has_failed {
     @scorecards.change(_ => {})
+  }
+
+  if @notebook.has_failed {
+    @notebook.change(_ => {})
   }
 }

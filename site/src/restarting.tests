@@ -196,6 +196,7 @@ test "starting over keeps a star, gives none back, and costs no other" {
 }
 
 test "starting over doesn't take back a question" {
+  set_time_limit(2m)
   tab = open_tab("/")
   play(tab, "Gold", "up left left left left w o")
   solve_first(tab)

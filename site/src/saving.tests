@@ -111,6 +111,7 @@ test "an answer that's left on the board counts, though its discovery couldn't b
 }
 
 test "an answer that the notebook has lost counts again when Redo or a reload brings it back" {
+  set_time_limit(2m)
   tab = open_tab("/")
   solve_first(tab)
   if each(true, false) {
@@ -123,5 +124,17 @@ test "an answer that the notebook has lost counts again when Redo or a reload br
     tab.reload()
   }
 
+  expect tab.texts(css(".finds h3")) == ["1 of 3 answers found"]
+}
+
+test "Start over loses no moth whose discovery couldn't be saved at first" {
+  set_time_limit(2m)
+  tab = open_tab("/")
+  tab.set_storage_full(true)
+  solve_first(tab)
+  tab.set_storage_full(each(false, true))
+  tab.click("Start over")
+  tab.set_storage_full(false)
+  tab.reload()
   expect tab.texts(css(".finds h3")) == ["1 of 3 answers found"]
 }
