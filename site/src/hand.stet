@@ -75,7 +75,7 @@ pub live line: Pin? = if @line_grip is some(held) and held.is_lifted {
 // The reply isn't about a piece that's in the air.
 pub live reply: Reply? = if @carried is none { game.reply } else { none }
 
-// A nudge no longer lies as it was set out once its piece is in the air, or its line is dragged off.
+// A nudge no longer lies as it was set out once its piece is lifted, or its line is dragged off.
 live singled_out: List<Cell>? = if game.singled_out is some(squares)
     and @line == game.pin
     and @carried?.piece.cells.any(cell => squares.has(cell)) != true {

@@ -4,6 +4,7 @@ import ./answer { Answer }
 import ./deal { HeadStart }
 import ./discoveries { Discoveries }
 import ./grid { Cell }
+import ./hint { hint_for }
 import ./joins { largest_group }
 import ./mirror { is_symmetric_about }
 import ./pin { Pin }
@@ -47,6 +48,9 @@ pub fn Nudge.set_out(self, puzzle: Puzzle, position: Position) -> Position {
 // piece would look like part of the hint.
 pub fn Nudge.singled_out(self, puzzle: Puzzle, position: Position) -> List<Cell>? {
   require @start.goal.is_made_of(puzzle.pieces)
+  claim if result is some(squares) {
+    every cell in squares { @start.goal.shape.has(cell) }
+  }
 
   if @step == 1 or not @is_intact(position) { return none }
 
@@ -57,13 +61,29 @@ pub fn Nudge.singled_out(self, puzzle: Puzzle, position: Position) -> List<Cell>
   merged(@start.shown.map(index => @start.goal.laid[index]))
 }
 
+// Every square that's marked as a step is set out belongs to its answer.
+pub proof fn marks_belong_to_the_answer(nudge: Nudge, puzzle: Puzzle, before: Position) {
+  require nudge.step > 1, nudge.start.goal.is_made_of(puzzle.pieces)
+  claim if nudge.set_out(puzzle, before) returns after
+      and nudge.singled_out(puzzle, after) returns squares
+      and hint_for(after.layout.laid(), pinned: after.pin, singled_out: squares) returns hint {
+    every spot in hint.wanted { nudge.start.goal.shape.has(spot) }
+  }
+}
+
 spec fn Nudge.is_about_a_hidden_answer(self, puzzle: Puzzle, found: Discoveries) -> Bool {
   any answer in puzzle.answers { not found.has(answer.shape) and @start.leads_to(answer) }
+}
+
+// This is how starting over leaves a scorecard.
+spec fn has_no_steps(puzzle: Puzzle, card: Scorecard) -> Bool {
+  every answer in puzzle.answers { card.nudge_step(answer.shape) == 0 }
 }
 
 // The step that has been reached, with an answer that's still hidden.
 pub fn latest(puzzle: Puzzle, found: Discoveries, card: Scorecard) -> Nudge? {
   claim if result is some(nudge) { nudge.is_about_a_hidden_answer(puzzle, found) }
+  claim if has_no_steps(puzzle, card) { result is none }
 
   answer = try subject(puzzle, found, card)
   step = steps_taken(answer, card)
@@ -74,6 +94,7 @@ pub fn latest(puzzle: Puzzle, found: Discoveries, card: Scorecard) -> Nudge? {
 pub fn next(puzzle: Puzzle, found: Discoveries, card: Scorecard, position: Position) -> Nudge? {
   claim (result is none) == every answer in puzzle.answers { found.has(answer.shape) }
   claim if result is some(nudge) { nudge.is_about_a_hidden_answer(puzzle, found) }
+  claim if result is some(nudge) and has_no_steps(puzzle, card) { nudge.step == 1 }
 
   answer = try subject(puzzle, found, card)
   step = steps_taken(answer, card)
