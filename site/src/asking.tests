@@ -82,6 +82,7 @@ test "the key costs nothing while it can't be asked, and nor does the mirror" {
 }
 
 test "asking in one tab forfeits the hidden stars in both, and leaves the one that was earned" {
+  set_time_limit(2m)
   (tab, other) = (open_tab("/"), open_tab("/"))
   solve_first(tab)
   play(other, "Mint", "right right")

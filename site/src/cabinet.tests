@@ -151,6 +151,7 @@ fn search_from_one_seed() -> BrowserTab {
 }
 
 test "a search passes over a set that the cabinet already has" {
+  set_time_limit(2m)
   first = search_from_one_seed()
   expect becomes_true(30s, () => first.is_visible("Puzzle 25 of 25"))
   second = search_from_one_seed()

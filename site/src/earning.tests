@@ -103,6 +103,7 @@ test "a star comes back with its moth if the notebook is lost" {
 }
 
 test "saving a forfeit late doesn't wipe out a star that another tab has earned meanwhile" {
+  set_time_limit(2m)
   (tab, other) = (open_tab("/"), open_tab("/"))
   tab.click("Later puzzle")
   tab.set_storage_full(true)

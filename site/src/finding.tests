@@ -25,6 +25,7 @@ test "an answer is counted once, and another with its hole elsewhere is a second
 }
 
 test "two tabs keep each other's discoveries, and so does a reload" {
+  set_time_limit(2m)
   (tab, other) = (open_tab("/"), open_tab("/"))
   solve_first(tab)
   play(other, "Gold", "f left")

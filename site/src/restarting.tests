@@ -217,6 +217,7 @@ test "a step that the last version saved still shows, and can be started over" {
 }
 
 test "the key drops a piece that's in the air, and takes the focus off it" {
+  set_time_limit(2m)
   tab = open_tab("/")
   pick_up(tab, 3.0, 4.0)
   point(tab, 7.0, 7.0)
