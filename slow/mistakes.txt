@@ -123,8 +123,8 @@ size < most_answers and
 
 The shading ignores the pinned line
 hand.stet pinning.tests
-pinned: @line)
-pinned: none)
+pinned: @line,
+pinned: none,
 
 A freed line stays saved
 progress.stet pinning.tests
@@ -173,10 +173,50 @@ progress.note_discovery(@puzzle, @squares)
 
 The first nudge costs nothing
 stars.stet prove
-@nudge_step(shape) == 0
-@nudge_step(shape) <= 1
+count_like(shape, @nudged) > 0
+count_like(shape, @nudged) > 1
 
 The cabinet counts every moth as a star
 progress.stet earning.tests
 shapes.count(shape => @cards[number].has_star(shape))
 shapes.size
+
+Step 2 marks the waiting pieces' twins
+hand.stet marking.tests
+singled_out: @singled_out)
+singled_out: none)
+
+Step 2 keeps its marks after two waiting pieces are joined
+nudge.stet marking.tests
+largest_group(position.layout.laid()).size > 1
+largest_group(position.layout.laid()).size > 2
+
+Start over gives back a forfeited star
+stars.stet restarting.tests
+not @was_nudged(shape)
+@nudge_step(shape) == 0
+
+Start over only works once on the nudges
+stars.stet nudge.tests
+  @nudged_since_restart.clear()
+  _ = @nudged_since_restart
+
+Start over turns the nudges to another answer
+nudge.stet nudge.tests
+card.was_nudged(answer.shape)
+card.nudge_step(answer.shape) > 0
+
+Start over is disabled though a step shows
+game.stet restarting.tests
+@latest_nudge is none
+@latest_nudge?.step != 2
+
+Start over leaves another tab's selection and free line
+commands.stet restarting.tests
+run while game.was_restarted_elsewhere
+run while game.was_restarted_elsewhere and game.is_stale
+
+Start over loses a moth that couldn't be saved
+progress.stet saving.tests
+if @notebook.has_failed
+if @notebook.is_unreadable
