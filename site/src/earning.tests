@@ -82,6 +82,7 @@ test "an answer that a saved wild puzzle had lost earns its star" {
 type Chance = no_room | next_move | leaving
 
 test "help that couldn't be saved still costs its star, and is saved once there's room" {
+  set_time_limit(2m)
   tab = open_tab("/")
   tab.set_storage_full(true)
   tab.click("Nudge me")

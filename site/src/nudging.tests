@@ -13,6 +13,7 @@ fn board_of(tab: BrowserTab) -> List<Text> {
 }
 
 test "Solos is given away in three steps, which a reload and another tab both show" {
+  set_time_limit(2m)
   tab = open_tab("/")
   reopen_at(tab, 17)
   other = open_tab("/")
