@@ -1,10 +1,11 @@
 // What a player does, for the page tests. Columns and rows count from 0.
 import json
-import test_tabs { BrowserTab, css }
+import test_tabs { BrowserTab, becomes_true, css }
 import ./catalog
-import ./grid { Cell, bounds, origin, steps }
-import ./layout { Layout }
-import ./pose { Pose, facings, pose_onto }
+import ./grid { Cell, board_squares, bounds, centered, origin, steps }
+import ./layout { Layout, is_on_board }
+import ./pose { Pose, facings, pose_onto, unmoved }
+import ./solver { solve }
 import ./tile { Tint }
 
 pub const board = css(".board")
@@ -100,6 +101,83 @@ pub fn make_answer(tab: BrowserTab, number: Int, which: Int, way: Int = 0) {
   play(tab, Tint.all[last].title, "up")
   expect tab.count(css(".hatching")) == 1
 }
+
+pub fn laid_on(tab: BrowserTab) -> List<List<Cell>> {
+  List.filled_by(tab.count(css(".piece")), index => named(squares(tab, Tint.all[index].title)))
+}
+
+// Takes a piece to these squares by the keys alone, so it works even if nothing can be saved.
+pub fn steer(tab: BrowserTab, index: Int, goal: [Cell]) {
+  tint = Tint.all[index].title
+  tab.focus("{tint} piece")
+  for key in "r r r f r r r".words() {
+    if outline_of(named(squares(tab, tint))) == outline_of(goal) { break }
+    tab.press(key)
+  }
+
+  laid = laid_on(tab)
+  var routes = Deque<(Layout, Text)>(), seen = Set<Cell>()
+  routes.push_back((Layout(laid, laid.map(_ => unmoved)), ""))
+  while routes.pop_front() is some((layout, keys)) {
+    corner = bounds(layout.pieces[index].cells).corner
+    if corner == bounds(goal).corner { return play(tab, tint, keys) }
+    if seen.has(corner) { continue }
+    seen.add(corner)
+    for way, key in ["right", "down", "left", "up"] {
+      var next = layout
+      next.slide(index, steps[way])
+      routes.push_back((next, "{keys} {key}"))
+    }
+  }
+
+  panic("{tint} can't get there")
+}
+
+fn outline_of(cells: [Cell]) -> List<(Int, Int)> {
+  corner = bounds(cells).corner
+  cells.map(cell => (cell.x - corner.x, cell.y - corner.y)).sorted()
+}
+
+// Steers Coral, Gold and Mint to these squares, in that order.
+pub fn lay(tab: BrowserTab, places: [Str]) {
+  for index, place in places { steer(tab, index, named(place)) }
+}
+
+// Builds an answer by the keys, in the place nearest the middle where no piece is in the way.
+pub fn build(tab: BrowserTab, answer: [List<Cell>]) {
+  waiting = laid_on(tab)
+  corner = bounds(answer.flat_map(piece => piece)).corner
+  goal = board_squares
+    .sorted_by(spot => spot.squared_distance(Cell { x: 4, y: 5 }))
+    .map(spot => answer.map(piece => unmoved.moved(spot.minus(corner)).lay(piece)))
+    .first_where(laid => is_clear(laid, waiting)) else panic("there's no room")
+  for index, piece in goal { steer(tab, index, piece) }
+
+  expect tab.count(css(".hatching")) == 1
+}
+
+fn is_clear(goal: [List<Cell>], waiting: [List<Cell>]) -> Bool {
+  for index, piece in goal {
+    later = waiting[index + 1..].flat_map(other => other)
+    if piece.any(cell => later.has(cell) or not is_on_board(cell)) { return false }
+  }
+
+  true
+}
+
+// Builds the first answer that the pieces on the board have.
+pub fn solve_unaided(tab: BrowserTab) {
+  answers = solve(laid_on(tab).map(piece => centered(piece)), 3) else panic("too many answers")
+  build(tab, answers[0].laid)
+}
+
+pub fn search_for_three(tab: BrowserTab) {
+  tab.click(css("footer button", showing: "Cabinet"))
+  tab.click("Search for three pieces")
+  expect becomes_true(30s, () => tab.count(css("dialog")) == 0)
+}
+
+pub fn open_name(tab: BrowserTab) -> Text { tab.texts(css("nav h2"))[0] }
 
 // Which of the open puzzle's frames have a star, as in "*-*".
 pub fn framed_stars(tab: BrowserTab) -> Text {

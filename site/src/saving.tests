@@ -3,7 +3,7 @@ import random
 import test_tabs { BrowserTab, css, open_tab }
 import ./catalog
 import ./player {
-  drop_at, line_of, pick_up, play, point, reopen_at, save_wild, solve_first, squares,
+  drop_at, line_of, open_name, pick_up, play, point, reopen_at, save_wild, solve_first, squares,
 }
 
 with test_tabs
@@ -66,8 +66,6 @@ fn all_that_lasts(tab: BrowserTab) -> List<Text> {
   line = if line_of(tab).starts_with("pinned") { line_of(tab) } else { "" }
   ["Coral", "Gold", "Mint"].map(tint => squares(tab, tint)) + [line] + tab.texts(css(".nudge"))
 }
-
-fn open_name(tab: BrowserTab) -> Text { tab.texts(css("nav h2"))[0] }
 
 test "whatever two tabs do, each shows its puzzle as it was last left in either" {
   set_time_limit(5m)
