@@ -143,7 +143,7 @@ pub fn lay(tab: BrowserTab, places: [Str]) {
   for index, place in places { steer(tab, index, named(place)) }
 }
 
-// Builds an answer by the keys, in the place nearest the middle where no piece is in the way.
+// Builds an answer, or its first pieces, as near the middle as the waiting pieces allow.
 pub fn build(tab: BrowserTab, answer: [List<Cell>]) {
   waiting = laid_on(tab)
   corner = bounds(answer.flat_map(piece => piece)).corner
@@ -152,8 +152,6 @@ pub fn build(tab: BrowserTab, answer: [List<Cell>]) {
     .map(spot => answer.map(piece => unmoved.moved(spot.minus(corner)).lay(piece)))
     .first_where(laid => is_clear(laid, waiting)) else panic("there's no room")
   for index, piece in goal { steer(tab, index, piece) }
-
-  expect tab.count(css(".hatching")) == 1
 }
 
 fn is_clear(goal: [List<Cell>], waiting: [List<Cell>]) -> Bool {
@@ -169,6 +167,7 @@ fn is_clear(goal: [List<Cell>], waiting: [List<Cell>]) -> Bool {
 pub fn solve_unaided(tab: BrowserTab) {
   answers = solve(laid_on(tab).map(piece => centered(piece)), 3) else panic("too many answers")
   build(tab, answers[0].laid)
+  expect tab.count(css(".hatching")) == 1
 }
 
 pub fn search_for_three(tab: BrowserTab) {
