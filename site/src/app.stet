@@ -29,7 +29,7 @@ view Page() {
     </header>
     <Picker/>
     <div class="table">
-      <div inert={game.hatchling is not none}><Board key={game.number}/></div>
+      <div inert={game.hatchling is not none}><Board key={game.puzzle.id()}/></div>
       if game.hatchling is some(hatchling) {
         <Hatching key={hatchling.shape} hatchling={hatchling}/>
       }

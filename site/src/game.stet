@@ -18,6 +18,7 @@ import ./wild
 pub data Hatchling { shape: List<Cell>, is_new: Bool }
 
 var chosen = progress.last_open()
+var chosen_id = progress.puzzles[progress.last_open()].id()
 var position = progress.position_of(progress.last_open())
 pub var history = History<Position>.new()
 var shows_free_line = false
@@ -25,7 +26,8 @@ pub var hatchling: Hatchling? = none
 var asked_about: Layout? = none
 var restarts_seen = progress.cards[progress.last_open()].restarts
 
-pub live number = if @chosen < progress.puzzles.size { @chosen } else { 0 }
+live place_of_chosen = progress.number_now(@chosen, @chosen_id)
+pub live number = @place_of_chosen else if @chosen < progress.puzzles.size { @chosen } else { 0 }
 pub live puzzle = progress.puzzles[@number]
 pub live found = progress.found[@number]
 pub live card = progress.cards[@number]
@@ -69,7 +71,7 @@ pub live is_as_at_first = @layout.looks_like(@first_position.layout)
   and @hatchling is none
 
 // Another tab can move the pieces, and a wild puzzle vanishes if the browser's storage is cleared.
-pub live is_stale = @chosen != @number or @position != progress.position_of(@number)
+pub live is_stale = @place_of_chosen is none or @position != progress.position_of(@number)
 
 pub live was_restarted_elsewhere = @restarts_seen != @card.restarts
 
@@ -81,7 +83,7 @@ task count_missed_answer {
 }
 
 pub fn open(wanted: Int) {
-  if wanted == @chosen { return }
+  if wanted == @number { return }
   load(wanted)
   @restarts_seen = @card.restarts
   settle()
@@ -90,6 +92,7 @@ pub fn open(wanted: Int) {
 // Sets out a puzzle as it's saved. The history goes, or Undo would bring back some other board.
 pub fn load(wanted: Int) {
   @chosen = wanted
+  @chosen_id = progress.puzzles[wanted].id()
   @position = progress.position_of(wanted)
   @history.clear()
   clear_news()

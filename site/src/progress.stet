@@ -49,6 +49,12 @@ pub fn name_of(number: Int) -> Text {
   catalog.names.get(number) else "Wild {number - catalog.names.size + 1}"
 }
 
+// A wild puzzle's number changes when another is saved ahead of it. This is none if it has gone.
+pub fn number_now(earlier_number: Int, id: Str) -> Int? {
+  if @puzzles.get(earlier_number)?.id() == id { return earlier_number }
+  catalog.puzzles.size + try @wild_puzzles.find_where(puzzle => puzzle.id() == id)
+}
+
 // Returns the new puzzle's number, or none if there's already one with those pieces.
 pub fn add_wild(puzzle: Puzzle) -> Int? {
   proved require lists_every_answer(puzzle.pieces, puzzle.answers)

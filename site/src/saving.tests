@@ -48,6 +48,20 @@ test "if another wild puzzle takes the open one's place, the board gets its piec
   expect tab.count(css(".piece")) == 4
 }
 
+test "a wild puzzle stays open, with its focus and Undo, when another is saved ahead of it" {
+  (open, other) = (catalog.puzzles[0].line(), catalog.puzzles[18].line())
+  tab = open_tab("/")
+  save_wild(tab, [open])
+  reopen_at(tab, 24)
+  play(tab, "Coral", "up")
+  save_wild(tab, [other, open])
+  expect open_name(tab) == "Wild 2" and tab.is_focused("Coral piece")
+  tab.click("Undo")
+  expect squares(tab, "Coral") == "C4 D4 D5 E5 F5"
+  tab.click("Earlier puzzle")
+  expect open_name(tab) == "Wild 1" and tab.count(css(".piece")) == 4
+}
+
 type Deed =
   | slide
   | turn
