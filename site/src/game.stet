@@ -191,6 +191,10 @@ fn step_to(take next: Position) {
 // This follows every change of position.
 fn settle() {
   clear_news()
+
+  // A board that was built with help mustn't outlast the record of that help. And the board that
+  // this replaces may be the only saved trace of a moth.
+  progress.retry_failed_saves()
   progress.keep_position(@number, @position)
 }
 

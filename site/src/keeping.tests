@@ -4,7 +4,7 @@ import test_tabs { BrowserTab, css, open_tab, wait }
 import ./catalog
 import ./moth { Moth }
 import ./player {
-  build, framed_stars, laid_on, lay, open_name, play, search_for_three, solve_unaided,
+  build, framed_stars, laid_on, lay, line_of, open_name, play, search_for_three, solve_unaided,
 }
 
 with test_tabs
@@ -85,6 +85,72 @@ test "a forfeit is saved once there's room, though another tab has earned a star
   go_to(eye, "Eye")
   lay(eye, amber_plume)
   expect framed_stars(eye) == "-" and framed_stars(noon) == "*"
+}
+
+test "wild puzzles that two tabs find are both kept, and each tab stays on its own" {
+  set_time_limit(3m)
+  (early, late) = (open_tab("/"), open_tab("/"))
+  early.set_storage_full(true)
+  search_for_three(early)
+  dealt = laid_on(early)
+  early.set_storage_full(false)
+  search_for_three(late)
+  expect open_name(late) == "Wild 1" and open_name(early) == "Wild 2" and laid_on(early) == dealt
+  expect laid_on(late) != dealt and not shows_notice(early)
+  solve_unaided(early)
+  early.reload()
+  expect open_name(early) == "Wild 2" and framed_stars(early) == "*"
+}
+
+test "a board that's saved late doesn't undo a later move in another tab, on either puzzle" {
+  (tab, other) = (open_tab("/"), open_tab("/"))
+  tab.set_storage_full(true)
+  play(tab, "Coral", "up")
+  tab.click("Later puzzle")
+  play(tab, "Gold", "up p")
+  (noon, line) = (laid_on(tab), line_of(tab))
+  tab.set_storage_full(false)
+  play(other, "Coral", "down")
+  eye = laid_on(other)
+  expect not shows_notice(tab)
+  other.click("Later puzzle")
+  expect laid_on(other) == noon and line_of(other) == line
+  tab.click("Earlier puzzle")
+  expect laid_on(tab) == eye
+}
+
+test "the notice stays while there's no room, and goes soon after there is, without a move" {
+  tab = open_tab("/")
+  tab.set_storage_full(true)
+  tab.click("Nudge me")
+  wait(10s)
+  expect shows_notice(tab)
+  tab.set_storage_full(false)
+  wait(3s)
+  expect not shows_notice(tab) and open_tab("/").count(css(".nudge")) == 1
+}
+
+test "a moth is saved again if another tab overwrites it, but not if the site's data is cleared" {
+  set_time_limit(3m)
+  (eye, noon) = eye_and_noon()
+  find_azure_brocade(noon)
+  noon.press("s")
+  before = ["notebook", "scorecards"].map(key => (key, noon.stored(:local, key)))
+  noon.close()
+  lay(eye, amber_plume)
+  eye.press("s")
+  (is_cleared, is_heard) = each((false, true), (false, false), (true, true))
+  for (key, text) in before {
+    eye.store(:local, key, if is_cleared { none } else { text }, is_heard)
+  }
+
+  if is_heard {
+    expect framed_stars(eye) == if is_cleared { "" } else { "*" }
+  }
+
+  eye.reload()
+  expect framed_stars(eye) == if is_cleared { "" } else { "*" }
+  expect eye.texts(css("footer small")) == [if is_cleared { "0/48" } else { "2/48" }]
 }
 
 type Deed = find | nudge | ask | search | start_over | change_puzzle | fill_or_free

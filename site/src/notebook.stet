@@ -58,3 +58,21 @@ pub fn Notebook.record(edit self, puzzle: Puzzle, shape: [Cell]) -> Bool {
   if is_new { drawings.push(drawing_of(shape)) }
   is_new
 }
+
+spec fn Notebook.has_drawing(self, id: Text, drawing: Text) -> Bool {
+  @drawings.get(id) is some(kept) and kept.has(drawing)
+}
+
+pub fn Notebook.merged(self, other: Notebook) -> Notebook {
+  claim every id: Text, drawing: Text {
+    result.has_drawing(id, drawing) == (@has_drawing(id, drawing) or other.has_drawing(id, drawing))
+  }
+
+  var all = @drawings
+  for id, theirs in other.drawings {
+    ours = @drawings.get(id) else []
+    all[id] = ours + theirs.filter(drawing => not ours.has(drawing))
+  }
+
+  Notebook { drawings: all }
+}

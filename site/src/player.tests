@@ -2,7 +2,7 @@
 import json
 import test_tabs { BrowserTab, becomes_true, css }
 import ./catalog
-import ./grid { Cell, board_squares, bounds, centered, origin, steps }
+import ./grid { Cell, board_squares, border, bounds, centered, origin, steps }
 import ./layout { Layout, is_on_board }
 import ./pose { Pose, facings, pose_onto, unmoved }
 import ./solver { solve }
@@ -148,13 +148,17 @@ pub fn build(tab: BrowserTab, answer: [List<Cell>]) {
   waiting = laid_on(tab)
   corner = bounds(answer.flat_map(piece => piece)).corner
   goal = board_squares
-    .sorted_by(spot => spot.squared_distance(Cell { x: 4, y: 5 }))
-    .map(spot => answer.map(piece => unmoved.moved(spot.minus(corner)).lay(piece)))
-    .first_where(laid => is_clear(laid, waiting)) else panic("there's no room")
+      .sorted_by(spot => spot.squared_distance(Cell { x: 4, y: 5 }))
+      .map(spot => answer.map(piece => unmoved.moved(spot.minus(corner)).lay(piece)))
+      .first_where(laid => is_clear(laid, waiting))
+    else panic("there's no room")
   for index, piece in goal { steer(tab, index, piece) }
 }
 
+// No piece is in the way of an earlier one, and none that's left over touches what's built.
 fn is_clear(goal: [List<Cell>], waiting: [List<Cell>]) -> Bool {
+  rim = border(goal.flat_map(piece => piece))
+  if waiting[goal.size..].any(piece => piece.any(cell => rim.has(cell))) { return false }
   for index, piece in goal {
     later = waiting[index + 1..].flat_map(other => other)
     if piece.any(cell => later.has(cell) or not is_on_board(cell)) { return false }

@@ -7,6 +7,7 @@ import ./catalog
 import ./deal
 import ./grid { Cell }
 import ./layout { Layout }
+import ./merging { merging_slot }
 import ./mirror { Mirror }
 import ./notebook { Notebook }
 import ./pin { Pin }
@@ -19,19 +20,63 @@ import ./stars { Scorecard, Shape }
 data Desk { open: Int = 0, poses: Map<Text, List<Pose>> = Map(), pins: Map<Text, Mirror> = Map() }
 Desk is Json
 
+// What another tab has changed since `base` stands, since that's the later move.
+fn Desk.merged(self, own: Desk, base: Desk) -> Desk {
+  var both = self
+  if @open == base.open { both.open = own.open }
+  for id, poses in own.poses {
+    if @poses.get(id) == base.poses.get(id) and @pins.get(id) == base.pins.get(id) {
+      both.set_board(id, poses, own.pins.get(id))
+    }
+  }
+
+  both
+}
+
+fn Desk.set_board(edit self, id: Str, take poses: List<Pose>, pin: Mirror?) {
+  @poses[id] = poses
+  if pin is some(line) { @pins[id] = line } else { _ = @pins.swap_remove(id) }
+}
+
 // The line of each puzzle that a search in this browser has found.
 data WildPuzzles { lines: List<Text> = [] }
 WildPuzzles is Json
+
+// The saved puzzles keep their numbers, and one that both have is listed once.
+fn WildPuzzles.merged(self, own: WildPuzzles) -> WildPuzzles {
+  unsaved = own.lines.filter(line => not @lines.any(saved => have_same_pieces(saved, line)))
+  WildPuzzles { lines: @lines + unsaved }
+}
+
+fn have_same_pieces(line: Str, other: Str) -> Bool { line.cut(':').0 == other.cut(':').0 }
 
 // Each puzzle's scorecard by its id. These aren't in the notebook, where a tab that's still running
 // an older page would drop them.
 data Scorecards { cards: Map<Text, Scorecard> = Map() }
 Scorecards is Json
 
-live desk = storage.slot("desk", Desk {})
-live notebook = storage.slot("notebook", Notebook {})
-live scorecards = storage.slot("scorecards", Scorecards {})
-live wild = storage.slot("wild", WildPuzzles {})
+fn Scorecards.merged(self, own: Scorecards) -> Scorecards {
+  var both = @cards
+  for id, card in own.cards { both[id] = @cards.get(id)?.merged(card) else card }
+
+  Scorecards { cards: both }
+}
+
+// Each slot is named here, where Stet can check that it's still read under the same key.
+live desk_slot = storage.slot("desk", Desk {})
+live notebook_slot = storage.slot("notebook", Notebook {})
+live scorecards_slot = storage.slot("scorecards", Scorecards {})
+live wild_slot = storage.slot("wild", WildPuzzles {})
+
+live desk = merging_slot(@desk_slot, "desk", Desk {}, (saved, own, base) => saved.merged(own, base))
+
+live notebook =
+  merging_slot(@notebook_slot, "notebook", Notebook {}, (saved, own, _) => saved.merged(own))
+
+live scorecards =
+  merging_slot(@scorecards_slot, "scorecards", Scorecards {}, (saved, own, _) => saved.merged(own))
+
+live wild = merging_slot(@wild_slot, "wild", WildPuzzles {}, (saved, own, _) => saved.merged(own))
 
 live wild_puzzles = @wild.value.lines.filter_map(line => Puzzle.from_line(line))
 pub live puzzles = catalog.puzzles + @wild_puzzles
@@ -130,31 +175,15 @@ fn layout_of(puzzle: Puzzle) -> Layout {
 }
 
 pub fn keep_position(number: Int, position: Position) {
-  // A board that was built with help mustn't outlast the record of that help. And the board that
-  // this replaces may be the only saved trace of a moth.
-  retry_failed_saves()
   id = @puzzles[number].id()
   @desk.change(it => {
     it.open = number
-    it.poses[id] = position.layout.poses()
-    if position.pin is some(line) { it.pins[id] = line } else { _ = it.pins.swap_remove(id) }
+    it.set_board(id, position.layout.poses(), position.pin)
   })
 }
 
-// Some help moves nothing, so there may be no later move to save it with.
-task save_on_leaving {
-  loop {
-    await Window.wait_for(["pagehide"])
-    retry_failed_saves()
-  }
-}
-
-fn retry_failed_saves() {
-  if @scorecards.has_failed {
-    @scorecards.change(_ => {})
-  }
-
-  if @notebook.has_failed {
-    @notebook.change(_ => {})
-  }
+pub fn retry_failed_saves() {
+  @wild.retry()
+  @scorecards.retry()
+  @notebook.retry()
 }

@@ -99,3 +99,29 @@ pub fn Scorecard.note_discovery(edit self, shape: Shape) {
 
   if not @was_asked and not @was_nudged(shape) { @starred.push(shape) }
 }
+
+// One card for all that two tabs have noted, when neither could see the other's.
+pub fn Scorecard.merged(self, other: Scorecard) -> Scorecard {
+  restarts = max(@restarts, other.restarts)
+  Scorecard {
+    starred: joined(@starred, other.starred),
+    nudged: joined(@nudged, other.nudged),
+    was_asked: @was_asked or other.was_asked,
+    restarts,
+    nudged_since_restart: joined(@steps_since(restarts), other.steps_since(restarts)),
+  }
+}
+
+fn Scorecard.steps_since(self, restarts: Size) -> List<Shape> {
+  if @restarts == restarts { @nudged_since_restart } else { [] }
+}
+
+// Each item is there as often as in the list that has more of it.
+fn joined<T: Equal + Copy>(first: [T], second: [T]) -> List<T> {
+  var all: List<T> = first
+  for item in second {
+    if all.count(it => it == item) < second.count(it => it == item) { all.push(item) }
+  }
+
+  all
+}
