@@ -4,7 +4,8 @@ import test_tabs { BrowserTab, css, open_tab, wait }
 import ./catalog
 import ./moth { Moth }
 import ./player {
-  build, framed_stars, laid_on, lay, line_of, open_name, play, search_for_three, solve_unaided,
+  build, framed_stars, laid_on, lay, line_of, open_name, play, search_for_three, set_out,
+  solve_unaided,
 }
 
 with test_tabs
@@ -151,6 +152,33 @@ test "a moth is saved again if another tab overwrites it, but not if the site's 
   eye.reload()
   expect framed_stars(eye) == if is_cleared { "" } else { "*" }
   expect eye.texts(css("footer small")) == [if is_cleared { "0/48" } else { "2/48" }]
+}
+
+type FirstToSave = second_deed_itself | finder | asker
+
+// Storage is full for the first deed, so the other tab can't know of it.
+test "a star goes by whether help in another tab came first, whichever is saved first" {
+  set_time_limit(10m)
+  (help_key, was_help_first) = (each("w", "n"), each(true, false))
+  first_to_save = each(FirstToSave.second_deed_itself, FirstToSave.finder, FirstToSave.asker)
+  finder = open_tab("/")
+  set_out(finder, 0, [amber_plume[0], amber_plume[1], "J7 K7 L7 M7 J8"])
+  asker = open_tab("/")
+  finder.set_storage_full(true)
+  for is_help in [was_help_first, not was_help_first] {
+    if is_help { asker.press(help_key) } else { play(finder, "Mint", "left left") }
+    wait(10ms)
+    if first_to_save == :second_deed_itself { finder.set_storage_full(false) }
+  }
+
+  finder.set_storage_full(false)
+  for tab in if first_to_save == :asker { [asker, finder] } else { [finder, asker] } {
+    tab.press("s")
+  }
+
+  for tab in [finder, asker, open_tab("/")] {
+    expect framed_stars(tab) == if was_help_first { "-" } else { "*" }
+  }
 }
 
 type Deed = find | nudge | ask | search | start_over | change_puzzle | fill_or_free
