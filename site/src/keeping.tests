@@ -173,7 +173,7 @@ test "a star goes by whether help in another tab came first, whichever is saved 
 
   finder.set_storage_full(false)
   for tab in if first_to_save == :asker { [asker, finder] } else { [finder, asker] } {
-    tab.press("s")
+    tab.press("p")
   }
 
   for tab in [finder, asker, open_tab("/")] {

@@ -20,7 +20,7 @@ test "each press goes a step toward one answer, which can be finished about the 
       for press in 1..=puzzle.pieces.size + 1 {
         given = next(puzzle, found, card, position) else panic("an answer is hidden")
         goal = given.start.goal
-        card.note_nudge(goal.shape, given.step)
+        card.note_nudge(goal.shape, given.step, Moment.epoch())
         before = replace(edit position, given.set_out(puzzle, position))
         expect given.step == min(press, puzzle.pieces.size) and latest(puzzle, found, card) == given
         expect is_same_shape(goal.shape, answer.shape) and goal.is_made_of(puzzle.pieces)
@@ -53,7 +53,9 @@ test "each press goes a step toward one answer, which can be finished about the 
 test "a scorecard with too many steps still leaves a piece to place" {
   puzzle = puzzles[0]
   var card = Scorecard()
-  for step in 1..=9 { card.note_nudge(puzzle.answers[0].shape, step) }
+  for step in 1..=9 {
+    card.note_nudge(puzzle.answers[0].shape, step, Moment.epoch())
+  }
 
   position = Position { layout: scattered(puzzle), pin: none }
   expect next(puzzle, Discoveries(), card, position)?.start.shown.size == 2
@@ -82,7 +84,7 @@ test "after each start over, the steps begin again with the same answer, which g
   position = Position { layout: scattered(puzzle), pin: none }
   shape = Nudge(puzzle.answers[1], 1).start.goal.shape
   var card = Scorecard()
-  for step in 1..=each(1, 2, 4) { card.note_nudge(shape, step) }
+  for step in 1..=each(1, 2, 4) { card.note_nudge(shape, step, Moment.epoch()) }
 
   for presses in [2, 4, 0, 1] {
     card.start_over()
@@ -91,13 +93,13 @@ test "after each start over, the steps begin again with the same answer, which g
     for press in 1..=presses {
       given = next(puzzle, Discoveries(), card, board) else panic("an answer is hidden")
       expect given == Nudge(puzzle.answers[1], press)
-      card.note_nudge(given.start.goal.shape, given.step)
+      card.note_nudge(given.start.goal.shape, given.step, Moment.epoch())
       board = given.set_out(puzzle, board)
       expect latest(puzzle, Discoveries(), card) == given
     }
   }
 
   card.start_over()
-  card.note_discovery(shape)
+  card.note_discovery(shape, Moment.epoch())
   expect not card.has_star(shape)
 }

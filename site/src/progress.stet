@@ -55,6 +55,10 @@ fn have_same_pieces(line: Str, other: Str) -> Bool { line.cut(':').0 == other.cu
 data Scorecards { cards: Map<Text, Scorecard> = Map() }
 Scorecards is Json
 
+fn Scorecards.card_for(edit self, puzzle: Puzzle) -> edit Scorecard {
+  @cards.get_or_insert(puzzle.id(), Scorecard())
+}
+
 fn Scorecards.merged(self, own: Scorecards) -> Scorecards {
   var both = @cards
   for id, card in own.cards { both[id] = @cards.get(id)?.merged(card) else card }
@@ -142,20 +146,21 @@ pub fn record(puzzle: Puzzle, shape: [Cell]) -> Bool {
 }
 
 pub fn note_discovery(puzzle: Puzzle, shape: Shape) {
-  @scorecards.change(it => it.cards.get_or_insert(puzzle.id(), Scorecard()).note_discovery(shape))
+  now = Clock.now()
+  @scorecards.change(it => it.card_for(puzzle).note_discovery(shape, now))
 }
 
 pub fn note_nudge(puzzle: Puzzle, take shape: Shape, step: Int) {
-  @scorecards.change(it => it.cards.get_or_insert(puzzle.id(), Scorecard()).note_nudge(shape, step))
+  now = Clock.now()
+  @scorecards.change(it => it.card_for(puzzle).note_nudge(shape, step, now))
 }
 
 pub fn note_question(puzzle: Puzzle) {
-  @scorecards.change(it => it.cards.get_or_insert(puzzle.id(), Scorecard()).note_question())
+  now = Clock.now()
+  @scorecards.change(it => it.card_for(puzzle).note_question(now))
 }
 
-pub fn note_restart(puzzle: Puzzle) {
-  @scorecards.change(it => it.cards.get_or_insert(puzzle.id(), Scorecard()).start_over())
-}
+pub fn note_restart(puzzle: Puzzle) { @scorecards.change(it => it.card_for(puzzle).start_over()) }
 
 pub fn last_open() -> Int { @desk.value.open.clamp(0, @puzzles.size - 1) }
 
