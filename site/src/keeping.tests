@@ -1,6 +1,6 @@
 // What was found or forfeited while storage was full is saved once there's room.
 import random
-import test_tabs { BrowserTab, css, open_tab, wait }
+import test_tabs { BrowserTab, css, open_blank_tab, open_tab, wait }
 import ./catalog
 import ./moth { Moth }
 import ./player {
@@ -243,15 +243,31 @@ fn Diary.expect_shown(self, tab: BrowserTab) {
   expect tab.count(css(".case[aria-label^='Wild'][aria-label$='1 star']")) == @searches
 }
 
+fn all_stored(tab: BrowserTab) -> Map<Text, Text?> {
+  Map.of(tab.stored_keys(:local), key => (key, tab.stored(:local, key)))
+}
+
+// A killed browser's local storage goes back to how it was at some earlier time.
+fn crash(tabs: [BrowserTab], on_disk: Map<Text, Text?>) {
+  for tab in tabs { tab.close() }
+
+  blank = open_blank_tab()
+  for key in blank.stored_keys(:local) { blank.store(:local, key, on_disk.get(key) else none) }
+}
+
+type Ending = closing | moving | crashing
+
 test "whatever two tabs do as storage fills and empties, just what was earned is kept" {
   set_time_limit(10m)
-  seed = each(0..4)
+  seed = each(0..6)
   var rng = random.new(seed), diary = Diary {}, is_full = true
   tabs = [open_tab("/"), open_tab("/")]
   tabs[0].set_storage_full(is_full)
   var deeds: List<Deed> = Deed.all + [:find, :find, :find, :nudge, :search, :fill_or_free]
   rng.shuffle(edit deeds)
+  var earlier = List<Map<Text, Text?>>()
   for deed in deeds {
+    earlier.push(all_stored(tabs[0]))
     if deed == :fill_or_free {
       is_full = not is_full
       tabs[0].set_storage_full(is_full)
@@ -262,12 +278,15 @@ test "whatever two tabs do as storage fills and empties, just what was earned is
   }
 
   tabs[0].set_storage_full(false)
-  for tab in tabs {
-    if seed % 2 == 0 {
-      tab.reload()
-    } else {
+  match Ending.all[seed % 3] {
+    :closing => for tab in tabs { tab.reload() }
+    :moving => for tab in tabs {
       tab.press("p")
       expect not shows_notice(tab)
+    }
+    :crashing => {
+      wait(5s)
+      crash(tabs, earlier[rng.below(earlier.size)])
     }
   }
 
