@@ -1,11 +1,12 @@
-// What was found or forfeited while storage was full is saved once there's room.
+// What has been found or forfeited outlasts full storage, other tabs' saves and a crash.
+import json
 import random
 import test_tabs { BrowserTab, css, open_blank_tab, open_tab, wait }
 import ./catalog
 import ./moth { Moth }
 import ./player {
-  build, framed_stars, laid_on, lay, line_of, open_name, play, search_for_three, set_out,
-  solve_unaided,
+  build, framed_stars, laid_on, lay, line_of, named, open_name, play, save_wild, search_for_three,
+  set_out, solve_unaided, squares,
 }
 
 with test_tabs
@@ -255,6 +256,65 @@ fn crash(tabs: [BrowserTab], on_disk: Map<Text, Text?>) {
   for key in blank.stored_keys(:local) { blank.store(:local, key, on_disk.get(key) else none) }
 }
 
+test "a moth, its star, a forfeit and a wild puzzle outlast a crash" {
+  set_time_limit(3m)
+  tab = open_tab("/")
+  tab.click("Pin line")
+  on_disk = all_stored(tab)
+  lay(tab, amber_plume)
+  tab.click("Later puzzle")
+  tab.click("Nudge me")
+  search_for_three(tab)
+  dealt = laid_on(tab)
+  wait(5s)
+  crash([tab], on_disk)
+
+  next = open_tab("/")
+  expect next.texts(css(".frame .name")) == ["Amber Plume"] and framed_stars(next) == "*"
+  go_to(next, "Wild 1")
+  expect laid_on(next) == dealt
+  go_to(next, "Noon")
+  build(next, catalog.puzzles[1].answers[0].laid)
+  expect framed_stars(next) == "-"
+}
+
+// These are the texts that the page saved before it kept backups and times.
+fn save_as_before(tab: BrowserTab) {
+  plume = json.encode(named("C4 D4 D5 E5 F5 D3 E3 F3 G3 F4 G5 J4 I4 H4 G4"))
+  nudged = json.encode(named("G8 H8 F9 G9 H9 F7 F8 E7 D6 D7 G7 H7 I7 J6 J7"))
+  rest = `"was_asked":false,"restarts":0,"nudged_since_restart":[]}`
+  (eye, noon) = (`"##../.### ####/..#. ...#/####":`, `".##/### .##/.#./##. .#/.#/.#/##":`)
+  eye_card = `{"starred":[` + plume + `],"nudged":[],` + rest
+  noon_card = `{"starred":[],"nudged":[` + "{nudged},{nudged}]," + rest
+  facing = `{"facing":{"turns":0,"is_flipped":false},"at":`
+  poses = [`{"x":6,"y":8}}`, `{"x":12,"y":1}}`, `{"x":1,"y":12}}`].map(at => facing + at).join(",")
+  pins = `"pins":{` + noon + `{"slant":"upright","offset":12}}}`
+  tab.store(:local, "notebook", `{"drawings":{` + eye + `[".####.../##.#####/.####..."]}}`)
+  tab.store(:local, "scorecards", `{"cards":{` + "{eye}{eye_card},{noon}{noon_card}" + "}}")
+  tab.store(:local, "desk", `{"open":24,"poses":{` + "{noon}[{poses}]}," + pins)
+  save_wild(tab, [".#./##./.##/.#. ##../.###/...# ###/.##: ..b../.bba./.baa./bb.aa/.cca./.ccc."])
+}
+
+test "all that the last version saved still opens, and its star outlasts help that's saved late" {
+  set_time_limit(2m)
+  tab = open_blank_tab()
+  save_as_before(tab)
+  tab.visit("/")
+  expect open_name(tab) == "Wild 1" and not shows_notice(tab)
+  go_to(tab, "Noon")
+  expect tab.has_text(css(".nudge"), "Step 2 of 3") and squares(tab, "Coral") == "G8 H8 F9 G9 H9"
+  expect line_of(tab).starts_with("pinned")
+  other = open_tab("/")
+  go_to(tab, "Eye")
+  tab.set_storage_full(true)
+  play(tab, "Gold", "up left left left left w")
+  tab.set_storage_full(false)
+  other.click("Nudge me")
+  tab.reload()
+  go_to(tab, "Eye")
+  expect tab.texts(css(".frame .name")) == ["Amber Plume"] and framed_stars(tab) == "*"
+}
+
 type Ending = closing | moving | crashing
 
 test "whatever two tabs do as storage fills and empties, just what was earned is kept" {
@@ -290,5 +350,12 @@ test "whatever two tabs do as storage fills and empties, just what was earned is
     }
   }
 
-  diary.expect_shown(open_tab("/"))
+  // A forfeit only shows once its moth is found.
+  next = open_tab("/")
+  for name in ["Eye", "Noon"] {
+    go_to(next, name)
+    diary.act(next, :find, edit rng)
+  }
+
+  diary.expect_shown(next)
 }

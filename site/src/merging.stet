@@ -20,7 +20,7 @@ pub helper merging_slot<T: Json + Copy + Owned + Equal>(
 
   pub live value = slot.value
 
-  pub fn change<R: Owned>(make_change: pure fn(edit T) -> R) -> R {
+  pub fn change<R: Owned>(make_change: fn(edit T) -> R) -> R {
     saved = read_saved()
     var next = with_own_changes(saved)
     result = make_change(edit next)
@@ -28,6 +28,12 @@ pub helper merging_slot<T: Json + Copy + Owned + Equal>(
     @base = if slot.has_failed { saved } else { next }
     @own = next
     result
+  }
+
+  // Adds whatever an earlier copy has that the slot has lost.
+  pub fn restore(earlier: T) {
+    restored = merge(slot.value, earlier, default)
+    if restored != slot.value { change(it => it = merge(it, earlier, default)) }
   }
 
   pub fn retry() {

@@ -3,6 +3,7 @@
 import json { Json }
 import storage
 import ./answer { lists_every_answer }
+import ./backup
 import ./catalog
 import ./deal
 import ./grid { Cell }
@@ -82,6 +83,14 @@ live scorecards =
 
 live wild = merging_slot(@wild_slot, "wild", WildPuzzles {}, (saved, own, _) => saved.merged(own))
 
+// A crash may take the boards' latest moves, but nothing that has been found or forfeited.
+live notebook_backup = backup.of(@notebook_slot, "notebook", on.read: @notebook.restore(value))
+
+live scorecards_backup =
+  backup.of(@scorecards_slot, "scorecards", on.read: @scorecards.restore(value))
+
+live wild_backup = backup.of(@wild_slot, "wild", on.read: @wild.restore(value))
+
 live wild_puzzles = @wild.value.lines.filter_map(line => Puzzle.from_line(line))
 pub live puzzles = catalog.puzzles + @wild_puzzles
 pub live found = @puzzles.map(puzzle => @notebook.value.discoveries(puzzle))
@@ -146,18 +155,15 @@ pub fn record(puzzle: Puzzle, shape: [Cell]) -> Bool {
 }
 
 pub fn note_discovery(puzzle: Puzzle, shape: Shape) {
-  now = Clock.now()
-  @scorecards.change(it => it.card_for(puzzle).note_discovery(shape, now))
+  @scorecards.change(it => it.card_for(puzzle).note_discovery(shape, Clock.now()))
 }
 
 pub fn note_nudge(puzzle: Puzzle, take shape: Shape, step: Int) {
-  now = Clock.now()
-  @scorecards.change(it => it.card_for(puzzle).note_nudge(shape, step, now))
+  @scorecards.change(it => it.card_for(puzzle).note_nudge(shape, step, Clock.now()))
 }
 
 pub fn note_question(puzzle: Puzzle) {
-  now = Clock.now()
-  @scorecards.change(it => it.card_for(puzzle).note_question(now))
+  @scorecards.change(it => it.card_for(puzzle).note_question(Clock.now()))
 }
 
 pub fn note_restart(puzzle: Puzzle) { @scorecards.change(it => it.card_for(puzzle).start_over()) }
