@@ -41,7 +41,7 @@ export async function visit(profile, flags = []) {
     [
       "--headless",
       "--remote-debugging-pipe",
-      "--window-size=1280,1000",
+      "--window-size=1280,1300",
       `--user-data-dir=${join(profiles, profile)}`,
       ...(process.getuid() === 0 ? ["--no-sandbox"] : []),
       ...flags,
