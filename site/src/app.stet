@@ -6,6 +6,7 @@ import ./finds { Finds }
 import ./game
 import ./hatching { Hatching }
 import ./links { Links }
+import ./menu
 import ./picker { Picker }
 import ./status { Status }
 import ./teaser { Teaser }

@@ -21,7 +21,6 @@ pub view Board() {
     on.pointermove={hand.drag(event.id, point_of(event))}
     on.pointerup={hand.release(event.id)}
     on.pointercancel={hand.interrupt(event.id)}
-    on.contextmenu={event.prevent_default()}
   >
     <Layer aria-hidden="true">
       <path class="grid" d={grid_lines()}/>
