@@ -1,6 +1,8 @@
 // What Undo and Redo do to the mirror.
+import random
 import test_tabs { BrowserTab, css, open_tab }
-import ./player { line_of, play, squares }
+import ./grid { Cell }
+import ./player { laid_on, line_of, play, squares }
 
 with test_tabs
 
@@ -42,4 +44,49 @@ test "undoing a move leaves the free line showing" {
   play(tab, "Gold", "down")
   click_all(tab, ["Mirror line", "Undo"])
   expect squares(tab, "Gold") == "I5 J5 K5 L5 K6" and line_of(tab).starts_with("free")
+}
+
+type Look = hidden | free | pinned
+
+fn look_of(tab: BrowserTab) -> Look {
+  Look.from_name(line_of(tab).cut(' ').0) else panic("the line looks some other way")
+}
+
+// An Undo step is made whenever this changes.
+fn position_on(tab: BrowserTab) -> (List<List<Cell>>, Text) {
+  (laid_on(tab), if look_of(tab) == :pinned { line_of(tab) } else { "" })
+}
+
+// How the mirror looked on each side of a step.
+data Step { before: Look, after: Look }
+
+const keys = [
+  "m", "m", "p", "p", "p", "n", "o", "down", "ctrl+z", "ctrl+z", "ctrl+z", "ctrl+z", "ctrl+shift+z",
+  "ctrl+shift+z",
+]
+
+test "whatever comes between, only undoing a pin or redoing a freeing sets the free line" {
+  set_time_limit(5m)
+  tab = open_tab("/")
+  var rng = random.new(each(0..4)), done = List<Step>(), undone = List<Step>()
+  for _ in 0..100 {
+    (key, before, position) = (keys[rng.below(keys.size)], look_of(tab), position_on(tab))
+    if key == "down" { play(tab, "Gold", key) } else { tab.press(key) }
+
+    after = look_of(tab)
+    if key == "ctrl+z" {
+      step = done.pop() else continue
+      is_about_a_pin = step.before == :pinned or step.after == :pinned
+      expect after == if is_about_a_pin { step.before } else { before }
+      undone.push(step)
+    } else if key == "ctrl+shift+z" {
+      step = undone.pop() else continue
+      is_about_a_pin = step.before == :pinned or step.after == :pinned
+      expect after == if is_about_a_pin { step.after } else { before }
+      done.push(Step { before, after })
+    } else if position_on(tab) != position {
+      done.push(Step { before, after })
+      undone.clear()
+    }
+  }
 }
