@@ -17,11 +17,16 @@ import ./wild
 // An answer that has just been made, as it lies on the board.
 pub data Hatchling { shape: List<Cell>, is_new: Bool }
 
+// A position in the history. Showing or hiding the free line is no step, so that can differ between
+// the step that led here and the step that led away.
+data Stop { position: Position, had_free_line_on_arriving: Bool, had_free_line_on_leaving: Bool }
+
 var chosen = progress.last_open()
 var chosen_id = progress.puzzles[progress.last_open()].id()
 var position = progress.position_of(progress.last_open())
-pub var history = History<Position>.new()
+pub var history = History<Stop>.new()
 var shows_free_line = false
+var had_free_line_on_arriving = false
 pub var hatchling: Hatchling? = none
 var asked_about: Layout? = none
 var restarts_seen = progress.cards[progress.last_open()].restarts
@@ -145,11 +150,29 @@ pub fn rebuild(shape: [Cell]) {
 }
 
 pub fn undo() {
-  if @history.undo(edit @position) { settle() }
+  var stop = this_stop()
+  if @history.undo(edit stop) { return_to(stop, stop.had_free_line_on_leaving) }
 }
 
 pub fn redo() {
-  if @history.redo(edit @position) { settle() }
+  var stop = this_stop()
+  if @history.redo(edit stop) { return_to(stop, stop.had_free_line_on_arriving) }
+}
+
+fn this_stop() -> Stop {
+  Stop {
+    position: @position,
+    had_free_line_on_arriving: @had_free_line_on_arriving,
+    had_free_line_on_leaving: @shows_free_line,
+  }
+}
+
+// Only a step that takes the pin away has a say in the free line.
+fn return_to(stop: Stop, had_free_line: Bool) {
+  if @pin is not none and stop.position.pin is none { @shows_free_line = had_free_line }
+  @had_free_line_on_arriving = stop.had_free_line_on_arriving
+  @position = stop.position
+  settle()
 }
 
 pub fn toggle_mirror() {
@@ -183,7 +206,11 @@ fn move_to(take next: Layout) {
 fn lay_out(take next: Layout) { step_to(Position { ..@position, layout: next }) }
 
 fn step_to(take next: Position) {
-  if next != @position { @history.record(@position) }
+  if next != @position {
+    @history.record(this_stop())
+    @had_free_line_on_arriving = @shows_free_line
+  }
+
   @position = next
   settle()
 }
