@@ -54,13 +54,16 @@ pub helper merging_slot<T: Json + Copy + Owned + Equal>(
   }
 
   fn read_saved() -> T {
-    if Storage.get(:local, key) is some(text) and json.try_decode<T>(text) is some(saved) {
-      return saved
+    if slot.has_failed {
+      text = Storage.get(:local, key) else return default
+      return json.try_decode<T>(text) else default
     }
 
+    slot.read_again()
+
     // A player who clears the site's data doesn't want it put back.
-    if not slot.has_failed { (@own, @base) = (default, default) }
-    default
+    if slot.found is none { (@own, @base) = (default, default) }
+    slot.value
   }
 
   // Room can come with no move to follow it.

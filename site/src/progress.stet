@@ -62,7 +62,9 @@ fn Scorecards.card_for(edit self, puzzle: Puzzle) -> edit Scorecard {
 
 fn Scorecards.merged(self, own: Scorecards) -> Scorecards {
   var both = @cards
-  for id, card in own.cards { both[id] = @cards.get(id)?.merged(card) else card }
+  for id, card in own.cards {
+    if @cards.get(id) != card { both[id] = @cards.get(id)?.merged(card) else card }
+  }
 
   Scorecards { cards: both }
 }
