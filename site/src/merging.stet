@@ -18,7 +18,12 @@ pub helper merging_slot<T: Json + Copy + Owned + Equal>(
   // Two tabs that save at the same moment can overwrite each other, and neither save fails.
   live other_tabs = storage.watch(key, on.outside_change: save_what_is_missing())
 
-  pub live value = slot.value
+  // What has been overwritten mustn't vanish for the moment before it's saved again.
+  pub live value = if slot.found is some(found) and not slot.has_failed {
+    with_own_changes(found)
+  } else {
+    slot.value
+  }
 
   pub fn change<R: Owned>(make_change: fn(edit T) -> R) -> R {
     saved = read_saved()

@@ -43,9 +43,12 @@ fn Desk.set_board(edit self, id: Str, take poses: List<Pose>, pin: Mirror?) {
 data WildPuzzles { lines: List<Text> = [] }
 WildPuzzles is Json
 
-// The saved puzzles keep their numbers, and one that both have is listed once.
-fn WildPuzzles.merged(self, own: WildPuzzles) -> WildPuzzles {
-  unsaved = own.lines.filter(line => not @lines.any(saved => have_same_pieces(saved, line)))
+// The saved puzzles keep their numbers, and one that both have is listed once. One that has gone
+// since `base` was withdrawn, unless it's a search's find, which never is.
+fn WildPuzzles.merged(self, own: WildPuzzles, base: WildPuzzles, searched: [Text]) -> WildPuzzles {
+  unsaved = own.lines
+    .filter(line => searched.has(line) or not base.lines.has(line))
+    .filter(line => not @lines.any(saved => have_same_pieces(saved, line)))
   WildPuzzles { lines: @lines + unsaved }
 }
 
@@ -83,7 +86,10 @@ live notebook =
 live scorecards =
   merging_slot(@scorecards_slot, "scorecards", Scorecards {}, (saved, own, _) => saved.merged(own))
 
-live wild = merging_slot(@wild_slot, "wild", WildPuzzles {}, (saved, own, _) => saved.merged(own))
+// The lines that this tab's searches have found.
+var finds = List<Text>()
+
+live wild = merging_slot(@wild_slot, "wild", WildPuzzles {}, (saved, own, base) => saved.merged(own, base, @finds))
 
 // A crash may take the boards' latest moves, but nothing that has been found or forfeited.
 live notebook_backup = backup.of(@notebook_slot, "notebook", on.read: @notebook.restore(value))
@@ -120,6 +126,7 @@ pub fn add_wild(puzzle: Puzzle) -> Int? {
   proved require lists_every_answer(puzzle.pieces, puzzle.answers)
 
   if @puzzles.any(known => known.has_all(puzzle.pieces)) { return none }
+  @finds.push(puzzle.line())
   @wild.change(it => it.lines.push(puzzle.line()))
   @puzzles.size - 1
 }

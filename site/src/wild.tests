@@ -1,6 +1,6 @@
 import test_tabs { css, open_tab, wait }
 import ./catalog
-import ./player { reopen_at, save_wild, solve_first }
+import ./player { open_name, reopen_at, save_wild, search_for_three, solve_first }
 
 with test_tabs
 
@@ -31,6 +31,21 @@ test "withdrawing one set keeps those on either side of it" {
   reopen_at(tab, 25)
   wait(2s)
   expect tab.stored(:local, "wild") == `{"lines":["` + before + `","` + after + `"]}`
+}
+
+test "a tab that has searched doesn't put back a set that another has withdrawn" {
+  set_time_limit(2m)
+  searcher = open_tab("/")
+  save_wild(searcher, [one_of_twenty])
+  search_for_three(searcher)
+  tab = open_tab("/")
+  tab.click("Earlier puzzle")
+  wait(2s)
+  for either in [tab, searcher] { expect either.is_visible("Puzzle 25 of 25") }
+
+  // Its own find does come back, if a save at the same moment overwrites it.
+  save_wild(searcher, [])
+  expect open_name(searcher) == "Wild 1"
 }
 
 test "whichever answers a saved puzzle has lost, opening it brings them all back" {
