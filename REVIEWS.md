@@ -64,3 +64,7 @@ No answer, count or drawing of a piece was wrong.
 - **Should a tap on a phone be allowed more wobble?** On a screen 390 wide, a tap that strays 6 pixels doesn't turn the piece, and does nothing else.
 - **Should a reload keep its own tab's puzzle?** With Noon in one tab, move a piece in Eye in another, and reload the first. It opens Eye. Nothing is lost.
 - **Should the page suit large text and high contrast?** With the browser's text at 24 pixels on a screen 390 wide, the tools' labels run into each other. With light forced colors, the grid and the dashed marks are nearly invisible.
+
+## Since these reviews
+
+The owner's ticket of 2027-01-08 had four of the six bugs fixed, and the loss in a killed browser. The third bug of each review stays, and README.md describes both. The other questions are settled as things stand.
