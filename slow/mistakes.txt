@@ -8,8 +8,8 @@ links.stet cabinet.tests
 
 Undo isn't saved
 game.stet cabinet.tests
-if @history.undo(edit @position) { settle() }
-if @history.undo(edit @position) { dismiss_moth() }
+{ return_to(stop, stop.had_free_line_on_leaving) }
+{ @position = stop.position }
 
 Next puzzle offers one that's finished
 progress.stet cabinet.tests
@@ -43,8 +43,8 @@ Point.of(piece.pose.at)
 
 Redo isn't saved
 game.stet cabinet.tests
-if @history.redo(edit @position) { settle() }
-if @history.redo(edit @position) { dismiss_moth() }
+{ return_to(stop, stop.had_free_line_on_arriving) }
+{ @position = stop.position }
 
 Next puzzle doesn't go round from the last to the first
 progress.stet cabinet.tests
@@ -128,8 +128,8 @@ pinned: none,
 
 A freed line stays saved
 progress.stet pinning.tests
-_ = it.pins.swap_remove(id)
-_ = it.pins.get(id)
+_ = @pins.swap_remove(id)
+_ = @pins.get(id)
 
 The line gets in the way of the pieces under it
 hand.stet pinning.tests
@@ -193,8 +193,8 @@ largest_group(position.layout.laid()).size > 2
 
 Start over gives back a forfeited star
 stars.stet restarting.tests
-not @was_nudged(shape)
-@nudge_step(shape) == 0
+or @was_nudged(shape)
+or @nudge_step(shape) > 0
 
 Start over only works once on the nudges
 stars.stet nudge.tests
@@ -217,6 +217,36 @@ run while game.was_restarted_elsewhere
 run while game.was_restarted_elsewhere and game.is_stale
 
 Start over loses a moth that couldn't be saved
-progress.stet saving.tests
-if @notebook.has_failed
-if @notebook.is_unreadable
+merging.stet saving.tests
+      save_what_is_missing()
+      _ = @own
+
+A move doesn't save a wild puzzle that had no room
+progress.stet keeping.tests
+  @wild.retry()
+  _ = @wild.value
+
+A late save overwrites another tab's
+merging.stet keeping.tests
+if saved == @base { @own }
+if saved == @base or slot.has_failed { @own }
+
+A late star beats help that was saved late too
+stars.stet stars.tests
+    help_stamps: joined(@help_stamps, other.help_stamps),
+    help_stamps: @help_stamps,
+
+A crash loses the forfeits
+progress.stet keeping.tests
+@scorecards.restore(value)
+@scorecards.retry()
+
+Redo of freeing the line goes by how the mirror was last left
+game.stet undoing.tests
+return_to(stop, stop.had_free_line_on_arriving)
+return_to(stop, stop.had_free_line_on_leaving)
+
+Undoing a move shows or hides the free line
+game.stet undoing.tests
+if @pin is not none and stop.position.pin is none
+if stop.position.pin is none
