@@ -89,7 +89,12 @@ live scorecards =
 // The lines that this tab's searches have found.
 var finds = List<Text>()
 
-live wild = merging_slot(@wild_slot, "wild", WildPuzzles {}, (saved, own, base) => saved.merged(own, base, @finds))
+live wild = merging_slot(
+  @wild_slot,
+  "wild",
+  WildPuzzles {},
+  (saved, own, base) => saved.merged(own, base, @finds),
+)
 
 // A crash may take the boards' latest moves, but nothing that has been found or forfeited.
 live notebook_backup = backup.of(@notebook_slot, "notebook", on.read: @notebook.restore(value))
