@@ -2,17 +2,18 @@ import clock
 import json
 import test_tabs { BrowserTab, becomes_true, css, open_tab, wait }
 import ./notebook { Notebook }
-import ./player { nudge_times, play, reopen_at, save_wild, solve_first, squares }
+import ./player {
+  eye_id, eye_with_one_answer, nudge_times, open_cabinet, play, puzzle_named, reopen_at, save_wild,
+  solve_first, squares,
+}
 
 with test_tabs
-
-const cabinet_button = css("footer button", showing: "Cabinet")
 
 test "the cabinet adds up the discoveries, and opens a puzzle" {
   tab = open_tab("/")
   solve_first(tab)
   expect tab.texts(css("footer small")) == ["1/48"]
-  tab.click(cabinet_button)
+  open_cabinet(tab)
 
   // The drawers have 18, 12, 6 and 12 answers.
   expect tab.is_visible("You’ve found 1 of 48 moths.")
@@ -55,7 +56,9 @@ test "a discovery offers the next puzzle" {
 
 fn with_noon_finished() -> BrowserTab {
   var notebook = Notebook {}
-  for answer in catalog.puzzles[1].answers { _ = notebook.record(catalog.puzzles[1], answer.shape) }
+  for answer in puzzle_named("Noon").answers {
+    _ = notebook.record(puzzle_named("Noon"), answer.shape)
+  }
 
   tab = open_tab("/")
   tab.store(:local, "notebook", json.encode(notebook))
@@ -64,15 +67,15 @@ fn with_noon_finished() -> BrowserTab {
 
 test "the cabinet ticks just the puzzles that are finished" {
   tab = with_noon_finished()
-  tab.click(cabinet_button)
+  open_cabinet(tab)
   expect tab.count(css(".case .name svg")) == 1
   expect tab.count(css("[aria-label='Noon, 3 of 3 found'] .name svg")) == 1
 }
 
 test "Next puzzle goes round from the last to the first" {
   tab = open_tab("/")
-  save_wild(tab, [catalog.puzzles[0].line()])
-  reopen_at(tab, 24)
+  save_wild(tab, [puzzle_named("Eye").line()])
+  reopen_at(tab, "Wild 1")
   solve_first(tab)
   expect tab.is_visible("Puzzle 25 of 25")
   tab.click("Next puzzle")
@@ -89,7 +92,7 @@ test "Next puzzle passes over one that's finished" {
 test "the page still opens if what was saved makes no sense" {
   tab = open_tab("/")
   tab.store(:local, "notebook", "[")
-  tab.store(:local, "desk", `{"open": -4, "poses": {"##../.### ####/..#. ...#/####": []}}`)
+  tab.store(:local, "desk", `{"open": -4, "poses": {"` + eye_id + `": []}}`)
   tab.reload()
   expect squares(tab, "Coral") == "C4 D4 D5 E5 F5"
 }
@@ -98,19 +101,17 @@ test "a saved puzzle whose answer isn't a real one isn't offered" {
   apart = "##./.## ###/#.. ##/##/#.: aa..bbb.cc/.aa.b...cc/........c."
   tab = open_tab("/")
   save_wild(tab, [apart])
-  reopen_at(tab, 24)
+  reopen_at(tab, "Wild 1")
   nudge_times(tab, 3)
   expect tab.is_visible("Puzzle 24 of 24")
   expect tab.is_visible("These 2 pieces belong together, just like this.")
 }
 
 test "making an answer that a saved puzzle has lost counts, and brings back the others" {
-  // These are the first puzzle's pieces, with only the last of its three answers.
-  short = "##../.### ####/..#. ...#/####: .b.../bbbb./.cccc/.aa.c/..aaa"
-  other = catalog.puzzles[1].line()
+  other = puzzle_named("Noon").line()
   tab = open_tab("/")
-  save_wild(tab, [short, other])
-  reopen_at(tab, 24)
+  save_wild(tab, [eye_with_one_answer, other])
+  reopen_at(tab, "Wild 1")
   expect tab.texts(css(".finds h3")) == ["0 of 1 answer found"]
   solve_first(tab)
   wait(1s)
@@ -129,7 +130,7 @@ test "a discovery still counts for this visit if it can't be saved" {
 
 test "a search in the page finds a new puzzle, which is kept" {
   tab = open_tab("/")
-  tab.click(cabinet_button)
+  open_cabinet(tab)
   tab.click("Search for three pieces")
   expect becomes_true(30s, () => tab.is_visible("Puzzle 25 of 25"))
   dealt = squares(tab, "Mint")
@@ -145,7 +146,7 @@ test "a search in the page finds a new puzzle, which is kept" {
 fn search_from_one_seed() -> BrowserTab {
   var numbers = clock.FakeRandom()
   tab = with Random = edit numbers { open_tab("/") }
-  tab.click(cabinet_button)
+  open_cabinet(tab)
   tab.click("Search for three pieces")
   tab
 }
@@ -162,7 +163,7 @@ test "a search passes over a set that the cabinet already has" {
 test "a search for four pieces finds four, and a nudge joins two of them" {
   set_time_limit(5m)
   tab = open_tab("/")
-  tab.click(cabinet_button)
+  open_cabinet(tab)
   tab.click("Search for four pieces")
   expect becomes_true(2m, () => tab.is_visible("Puzzle 25 of 25"))
   expect tab.count(css(".piece")) == 4
@@ -172,7 +173,7 @@ test "a search for four pieces finds four, and a nudge joins two of them" {
 
 test "closing the cabinet calls off a search" {
   tab = open_tab("/")
-  tab.click(cabinet_button)
+  open_cabinet(tab)
   tab.click("Search for four pieces")
   expect tab.is_visible("Solving set 1…")
   tab.click("Close")

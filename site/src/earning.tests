@@ -1,16 +1,15 @@
 // Which moths get a star, and where it shows.
 import test_tabs { css, open_tab, role, wait }
 import ./player {
-  framed_stars, make_answer, play, reopen_at, save_wild, set_out, solve_first, squares,
+  eye_with_one_answer, framed_stars, json_for_eye, make_answer, open_cabinet, play, reopen_at,
+  save_wild, set_out, solve_first, squares,
 }
 
 with test_tabs
 
-const cabinet_button = css("footer button", showing: "Cabinet")
-
 test "a moth that's made beside a pinned line has a star at its hatching, its frame and its case" {
   tab = open_tab("/")
-  set_out(tab, 0, ["E4 F4 G4 D5 E5", "G5 E6 F6 G6 H6", "D13 A14 B14 C14 D14"])
+  set_out(tab, "Eye", ["E4 F4 G4 D5 E5", "G5 E6 F6 G6 H6", "D13 A14 B14 C14 D14"])
   tab.click("Pin line")
   for key in ("r r" + " left".repeat(12)).words() { tab.press(key) }
 
@@ -23,7 +22,7 @@ test "a moth that's made beside a pinned line has a star at its hatching, its fr
   expect tab.is_visible(role(:button, "Amber Plume with a star"))
 
   tab.reload()
-  tab.click(cabinet_button)
+  open_cabinet(tab)
   expect tab.texts(css(".total")) == ["You’ve found 1 of 48 moths. You’ve earned 1 star."]
   expect tab.is_visible("Eye, 1 of 3 found, 1 star") and tab.count(css(".case .star")) == 1
 }
@@ -37,21 +36,20 @@ test "a nudge forfeits one star, despite Undo and a reload, and making it again 
   tab.click("Undo")
   tab.reload()
   for which in order {
-    make_answer(tab, 0, which, way: 5)
+    make_answer(tab, "Eye", which, way: 5)
     expect tab.count(css(".hatching .star")) == if which == 0 { 0 } else { 1 }
   }
 
-  make_answer(tab, 0, 0, way: 2)
+  make_answer(tab, "Eye", 0, way: 2)
   expect framed_stars(tab) == order.map(which => if which == 0 { "-" } else { "*" }).join("")
-  tab.click(cabinet_button)
+  open_cabinet(tab)
   expect tab.texts(css(".total")) == ["You’ve found 3 of 48 moths. You’ve earned 2 stars."]
   expect tab.is_visible("Eye, 3 of 3 found, 2 stars") and tab.count(css(".case .star")) == 2
 }
 
 test "a moth from before there were stars stays, and making it again earns none" {
   tab = open_tab("/")
-  drawings = `{"##../.### ####/..#. ...#/####": [".####.../##.#####/.####..."]}`
-  tab.store(:local, "notebook", `{"drawings": ` + drawings + "}")
+  tab.store(:local, "notebook", json_for_eye("drawings", `[".####.../##.#####/.####..."]`))
   tab.reload()
   expect framed_stars(tab) == "-"
   solve_first(tab)
@@ -62,18 +60,18 @@ test "later help takes no star away, and help with one puzzle costs nothing in a
   tab = open_tab("/")
   solve_first(tab)
   tab.click("Nudge me")
-  make_answer(tab, 0, 1)
-  make_answer(tab, 0, 0, way: 3)
+  make_answer(tab, "Eye", 1)
+  make_answer(tab, "Eye", 0, way: 3)
   expect framed_stars(tab) == "*-" and tab.count(css(".hatching .star")) == 1
   tab.click("Later puzzle")
-  make_answer(tab, 1, 1)
+  make_answer(tab, "Noon", 1)
   expect framed_stars(tab) == "*"
 }
 
 test "an answer that a saved wild puzzle had lost earns its star" {
   tab = open_tab("/")
-  save_wild(tab, ["##../.### ####/..#. ...#/####: .b.../bbbb./.cccc/.aa.c/..aaa"])
-  reopen_at(tab, 24)
+  save_wild(tab, [eye_with_one_answer])
+  reopen_at(tab, "Wild 1")
   solve_first(tab)
   wait(1s)
   expect framed_stars(tab) == "*"
@@ -120,7 +118,7 @@ test "saving a forfeit late doesn't wipe out a star that another tab has earned 
 
 test "help in another tab costs the star, even if this tab hasn't yet heard of it" {
   tab = open_tab("/")
-  cards = `{"cards": {"##../.### ####/..#. ...#/####": {"was_asked": true}}}`
+  cards = json_for_eye("cards", `{"was_asked": true}`)
   play(tab, "Gold", "up up left left left left left")
   play(tab, "Mint", "r r up up up up up up")
   tab.store(:local, "scorecards", cards, is_heard: false)
@@ -130,8 +128,7 @@ test "help in another tab costs the star, even if this tab hasn't yet heard of i
 
 test "the page still plays if the scorecards make no sense" {
   tab = open_tab("/")
-  far =
-    `{"cards": {"##../.### ####/..#. ...#/####": {"nudged": [[{"x": 9007199254740991, "y": 0}]]}}}`
+  far = json_for_eye("cards", `{"nudged": [[{"x": 9007199254740991, "y": 0}]]}`)
   tab.store(:local, "scorecards", each("[", far))
   tab.reload()
   solve_first(tab)

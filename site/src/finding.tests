@@ -1,5 +1,5 @@
 import test_tabs { css, open_tab, role, wait }
-import ./player { play, solve_first, squares }
+import ./player { json_for_eye, play, solve_first, squares }
 
 with test_tabs
 
@@ -70,7 +70,7 @@ test "each frame has its own moth, and puts that one back" {
 test "the last answer finishes the puzzle, and leaves nothing to nudge toward" {
   tab = open_tab("/")
   others = `[".####.../###.####/.####...", ".#.../####./.####/.##.#/..###"]`
-  tab.store(:local, "notebook", `{"drawings": {"##../.### ####/..#. ...#/####": ` + others + "}}")
+  tab.store(:local, "notebook", json_for_eye("drawings", others))
   expect tab.is_enabled("Nudge me")
   solve_first(tab)
   expect tab.is_visible("A new discovery, and these pieces hide no more.")

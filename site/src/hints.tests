@@ -1,5 +1,7 @@
 import test_tabs { BrowserTab, css, open_tab }
-import ./player { expect_marks, nudge_times, pick_up, play, point, reopen_at, save_wild, squares }
+import ./player {
+  expect_marks, nudge_times, open_cabinet, pick_up, play, point, reopen_at, save_wild, squares,
+}
 
 with test_tabs
 
@@ -58,7 +60,7 @@ test "a nudge joins two pieces of a hidden answer, which the last piece complete
 
 test "with four pieces, a fourth nudge adds a third piece, and no nudge adds the last" {
   tab = open_tab("/")
-  tab.click(css("footer button", showing: "Cabinet"))
+  open_cabinet(tab)
   tab.click("Wow, 0 of 3 found")
   nudge_times(tab, 2)
   for joined in [2, 3, 3] {
@@ -69,7 +71,7 @@ test "with four pieces, a fourth nudge adds a third piece, and no nudge adds the
 
 test "a fourth piece completes a discovery, and the mirror shows the gap when it's lifted" {
   tab = open_tab("/")
-  reopen_at(tab, 18)
+  reopen_at(tab, "Wow")
   nudge_times(tab, 4)
 
   // This lies in columns 4 to 9 of rows 4 to 8.
@@ -95,7 +97,7 @@ test "a nudge toward an answer that reaches a corner leaves the last piece clear
   second = "......aa/...aaaa./...cc.../.ccc..../.bb...../.b....../bb....../b......."
   tab = open_tab("/")
   save_wild(tab, ["{pieces}: {first} {second}"])
-  reopen_at(tab, 24)
+  reopen_at(tab, "Wild 1")
   nudge_times(tab, 3)
   expect tab.texts(css(".standing span"))[..1]
     == ["These 2 pieces belong together, just like this."]

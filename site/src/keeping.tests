@@ -5,8 +5,8 @@ import test_tabs { BrowserTab, css, open_blank_tab, open_tab, wait }
 import ./catalog
 import ./moth { Moth }
 import ./player {
-  build, framed_stars, laid_on, lay, line_of, named, open_name, play, save_wild, search_for_three,
-  set_out, solve_unaided, squares,
+  build, eye_id, framed_stars, laid_on, lay, line_of, named, open_cabinet, open_name, play,
+  puzzle_named, save_wild, search_for_three, set_out, solve_unaided, squares,
 }
 
 with test_tabs
@@ -26,7 +26,7 @@ fn shows_notice(tab: BrowserTab) -> Bool {
 }
 
 fn go_to(tab: BrowserTab, name: Str) {
-  tab.click(css("footer button", showing: "Cabinet"))
+  open_cabinet(tab)
   tab.click(css(".case", showing: name))
 }
 
@@ -163,7 +163,7 @@ test "a star goes by whether help in another tab came first, whichever is saved 
   (help_key, was_help_first) = (each("w", "n"), each(true, false))
   first_to_save = each(FirstToSave.second_deed_itself, FirstToSave.finder, FirstToSave.asker)
   finder = open_tab("/")
-  set_out(finder, 0, [amber_plume[0], amber_plume[1], "J7 K7 L7 M7 J8"])
+  set_out(finder, "Eye", [amber_plume[0], amber_plume[1], "J7 K7 L7 M7 J8"])
   asker = open_tab("/")
   finder.set_storage_full(true)
   for is_help in [was_help_first, not was_help_first] {
@@ -240,7 +240,7 @@ fn Diary.expect_shown(self, tab: BrowserTab) {
   }
 
   expect tab.is_visible("Puzzle 2 of {24 + @searches}")
-  tab.click(css("footer button", showing: "Cabinet"))
+  open_cabinet(tab)
   expect tab.count(css(".case[aria-label^='Wild'][aria-label$='1 star']")) == @searches
 }
 
@@ -274,7 +274,7 @@ test "a moth, its star, a forfeit and a wild puzzle outlast a crash" {
   go_to(next, "Wild 1")
   expect laid_on(next) == dealt
   go_to(next, "Noon")
-  build(next, catalog.puzzles[1].answers[0].laid)
+  build(next, puzzle_named("Noon").answers[0].laid)
   expect framed_stars(next) == "-"
 }
 
@@ -283,7 +283,7 @@ fn save_as_before(tab: BrowserTab) {
   plume = json.encode(named("C4 D4 D5 E5 F5 D3 E3 F3 G3 F4 G5 J4 I4 H4 G4"))
   nudged = json.encode(named("G8 H8 F9 G9 H9 F7 F8 E7 D6 D7 G7 H7 I7 J6 J7"))
   rest = `"was_asked":false,"restarts":0,"nudged_since_restart":[]}`
-  (eye, noon) = (`"##../.### ####/..#. ...#/####":`, `".##/### .##/.#./##. .#/.#/.#/##":`)
+  (eye, noon) = (json.quote(eye_id) + ":", `".##/### .##/.#./##. .#/.#/.#/##":`)
   eye_card = `{"starred":[` + plume + `],"nudged":[],` + rest
   noon_card = `{"starred":[],"nudged":[` + "{nudged},{nudged}]," + rest
   facing = `{"facing":{"turns":0,"is_flipped":false},"at":`

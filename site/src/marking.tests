@@ -28,7 +28,7 @@ test "Eye marks just Coral's twins, also after a reload and after a waiting piec
 
 test "Reviver marks just Coral's twins" {
   tab = open_tab("/")
-  reopen_at(tab, 22)
+  reopen_at(tab, "Reviver")
   nudge_times(tab, 2)
   expect squares(tab, "Coral") == "E7 E8 F8 G8 F9 G9"
   expect_marked(tab, "I7 H8 I8 H9")

@@ -1,6 +1,6 @@
 import test_tabs { BrowserTab, css, open_tab, wait }
 import ./player {
-  framed_stars, line_of, make_answer, nudge_times, play, reopen_at, save_wild, squares,
+  eye_id, framed_stars, line_of, make_answer, nudge_times, play, reopen_at, save_wild, squares,
 }
 
 with test_tabs
@@ -15,7 +15,7 @@ fn board_of(tab: BrowserTab) -> List<Text> {
 test "Solos is given away in three steps, which a reload and another tab both show" {
   set_time_limit(2m)
   tab = open_tab("/")
-  reopen_at(tab, 17)
+  reopen_at(tab, "Solos")
   other = open_tab("/")
   dealt = board_of(tab)
   tab.click("Nudge me")
@@ -55,7 +55,7 @@ test "Solos is given away in three steps, which a reload and another tab both sh
 
 test "a step is set out again if its pieces have moved, and Undo takes back pieces and line" {
   tab = open_tab("/")
-  reopen_at(tab, 22)
+  reopen_at(tab, "Reviver")
   dealt = board_of(tab)
   tab.click("Nudge me")
   expect said(tab) == "Step 1 of 4: a hidden answer’s line is straight."
@@ -105,9 +105,9 @@ test "the first step leaves the player's own line where it's pinned" {
 test "a nudge stays with its answer until that's found, and then starts on the next" {
   tab = open_tab("/")
   nudge_times(tab, 2)
-  make_answer(tab, 0, 1)
+  make_answer(tab, "Eye", 1)
   expect said(tab) == "Step 2 of 3: a hidden answer’s line is straight."
-  make_answer(tab, 0, 0)
+  make_answer(tab, "Eye", 0)
   expect said(tab) == ""
   tab.click("Nudge me")
   expect said(tab) == "Step 1 of 3: a hidden answer’s line is diagonal."
@@ -119,8 +119,8 @@ test "a nudge stays with its answer when a wild puzzle gets its others back" {
   // This is Eye with just its diagonal answer, drawn far from the corner.
   far = "/".repeat(20) + ".b.../bbbb./.cccc/.aa.c/..aaa"
   tab = open_tab("/")
-  save_wild(tab, ["##../.### ####/..#. ...#/####: {far}"])
-  reopen_at(tab, 24)
+  save_wild(tab, ["{eye_id}: {far}"])
+  reopen_at(tab, "Wild 1")
   tab.click("Nudge me")
   expect tab.count(css(".unknown")) == 1
   wait(1s)

@@ -9,7 +9,7 @@ const through_row_5 = "M-2.00,4.00L14.00,4.00"
 
 fn with_eye_begun() -> BrowserTab {
   tab = open_tab("/")
-  set_out(tab, 0, ["E4 F4 G4 D5 E5", "G5 E6 F6 G6 H6", "D13 A14 B14 C14 D14"])
+  set_out(tab, "Eye", ["E4 F4 G4 D5 E5", "G5 E6 F6 G6 H6", "D13 A14 B14 C14 D14"])
   tab
 }
 

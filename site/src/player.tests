@@ -5,10 +5,17 @@ import ./catalog
 import ./grid { Cell, board_squares, border, bounds, centered, origin, steps }
 import ./layout { Layout, is_on_board }
 import ./pose { Pose, facings, pose_onto, unmoved }
+import ./puzzle { Puzzle }
 import ./solver { solve }
 import ./tile { Tint }
 
 pub const board = css(".board")
+
+// Eye's progress is saved under this. It's written out, since old saves rely on it.
+pub const eye_id = "##../.### ####/..#. ...#/####"
+
+// A wild puzzle that has Eye's pieces, and has lost all but the last of its three answers.
+pub const eye_with_one_answer = "{eye_id}: .b.../bbbb./.cccc/.aa.c/..aaa"
 
 pub fn pixels(tab: BrowserTab, square: F64) -> F64 {
   (square + 0.5) * tab.bounding_box(board).width / 14.0
@@ -37,11 +44,21 @@ pub fn play(tab: BrowserTab, tint: Str, keys: Str) {
   for key in keys.words() { tab.press(key) }
 }
 
+// Puzzles are numbered from 0, and the wild ones follow the catalog's.
+fn number_of(name: Str) -> Int {
+  if name.strip_prefix("Wild ")?.to_int() is some(place) { return catalog.names.size + place - 1 }
+  catalog.names.find_where(known => known == name) else panic("no puzzle is called {name}")
+}
+
+pub fn puzzle_named(name: Str) -> Puzzle { catalog.puzzles[number_of(name)] }
+
 // Comes back to the page with this puzzle open.
-pub fn reopen_at(tab: BrowserTab, number: Int) {
-  tab.store(:local, "desk", `{"open": ` + "{number}}")
+pub fn reopen_at(tab: BrowserTab, name: Str) {
+  tab.store(:local, "desk", `{"open": ` + "{number_of(name)}}")
   tab.reload()
 }
+
+pub fn open_cabinet(tab: BrowserTab) { tab.click(css("footer button", showing: "Cabinet")) }
 
 pub fn nudge_times(tab: BrowserTab, presses: Int) {
   for _ in 0..presses { tab.click("Nudge me") }
@@ -52,7 +69,7 @@ pub fn save_wild(tab: BrowserTab, lines: List<Text>) {
   tab.store(:local, "wild", `{"lines": ` + json.encode(lines) + "}")
 }
 
-// From the first puzzle's opening layout, this makes an answer whose line is level.
+// From Eye's opening layout, this makes an answer whose line is level.
 //     .gggg...
 //     cc.gmmmm
 //     .cccm...
@@ -73,23 +90,29 @@ pub fn poses_on(pieces: [List<Cell>], laid: [List<Cell>]) -> List<Pose> {
   List.filled_by(pieces.size, i => pose_onto(pieces[i], laid[i]) else panic("that isn't piece {i}"))
 }
 
-fn save_board(tab: BrowserTab, number: Int, poses: List<Pose>) {
+// Saved text with an entry for Eye alone, as in `{"cards": {ID: ENTRY}}`.
+pub fn json_for_eye(field: Str, entry: Str) -> Text {
+  "\{{json.quote(field)}: \{{json.quote(eye_id)}: {entry}}}"
+}
+
+fn save_board(tab: BrowserTab, name: Str, poses: List<Pose>) {
+  number = number_of(name)
   var saved = Map<Text, List<Pose>>()
   saved[catalog.puzzles[number].id()] = poses
   tab.store(:local, "desk", `{"open": ` + "{number}, " + `"poses": ` + json.encode(saved) + "}")
 }
 
 // Opens a catalog puzzle with Coral, Gold and Mint on these squares.
-pub fn set_out(tab: BrowserTab, number: Int, places: [Str]) {
+pub fn set_out(tab: BrowserTab, name: Str, places: [Str]) {
   laid = places.map(place => named(place))
-  save_board(tab, number, poses_on(catalog.puzzles[number].pieces, laid))
+  save_board(tab, name, poses_on(puzzle_named(name).pieces, laid))
   tab.reload()
 }
 
 // Makes one of a catalog puzzle's answers by a move of the last piece, which starts a square out of
 // place. The answer lies in one of the eight facings.
-pub fn make_answer(tab: BrowserTab, number: Int, which: Int, way: Int = 0) {
-  puzzle = catalog.puzzles[number]
+pub fn make_answer(tab: BrowserTab, name: Str, which: Int, way: Int = 0) {
+  puzzle = puzzle_named(name)
   answer = puzzle.answers[which]
   facing = Pose { facing: facings[way], at: origin }
   placing = facing.moved(Cell { x: 2, y: 2 }.minus(bounds(facing.lay(answer.shape)).corner))
@@ -97,7 +120,7 @@ pub fn make_answer(tab: BrowserTab, number: Int, which: Int, way: Int = 0) {
   var layout = Layout(puzzle.pieces, poses)
   last = poses.size - 1
   layout.slide(last, steps[1])
-  save_board(tab, number, layout.poses())
+  save_board(tab, name, layout.poses())
   play(tab, Tint.all[last].title, "up")
   expect tab.count(css(".hatching")) == 1
 }
@@ -175,7 +198,7 @@ pub fn solve_unaided(tab: BrowserTab) {
 }
 
 pub fn search_for_three(tab: BrowserTab) {
-  tab.click(css("footer button", showing: "Cabinet"))
+  open_cabinet(tab)
   tab.click("Search for three pieces")
   expect becomes_true(30s, () => tab.count(css("dialog")) == 0)
 }

@@ -2,8 +2,8 @@
 import test_tabs { BrowserTab, css, open_blank_tab, open_tab, wait }
 import ./catalog
 import ./player {
-  drop_at, framed_stars, line_of, make_answer, nudge_times, pick_up, play, point, reopen_at,
-  save_wild, solve_first, squares,
+  drop_at, framed_stars, line_of, make_answer, nudge_times, open_cabinet, pick_up, play, point,
+  puzzle_named, reopen_at, save_wild, solve_first, squares,
 }
 
 with test_tabs
@@ -53,7 +53,7 @@ test "Start over clears Eye's table, and one Undo brings back the pieces and the
 
 test "Solos loses its step and line in both tabs, and its nudges begin again" {
   tab = open_tab("/")
-  reopen_at(tab, 17)
+  reopen_at(tab, "Solos")
   other = open_tab("/")
   first = table_of(tab)
   nudge_times(tab, 3)
@@ -73,7 +73,7 @@ test "Solos loses its step and line in both tabs, and its nudges begin again" {
 
 test "a first nudge is enough to start Reviver over, and Undo doesn't bring back a step" {
   tab = open_tab("/")
-  reopen_at(tab, 22)
+  reopen_at(tab, "Reviver")
   first = table_of(tab)
   tab.click("Nudge me")
   tab.click("Start over")
@@ -101,7 +101,7 @@ test "starting over while a moth hatches keeps the moth" {
   expect table_of(tab) == eye_at_first
   expect tab.texts(css(".finds h3")) == ["1 of 3 answers found"]
   expect tab.texts(css(".frame .name")) == ["Amber Plume"]
-  tab.click(css("footer button", showing: "Cabinet"))
+  open_cabinet(tab)
   expect tab.is_visible("Eye, 1 of 3 found") and tab.count(css(".case .mounted")) == 1
 }
 
@@ -140,8 +140,8 @@ test "any one change is enough to start over from, in a wild puzzle too" {
   set_time_limit(2m)
   tab = open_tab("/")
   if each(false, true) {
-    save_wild(tab, [catalog.puzzles[0].line()])
-    reopen_at(tab, 24)
+    save_wild(tab, [puzzle_named("Eye").line()])
+    reopen_at(tab, "Wild 1")
   }
 
   for mess in Mess.all {
@@ -175,7 +175,7 @@ test "a tab on another puzzle is left alone, even when it comes to the one that 
 
 test "a piece that looks the same after half a turn is nothing to start over from" {
   tab = open_tab("/")
-  reopen_at(tab, 17)
+  reopen_at(tab, "Solos")
   first = table_of(tab)
   play(tab, "Mint", "r r down right")
   tab.reload()
@@ -185,13 +185,13 @@ test "a piece that looks the same after half a turn is nothing to start over fro
 test "starting over keeps a star, gives none back, and costs no other" {
   set_time_limit(5m)
   tab = open_tab("/")
-  make_answer(tab, 0, 2)
+  make_answer(tab, "Eye", 2)
   tab.click("Nudge me")
   tab.click("Start over")
   if each(false, true) { tab.click("Nudge me") }
   tab.reload()
-  make_answer(tab, 0, 0)
-  make_answer(tab, 0, 1)
+  make_answer(tab, "Eye", 0)
+  make_answer(tab, "Eye", 1)
   expect framed_stars(tab) == "*-*"
 }
 

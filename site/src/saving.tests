@@ -3,15 +3,16 @@ import random
 import test_tabs { BrowserTab, css, open_tab }
 import ./catalog
 import ./player {
-  drop_at, line_of, open_name, pick_up, play, point, reopen_at, save_wild, solve_first, squares,
+  drop_at, line_of, open_name, pick_up, play, point, puzzle_named, reopen_at, save_wild,
+  solve_first, squares,
 }
 
 with test_tabs
 
 test "a piece that's in the air when its puzzle vanishes is let go" {
   tab = open_tab("/")
-  save_wild(tab, [catalog.puzzles[18].line()])
-  reopen_at(tab, 24)
+  save_wild(tab, [puzzle_named("Wow").line()])
+  reopen_at(tab, "Wild 1")
 
   // These are the first piece, and a fourth that the next puzzle lacks.
   spot = each(3.0, 10.0)
@@ -42,17 +43,17 @@ test "play on another puzzle in another tab leaves Undo as it was" {
 
 test "if another wild puzzle takes the open one's place, the board gets its pieces" {
   tab = open_tab("/")
-  save_wild(tab, [catalog.puzzles[1].line()])
-  reopen_at(tab, 24)
-  save_wild(tab, [catalog.puzzles[18].line()])
+  save_wild(tab, [puzzle_named("Noon").line()])
+  reopen_at(tab, "Wild 1")
+  save_wild(tab, [puzzle_named("Wow").line()])
   expect tab.count(css(".piece")) == 4
 }
 
 test "a wild puzzle stays open, with its focus and Undo, when another is saved ahead of it" {
-  (open, other) = (catalog.puzzles[0].line(), catalog.puzzles[18].line())
+  (open, other) = (puzzle_named("Eye").line(), puzzle_named("Wow").line())
   tab = open_tab("/")
   save_wild(tab, [open])
-  reopen_at(tab, 24)
+  reopen_at(tab, "Wild 1")
   play(tab, "Coral", "up")
   save_wild(tab, [other, open])
   expect open_name(tab) == "Wild 2" and tab.is_focused("Coral piece")

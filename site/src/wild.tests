@@ -1,6 +1,7 @@
 import test_tabs { css, open_tab, wait }
-import ./catalog
-import ./player { open_name, reopen_at, save_wild, search_for_three, solve_first }
+import ./player {
+  eye_id, open_name, puzzle_named, reopen_at, save_wild, search_for_three, solve_first,
+}
 
 with test_tabs
 
@@ -8,8 +9,8 @@ const one_of_twenty = "##./.## ###/#.. ##/##/#.: .cc.aa./ccc.baa/..bbb.."
 
 test "a saved puzzle that has lost answers doesn't say too soon that it hides no more" {
   tab = open_tab("/")
-  save_wild(tab, ["##../.### ####/..#. ...#/####: .bbbb.../aa.bcccc/.aaac..."])
-  reopen_at(tab, 24)
+  save_wild(tab, ["{eye_id}: .bbbb.../aa.bcccc/.aaac..."])
+  reopen_at(tab, "Wild 1")
   wait(1s)
   solve_first(tab)
   expect tab.texts(css(".caption p")) == ["A new discovery! These pieces hide 2 more."]
@@ -18,17 +19,17 @@ test "a saved puzzle that has lost answers doesn't say too soon that it hides no
 test "a saved set that lists one of its twenty answers is withdrawn" {
   tab = open_tab("/")
   save_wild(tab, [one_of_twenty])
-  reopen_at(tab, 24)
+  reopen_at(tab, "Wild 1")
   expect tab.is_visible("Puzzle 25 of 25")
   wait(1s)
   expect tab.is_visible("Puzzle 1 of 24")
 }
 
 test "withdrawing one set keeps those on either side of it" {
-  (before, after) = (catalog.puzzles[1].line(), catalog.puzzles[6].line())
+  (before, after) = (puzzle_named("Noon").line(), puzzle_named("Eve").line())
   tab = open_tab("/")
   save_wild(tab, [before, one_of_twenty, after])
-  reopen_at(tab, 25)
+  reopen_at(tab, "Wild 2")
   wait(2s)
   expect tab.stored(:local, "wild") == `{"lines":["` + before + `","` + after + `"]}`
 }
@@ -50,7 +51,7 @@ test "a tab that has searched doesn't put back a set that another has withdrawn"
 
 test "whichever answers a saved puzzle has lost, opening it brings them all back" {
   set_time_limit(5m)
-  wholes = [1, 6, 12, 18].map(number => catalog.puzzles[number])
+  wholes = ["Noon", "Eve", "Ewe", "Wow"].map(name => puzzle_named(name))
   (from, count) = (each(0..3), each(1, 2))
   lines = wholes.map(whole => {
     kept = (whole.answers + whole.answers + whole.answers)[from..][..min(count, whole.answers.size)]
@@ -59,7 +60,7 @@ test "whichever answers a saved puzzle has lost, opening it brings them all back
 
   tab = open_tab("/")
   save_wild(tab, lines)
-  reopen_at(tab, 23)
+  reopen_at(tab, "Rotator")
   for whole in wholes {
     tab.click("Later puzzle")
     wait(1s)
