@@ -4,8 +4,9 @@ import test_tabs { BrowserTab, becomes_true, css, open_tab, wait }
 import ./notebook { Notebook }
 import ./player {
   eye_id, eye_with_one_answer, nudge_times, open_cabinet, play, puzzle_named, reopen_at, save_wild,
-  solve_first, squares,
+  solve_first,
 }
+import ./screen { squares }
 
 with test_tabs
 

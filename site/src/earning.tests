@@ -1,9 +1,10 @@
 // Which moths get a star, and where it shows.
 import test_tabs { css, open_tab, role, wait }
 import ./player {
-  eye_with_one_answer, framed_stars, json_for_eye, make_answer, open_cabinet, play, reopen_at,
-  save_wild, set_out, solve_first, squares,
+  eye_with_one_answer, json_for_eye, make_answer, open_cabinet, play, reopen_at, save_wild, set_out,
+  solve_first,
 }
+import ./screen { framed_stars, pin_words, squares }
 
 with test_tabs
 
@@ -13,7 +14,7 @@ test "a moth that's made beside a pinned line has a star at its hatching, its fr
   tab.click("Pin line")
   for key in ("r r" + " left".repeat(12)).words() { tab.press(key) }
 
-  expect tab.attribute("Pinned line", "aria-valuetext") == "Upright, between columns A and B"
+  expect pin_words(tab) == "Upright, between columns A and B"
   play(tab, "Mint", "f" + " right".repeat(6) + " up".repeat(7))
   expect squares(tab, "Mint") == "H4 H5 I5 J5 K5"
   expect tab.count(css(".hatching .star")) == 1 and framed_stars(tab) == "*"

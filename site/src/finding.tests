@@ -1,5 +1,6 @@
 import test_tabs { css, open_tab, role, wait }
-import ./player { json_for_eye, play, solve_first, squares }
+import ./player { json_for_eye, play, solve_first }
+import ./screen { squares }
 
 with test_tabs
 

@@ -1,8 +1,7 @@
 // Which squares are marked at a nudge's step 2.
 import test_tabs { BrowserTab, css, open_tab }
-import ./player {
-  drop_at, expect_marks, named, nudge_times, pick_up, play, point, reopen_at, squares,
-}
+import ./player { drop_at, nudge_times, pick_up, play, point, reopen_at }
+import ./screen { expect_marks, named, pin_words, squares }
 
 with test_tabs
 
@@ -21,7 +20,7 @@ test "Eye marks just Coral's twins, also after a reload and after a waiting piec
   if each(false, true) { tab.reload() }
   if each(false, true) { play(tab, "Gold", "left") }
   expect squares(tab, "Coral") == "D7 E7 E8 F8 G8"
-  expect tab.attribute("Pinned line", "aria-valuetext") == "Level, through row 7"
+  expect pin_words(tab) == "Level, through row 7"
   expect_marked(tab, "E6 F6 G6")
   expect tab.count(css(".unpaired")) == 13 and tab.is_visible("13 shaded squares lack a twin.")
 }

@@ -1,5 +1,6 @@
 import test_tabs { BrowserTab, css, open_tab, wait }
-import ./player { board, drop_at, pick_up, pixels, play, point, squares }
+import ./player { board, drop_at, pick_up, pixels, play, point }
+import ./screen { squares }
 
 with test_tabs
 

@@ -1,16 +1,8 @@
 import test_tabs { BrowserTab, css, open_tab, wait }
-import ./player {
-  eye_id, framed_stars, line_of, make_answer, nudge_times, play, reopen_at, save_wild, squares,
-}
+import ./player { eye_id, make_answer, nudge_times, play, reopen_at, save_wild }
+import ./screen { board_of, framed_stars, line_of, nudge_words, pin_words, squares }
 
 with test_tabs
-
-fn said(tab: BrowserTab) -> Text { tab.texts(css(".nudge")).join("") }
-
-fn board_of(tab: BrowserTab) -> List<Text> {
-  tints = ["Coral", "Gold", "Mint", "Lilac"][..tab.count(css(".piece"))]
-  tints.map(tint => squares(tab, tint)) + [line_of(tab)]
-}
 
 test "Solos is given away in three steps, which a reload and another tab both show" {
   set_time_limit(2m)
@@ -19,8 +11,10 @@ test "Solos is given away in three steps, which a reload and another tab both sh
   other = open_tab("/")
   dealt = board_of(tab)
   tab.click("Nudge me")
-  expect said(tab) == "Step 1 of 3: a hidden answer’s line is diagonal."
-  expect board_of(tab) == dealt and tab.is_disabled("Undo") and said(other) == said(tab)
+  expect nudge_words(tab) == "Step 1 of 3: a hidden answer’s line is diagonal."
+  expect board_of(tab) == dealt
+    and tab.is_disabled("Undo")
+    and nudge_words(other) == nudge_words(tab)
 
   // The answer lies in columns E to J of rows 5 to 10.
   //     ..mmm.
@@ -34,8 +28,8 @@ test "Solos is given away in three steps, which a reload and another tab both sh
   tab.reload()
   for either in [tab, other] {
     expect board_of(either) == second and squares(either, "Coral") == "F6 G6 E7 F7 E8 E9"
-    expect either.attribute("Pinned line", "aria-valuetext") == "Falling, from A1 to N14"
-    expect said(either) == "Step 2 of 3: a hidden answer’s line is diagonal."
+    expect pin_words(either) == "Falling, from A1 to N14"
+    expect nudge_words(either) == "Step 2 of 3: a hidden answer’s line is diagonal."
     expect either.is_visible("The line runs just like this for Coral.")
   }
 
@@ -43,14 +37,15 @@ test "Solos is given away in three steps, which a reload and another tab both sh
   third = board_of(tab)
   expect squares(tab, "Gold") == "H7 F8 G8 H8 F9 F10" and line_of(tab) == second[3]
   tab.click("Nudge me")
-  expect board_of(tab) == third and said(tab) == "Step 3 of 3: a hidden answer’s line is diagonal."
+  expect board_of(tab) == third
+    and nudge_words(tab) == "Step 3 of 3: a hidden answer’s line is diagonal."
   tab.click("Undo")
   expect board_of(tab) == second
   tab.click("Redo")
 
   play(tab, "Mint", "right ".repeat(6) + "up ".repeat(8))
   expect tab.is_visible("Every square has a twin.") and line_of(tab) == second[3]
-  expect framed_stars(tab) == "-" and said(tab) == ""
+  expect framed_stars(tab) == "-" and nudge_words(tab) == ""
 }
 
 test "a step is set out again if its pieces have moved, and Undo takes back pieces and line" {
@@ -58,20 +53,20 @@ test "a step is set out again if its pieces have moved, and Undo takes back piec
   reopen_at(tab, "Reviver")
   dealt = board_of(tab)
   tab.click("Nudge me")
-  expect said(tab) == "Step 1 of 4: a hidden answer’s line is straight."
+  expect nudge_words(tab) == "Step 1 of 4: a hidden answer’s line is straight."
   tab.click("Nudge me")
   tab.click("Undo")
-  expect board_of(tab) == dealt and said(tab).starts_with("Step 2 of 4")
+  expect board_of(tab) == dealt and nudge_words(tab).starts_with("Step 2 of 4")
   nudge_times(tab, 2)
   expect tab.is_visible("These 2 pieces belong together, just like this.")
   pair = board_of(tab)
 
   play(tab, "Coral", "left left left")
   tab.click("Nudge me")
-  expect board_of(tab) == pair and said(tab).starts_with("Step 3 of 4")
+  expect board_of(tab) == pair and nudge_words(tab).starts_with("Step 3 of 4")
   tab.click("Nudge me")
   expect tab.is_visible("These 3 pieces belong together, just like this.")
-  expect said(tab).starts_with("Step 4 of 4")
+  expect nudge_words(tab).starts_with("Step 4 of 4")
   tab.click("Undo")
   expect board_of(tab) == pair
 }
@@ -85,13 +80,13 @@ test "a step is set out again if its line has been slid, turned or freed" {
     tab.press_in("Pinned line", key)
     expect not tab.is_visible("The line runs just like this for Coral.")
     tab.click("Nudge me")
-    expect board_of(tab) == second and said(tab).starts_with("Step 2 of 3")
+    expect board_of(tab) == second and nudge_words(tab).starts_with("Step 2 of 3")
   }
 
   // A piece that was only waiting isn't part of the step.
   play(tab, "Mint", "up")
   tab.click("Nudge me")
-  expect said(tab).starts_with("Step 3 of 3")
+  expect nudge_words(tab).starts_with("Step 3 of 3")
 }
 
 test "the first step leaves the player's own line where it's pinned" {
@@ -99,20 +94,20 @@ test "the first step leaves the player's own line where it's pinned" {
   tab.click("Pin line")
   before = board_of(tab)
   tab.click("Nudge me")
-  expect board_of(tab) == before and said(tab).starts_with("Step 1 of 3")
+  expect board_of(tab) == before and nudge_words(tab).starts_with("Step 1 of 3")
 }
 
 test "a nudge stays with its answer until that's found, and then starts on the next" {
   tab = open_tab("/")
   nudge_times(tab, 2)
   make_answer(tab, "Eye", 1)
-  expect said(tab) == "Step 2 of 3: a hidden answer’s line is straight."
+  expect nudge_words(tab) == "Step 2 of 3: a hidden answer’s line is straight."
   make_answer(tab, "Eye", 0)
-  expect said(tab) == ""
+  expect nudge_words(tab) == ""
   tab.click("Nudge me")
-  expect said(tab) == "Step 1 of 3: a hidden answer’s line is diagonal."
+  expect nudge_words(tab) == "Step 1 of 3: a hidden answer’s line is diagonal."
   tab.click("Later puzzle")
-  expect said(tab) == ""
+  expect nudge_words(tab) == ""
 }
 
 test "a nudge stays with its answer when a wild puzzle gets its others back" {
@@ -126,5 +121,5 @@ test "a nudge stays with its answer when a wild puzzle gets its others back" {
   wait(1s)
   tab.click("Nudge me")
   expect tab.count(css(".unknown")) == 3
-  expect said(tab) == "Step 2 of 3: a hidden answer’s line is diagonal."
+  expect nudge_words(tab) == "Step 2 of 3: a hidden answer’s line is diagonal."
 }

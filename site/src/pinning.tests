@@ -1,7 +1,6 @@
 import test_tabs { BrowserTab, css, open_tab, wait }
-import ./player {
-  board, drop_at, expect_marks, line_of, pick_up, pixels, play, point, set_out, squares,
-}
+import ./player { board, drop_at, pick_up, pixels, play, point, set_out }
+import ./screen { expect_marks, line_of, pin_words, squares }
 
 with test_tabs
 
@@ -78,8 +77,6 @@ test "a saved line that misses the board is ignored, and the pieces aren't" {
   expect line_of(tab) == "hidden" and squares(tab, "Coral") == "E4 F4 G4 D5 E5"
 }
 
-fn place(tab: BrowserTab) -> Text { tab.attribute("Pinned line", "aria-valuetext") else "" }
-
 type Means = mouse | touch | keyboard
 
 test "the line slides by mouse, touch or keyboard, and the marks follow it" {
@@ -89,7 +86,7 @@ test "the line slides by mouse, touch or keyboard, and the marks follow it" {
     :mouse => {
       pick_up(tab, 11.0, 4.2)
       point(tab, 11.0, 7.0)
-      expect place(tab) == "Level, through row 8"
+      expect pin_words(tab) == "Level, through row 8"
         and tab.is_visible("15 shaded squares lack a twin.")
       drop_at(tab, 10.0, 4.7)
     }
@@ -104,11 +101,11 @@ test "the line slides by mouse, touch or keyboard, and the marks follow it" {
   expect tab.is_visible("11 shaded squares lack a twin.") and tab.count(css(".unpaired")) == 11
   expect_marks(tab, ".wanted", [(5, 4), (7, 4), (3, 5), (4, 6), (5, 6), (6, 6)])
   tab.click("Undo")
-  expect place(tab) == "Level, through row 5"
+  expect pin_words(tab) == "Level, through row 5"
   tab.click("Redo")
   tab.click("Scatter")
   tab.reload()
-  expect place(tab) == "Level, between rows 5 and 6"
+  expect pin_words(tab) == "Level, between rows 5 and 6"
   expect line_of(tab) == "pinned M-2.00,4.50L14.00,4.50"
 }
 
@@ -120,11 +117,11 @@ test "the line turns through all four slants and back, and no piece turns with i
   round = ["Falling, from D1 to N11", "Upright, between columns G and H", "Rising, from A12 to L1"]
   for expected in round[..] + ["Level, through row 5"] {
     tab.click("Turn right")
-    expect place(tab) == expected
+    expect pin_words(tab) == expected
   }
 
   tab.press("e")
-  expect place(tab) == round[2] and squares(tab, "Coral") == "E4 F4 G4 D5 E5"
+  expect pin_words(tab) == round[2] and squares(tab, "Coral") == "E4 F4 G4 D5 E5"
 }
 
 test "a first tap selects the line, and later ones turn it under the finger" {
@@ -134,7 +131,7 @@ test "a first tap selects the line, and later ones turn it under the finger" {
   for expected in ["Level, through row 5", "Falling, from H1 to N7", "Upright, through column L"] {
     tab.finger_down(board, pixels(tab, 11.0), pixels(tab, 4.0))
     tab.finger_up()
-    expect place(tab) == expected
+    expect pin_words(tab) == expected
   }
 }
 
@@ -144,10 +141,10 @@ test "Tab reaches the line, and it stops at the last line of the board" {
   tab.press_in("Mint piece", "tab")
   for _ in 0..10 { tab.press("up") }
 
-  expect place(tab) == "Level, through row 1"
+  expect pin_words(tab) == "Level, through row 1"
   pick_up(tab, 9.0, 0.0)
   drop_at(tab, 9.0, 14.0)
-  expect place(tab) == "Level, through row 14"
+  expect pin_words(tab) == "Level, through row 14"
 }
 
 test "a piece under the line can be dragged, and the line by its head over a piece" {
@@ -155,12 +152,12 @@ test "a piece under the line can be dragged, and the line by its head over a pie
   tab.click("Pin line")
   pick_up(tab, 3.0, 4.0)
   drop_at(tab, 0.0, 4.0)
-  expect squares(tab, "Coral") == "B4 C4 D4 A5 B5" and place(tab) == "Level, through row 5"
+  expect squares(tab, "Coral") == "B4 C4 D4 A5 B5" and pin_words(tab) == "Level, through row 5"
   wait(1s)
   tab.click(css("h1"))
   pick_up(tab, -0.06, 4.0)
   drop_at(tab, -0.06, 5.0)
-  expect squares(tab, "Coral") == "B4 C4 D4 A5 B5" and place(tab) == "Level, through row 6"
+  expect squares(tab, "Coral") == "B4 C4 D4 A5 B5" and pin_words(tab) == "Level, through row 6"
   expect tab.is_focused("Pinned line") and tab.is_disabled("Flip")
 }
 
@@ -174,9 +171,9 @@ test "a line turns in the hand, and a second finger doesn't disturb it" {
   tab.finger_move(board, pixels(tab, 11.0), pixels(tab, 9.0))
   tab.press("r")
   tab.finger_up()
-  expect place(tab) == "Falling, from C1 to N12" and squares(tab, "Coral") == "E4 F4 G4 D5 E5"
+  expect pin_words(tab) == "Falling, from C1 to N12" and squares(tab, "Coral") == "E4 F4 G4 D5 E5"
   tab.click("Undo")
-  expect place(tab) == "Level, through row 5"
+  expect pin_words(tab) == "Level, through row 5"
 }
 
 test "a drag of the line leaves no trace if it's called off, or the line is freed meanwhile" {

@@ -8,6 +8,7 @@ import ./pose { Pose, facings, pose_onto, unmoved }
 import ./puzzle { Puzzle }
 import ./solver { solve }
 import ./tile { Tint }
+import ./screen { laid_on, named, squares }
 
 pub const board = css(".board")
 
@@ -33,10 +34,6 @@ pub fn pick_up(tab: BrowserTab, x: F64, y: F64) {
 pub fn drop_at(tab: BrowserTab, x: F64, y: F64) {
   point(tab, x, y)
   tab.pointer_up()
-}
-
-pub fn squares(tab: BrowserTab, tint: Str) -> Text {
-  tab.attribute("{tint} piece", "aria-description") else ""
 }
 
 pub fn play(tab: BrowserTab, tint: Str, keys: Str) {
@@ -78,14 +75,6 @@ pub fn solve_first(tab: BrowserTab) {
   play(tab, "Mint", "r r up up up up up up up")
 }
 
-// Reads squares as the page names them, such as "E4 F4".
-pub fn named(names: Str) -> List<Cell> {
-  names.words().list().map(name => {
-    row = name[1..].to_int() else panic("{name} has no row")
-    Cell { x: Int(name[0] - 'A'), y: row - 1 }
-  })
-}
-
 pub fn poses_on(pieces: [List<Cell>], laid: [List<Cell>]) -> List<Pose> {
   List.filled_by(pieces.size, i => pose_onto(pieces[i], laid[i]) else panic("that isn't piece {i}"))
 }
@@ -123,10 +112,6 @@ pub fn make_answer(tab: BrowserTab, name: Str, which: Int, way: Int = 0) {
   save_board(tab, name, layout.poses())
   play(tab, Tint.all[last].title, "up")
   expect tab.count(css(".hatching")) == 1
-}
-
-pub fn laid_on(tab: BrowserTab) -> List<List<Cell>> {
-  List.filled_by(tab.count(css(".piece")), index => named(squares(tab, Tint.all[index].title)))
 }
 
 // Takes a piece to these squares by the keys alone, so it works even if nothing can be saved.
@@ -201,28 +186,4 @@ pub fn search_for_three(tab: BrowserTab) {
   open_cabinet(tab)
   tab.click("Search for three pieces")
   expect becomes_true(30s, () => tab.count(css("dialog")) == 0)
-}
-
-pub fn open_name(tab: BrowserTab) -> Text { tab.texts(css("nav h2"))[0] }
-
-// Which of the open puzzle's frames have a star, as in "*-*".
-pub fn framed_stars(tab: BrowserTab) -> Text {
-  List
-    .filled_by(tab.count(css("button.frame")), slot => {
-      if tab.count(css(".finds li:nth-child({slot + 1}) .star")) == 1 { "*" } else { "-" }
-    })
-    .join("")
-}
-
-// The path of the mirror line on the board, after "pinned" or "free". It's "hidden" if there's
-// none.
-pub fn line_of(tab: BrowserTab) -> Text {
-  if tab.count(css(".board .mirror-line")) == 0 { return "hidden" }
-  kind = if tab.count(css(".pinned .mirror-line")) == 1 { "pinned" } else { "free" }
-  "{kind} {tab.attribute(css(".board .mirror-line"), "d") else ""}"
-}
-
-pub fn expect_marks(tab: BrowserTab, kind: Str, expected: [(Int, Int)]) {
-  expect tab.count(css(kind)) == expected.size
-  for (x, y) in expected { expect tab.count(css("{kind}[x='{x}'][y='{y}']")) == 1 }
 }

@@ -2,18 +2,17 @@
 import test_tabs { BrowserTab, css, open_blank_tab, open_tab, wait }
 import ./catalog
 import ./player {
-  drop_at, framed_stars, line_of, make_answer, nudge_times, open_cabinet, pick_up, play, point,
-  puzzle_named, reopen_at, save_wild, solve_first, squares,
+  drop_at, make_answer, nudge_times, open_cabinet, pick_up, play, point, puzzle_named, reopen_at,
+  save_wild, solve_first,
 }
+import ./screen { board_of, framed_stars, line_of, nudge_words, pin_words, squares }
 
 with test_tabs
 
 // All that the board shows, and the words under it.
 fn table_of(tab: BrowserTab) -> List<Text> {
-  tints = ["Coral", "Gold", "Mint", "Lilac"][..tab.count(css(".piece"))]
   extras = [".selected", ".lifted", ".square", ".meant", ".not-meant", ".hatching"]
-  tints.map(tint => squares(tab, tint))
-    + [line_of(tab)]
+  board_of(tab)
     + extras.filter(extra => tab.count(css(extra)) > 0).map(extra => "{extra}")
     + tab.texts(css(".standing span"))
 }
@@ -25,10 +24,6 @@ const eye_at_first: List<Text> = [
   "hidden",
   "Drag the pieces together, edge to edge.",
 ]
-
-fn step_of(tab: BrowserTab) -> Text { tab.texts(css(".nudge")).join("") }
-
-fn pinned(tab: BrowserTab) -> Text { tab.attribute("Pinned line", "aria-valuetext") else "" }
 
 fn join_coral_and_gold(tab: BrowserTab) {
   play(tab, "Coral", "r r f up right")
@@ -46,7 +41,7 @@ test "Start over clears Eye's table, and one Undo brings back the pieces and the
 
   tab.click("Undo")
   expect squares(tab, "Coral") == "E4 F4 G4 D5 E5" and squares(tab, "Gold") == "G5 E6 F6 G6 H6"
-  expect pinned(tab) == "Level, through row 5"
+  expect pin_words(tab) == "Level, through row 5"
   tab.click("Redo")
   expect table_of(tab) == eye_at_first
 }
@@ -67,7 +62,8 @@ test "Solos loses its step and line in both tabs, and its nudges begin again" {
   tab.click("Nudge me")
   expect table_of(tab) == first + ["Step 1 of 3: a hidden answer’s line is diagonal."]
   tab.click("Nudge me")
-  expect squares(tab, "Coral") == "F6 G6 E7 F7 E8 E9" and pinned(tab) == "Falling, from A1 to N14"
+  expect squares(tab, "Coral") == "F6 G6 E7 F7 E8 E9"
+    and pin_words(tab) == "Falling, from A1 to N14"
   expect table_of(other) == table_of(tab)
 }
 
@@ -80,14 +76,14 @@ test "a first nudge is enough to start Reviver over, and Undo doesn't bring back
   expect table_of(tab) == first and tab.is_disabled("Undo")
 
   nudge_times(tab, 3)
-  expect step_of(tab).starts_with("Step 3 of 4")
+  expect nudge_words(tab).starts_with("Step 3 of 4")
   pair = table_of(tab)[..5]
   tab.click("Start over")
   tab.click("Undo")
-  expect table_of(tab)[..5] == pair and step_of(tab) == ""
+  expect table_of(tab)[..5] == pair and nudge_words(tab) == ""
   expect tab.is_visible("2 of 4 pieces are joined along an edge.")
   tab.click("Nudge me")
-  expect step_of(tab).starts_with("Step 1 of 4") and table_of(tab)[..5] == pair
+  expect nudge_words(tab).starts_with("Step 1 of 4") and table_of(tab)[..5] == pair
 }
 
 test "starting over while a moth hatches keeps the moth" {
@@ -113,8 +109,8 @@ test "starting Eye over leaves Noon at its step" {
   play(tab, "Gold", "up")
   tab.click("Start over")
   tab.click("Later puzzle")
-  expect step_of(tab).starts_with("Step 2 of 3") and squares(tab, "Coral") == "G8 H8 F9 G9 H9"
-  expect pinned(tab) == "Upright, through column G"
+  expect nudge_words(tab).starts_with("Step 2 of 3") and squares(tab, "Coral") == "G8 H8 F9 G9 H9"
+  expect pin_words(tab) == "Upright, through column G"
 }
 
 type Mess = selection | free_line | pin | unpinned | nudge | move | reply
@@ -211,7 +207,7 @@ test "a step that the last version saved still shows, and can be started over" {
   expect not older.contains("restart")
   tab.store(:local, "scorecards", older)
   tab.reload()
-  expect step_of(tab).starts_with("Step 2 of 3")
+  expect nudge_words(tab).starts_with("Step 2 of 3")
   tab.click("Start over")
   expect table_of(tab) == eye_at_first
 }

@@ -2,10 +2,8 @@
 import random
 import test_tabs { BrowserTab, css, open_tab }
 import ./catalog
-import ./player {
-  drop_at, line_of, open_name, pick_up, play, point, puzzle_named, reopen_at, save_wild,
-  solve_first, squares,
-}
+import ./player { drop_at, pick_up, play, point, puzzle_named, reopen_at, save_wild, solve_first }
+import ./screen { line_of, nudge_words, open_name, position_on, squares }
 
 with test_tabs
 
@@ -76,16 +74,10 @@ type Deed =
   | change_puzzle
   | reload
 
-// The pieces, any pinned line, and any nudge's sentence.
-fn all_that_lasts(tab: BrowserTab) -> List<Text> {
-  line = if line_of(tab).starts_with("pinned") { line_of(tab) } else { "" }
-  ["Coral", "Gold", "Mint"].map(tint => squares(tab, tint)) + [line] + tab.texts(css(".nudge"))
-}
-
 test "whatever two tabs do, each shows its puzzle as it was last left in either" {
   set_time_limit(5m)
   tabs = [open_tab("/"), open_tab("/")]
-  var last_left = Map<Text, List<Text>>()
+  var last_left = Map<Text, (List<Text>, Text)>()
   var rng = random.new(each(0..3))
   for _ in 0..80 {
     (tab, deed) = (tabs[rng.below(2)], Deed.all[rng.below(Deed.all.size)])
@@ -104,9 +96,14 @@ test "whatever two tabs do, each shows its puzzle as it was last left in either"
       :reload => tab.reload()
     }
 
-    if deed is not (:change_puzzle | :reload) { last_left[open_name(tab)] = all_that_lasts(tab) }
+    if deed is not (:change_puzzle | :reload) {
+      last_left[open_name(tab)] = (position_on(tab), nudge_words(tab))
+    }
+
     for either in tabs {
-      if last_left.get(open_name(either)) is some(left) { expect all_that_lasts(either) == left }
+      if last_left.get(open_name(either)) is some(left) {
+        expect (position_on(either), nudge_words(either)) == left
+      }
     }
   }
 }

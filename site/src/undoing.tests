@@ -2,7 +2,8 @@
 import random
 import test_tabs { BrowserTab, css, open_tab }
 import ./grid { Cell }
-import ./player { laid_on, line_of, play, squares }
+import ./player { play }
+import ./screen { line_of, position_on, squares }
 
 with test_tabs
 
@@ -50,11 +51,6 @@ type Look = hidden | free | pinned
 
 fn look_of(tab: BrowserTab) -> Look {
   Look.from_name(line_of(tab).cut(' ').0) else panic("the line looks some other way")
-}
-
-// An Undo step is made whenever this changes.
-fn position_on(tab: BrowserTab) -> (List<List<Cell>>, Text) {
-  (laid_on(tab), if look_of(tab) == :pinned { line_of(tab) } else { "" })
 }
 
 // How the mirror looked on each side of a step.

@@ -1,7 +1,6 @@
 import test_tabs { css, open_tab, wait }
-import ./player {
-  eye_id, open_name, puzzle_named, reopen_at, save_wild, search_for_three, solve_first,
-}
+import ./player { eye_id, puzzle_named, reopen_at, save_wild, search_for_three, solve_first }
+import ./screen { open_name }
 
 with test_tabs
 
