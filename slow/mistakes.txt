@@ -2,102 +2,102 @@
 # `prove`), the right code, and the wrong code. The first six once got past the page tests.
 
 The footer shows the wrong count
-links.stet cabinet.tests
+links.stet page_tests/cabinet.tests
 {progress.found_count}/{progress.answer_count}
 {progress.found_count}/{progress.puzzles.size}
 
 Undo isn't saved
-game.stet cabinet.tests
+game.stet page_tests/cabinet.tests
 { return_to(stop, stop.had_free_line_on_leaving) }
 { @position = stop.position }
 
 Next puzzle offers one that's finished
-progress.stet cabinet.tests
+progress.stet page_tests/cabinet.tests
 later.first_where(other => not is_finished(other))
 later.first()
 
 A moth starts at the wrong angle
-hatching.stet finding.tests
+hatching.stet page_tests/discoveries.tests
 {-@moth.angle}deg
 {@moth.angle}deg
 
 A moth isn't drawn upright
-moth_view.stet finding.tests
+moth_view.stet page_tests/discoveries.tests
 rotate({@moth.angle})
 rotate(0)
 
 The landing place doesn't follow the drag
-board.stet moving.tests
+board.stet page_tests/moving.tests
 grip.facing, grip.piece_at)
 grip.facing, grip.pressed_at)
 
 The landing place doesn't turn with the piece
-board.stet moving.tests
+board.stet page_tests/moving.tests
 grip.index, grip.facing,
 grip.index, game.layout.pieces[grip.index].pose.facing,
 
 A carried piece is drawn where it was picked up
-piece_view.stet moving.tests
+piece_view.stet page_tests/moving.tests
 @grip?.piece_at else Point.of(piece.pose.at)
 Point.of(piece.pose.at)
 
 Redo isn't saved
-game.stet cabinet.tests
+game.stet page_tests/cabinet.tests
 { return_to(stop, stop.had_free_line_on_arriving) }
 { @position = stop.position }
 
 Next puzzle doesn't go round from the last to the first
-progress.stet cabinet.tests
+progress.stet page_tests/cabinet.tests
 (number + step + 1) % @puzzles.size
 min(number + step + 1, @puzzles.size - 1)
 
 The cabinet ticks the puzzles that aren't finished
-cabinet.stet cabinet.tests
+cabinet.stet page_tests/cabinet.tests
 if progress.is_finished(number)
 if not progress.is_finished(number)
 
 The search offers a set that's already there
-progress.stet cabinet.tests
+progress.stet page_tests/cabinet.tests
 if @puzzles.any(known
 if catalog.puzzles.any(known
 
 The search for four pieces finds three
-wild.stet cabinet.tests
+wild.stet page_tests/cabinet.tests
 [6, 6, 6, 6]
 [6, 6, 6]
 
 A lopsided shape hatches
-game.stet hints.tests
+game.stet page_tests/mirror_line.tests
   if @verdict is :twins(_) {
   if @verdict is not :apart {
 
 Any moth puts the first answer back on the board
-game.stet finding.tests
+game.stet page_tests/discoveries.tests
 @puzzle.answer_like(shape) else
 @puzzle.answers.first_where(it => it.shape.size == shape.size) else
 
 Every frame shows the first moth
-finds.stet finding.tests
+finds.stet page_tests/discoveries.tests
 <Specimen shape={shape}
 <Specimen shape={game.found.shapes[0]}
 
 A nudge leads to an answer that has been found
-nudge.stet hints.tests
+nudge.stet page_tests/mirror_line.tests
 puzzle.answers.filter(answer => not found.has(answer.shape))
 puzzle.answers.filter(answer => not found.has(answer.shape) or found.shapes.size == 1)
 
 The mirror leaves out the fourth piece
-hand.stet hints.tests
+hand.stet page_tests/mirror_line.tests
 hint_for(game.layout.laid(),
 hint_for(game.layout.laid()[..3],
 
 The judge isn't shown the fourth piece
-game.stet hints.tests
+game.stet page_tests/mirror_line.tests
 judge(@layout.laid())
 judge(@layout.laid()[..3])
 
 A discovery is saved without its fourth piece
-game.stet hints.tests
+game.stet page_tests/mirror_line.tests
 merged(@layout.laid())
 merged(@layout.laid()[..3])
 
@@ -122,27 +122,27 @@ size <= most_answers and
 size < most_answers and
 
 The shading ignores the pinned line
-hand.stet pinning.tests
+hand.stet page_tests/pinned_line.tests
 pinned: @line,
 pinned: none,
 
 A freed line stays saved
-progress.stet pinning.tests
+progress.stet page_tests/pinned_line.tests
 _ = @pins.swap_remove(id)
 _ = @pins.get(id)
 
 The line gets in the way of the pieces under it
-hand.stet pinning.tests
+hand.stet page_tests/pinned_line.tests
 is_near and not game.squares.any(cell => point.is_in(cell))
 is_near
 
 A nudge goes on though its line has moved
-nudge.stet nudging.tests
+nudge.stet page_tests/nudges.tests
 position.pin == @line and
 position.pin is not none and
 
 A nudge calls a falling line straight
-nudge.stet nudging.tests
+nudge.stet page_tests/nudges.tests
 @line.slant is :rising | :falling
 @line.slant is :rising
 
@@ -157,17 +157,17 @@ warmth.stet prove
   facings[..4].any(facing => {
 
 Am I warm? trusts a wild puzzle before it has been solved again
-game.stet asking.tests
+game.stet page_tests/am_i_warm.tests
 @reply?.warmth != Warmth.warm
 @reply?.warmth == Warmth.already_found
 
 Am I warm? costs nothing
-game.stet asking.tests
+game.stet page_tests/am_i_warm.tests
   progress.note_question(@puzzle)
   _ = @puzzle
 
 Making an old moth again earns a star
-game.stet earning.tests
+game.stet page_tests/stars.tests
 if is_new { progress.note_discovery(@puzzle, @squares) }
 progress.note_discovery(@puzzle, @squares)
 
@@ -177,22 +177,22 @@ count_like(shape, @nudged) > 0
 count_like(shape, @nudged) > 1
 
 The cabinet counts every moth as a star
-progress.stet earning.tests
+progress.stet page_tests/stars.tests
 shapes.count(shape => @cards[number].has_star(shape))
 shapes.size
 
 Step 2 marks the waiting pieces' twins
-hand.stet marking.tests
+hand.stet page_tests/nudge_marks.tests
 singled_out: @singled_out)
 singled_out: none)
 
 Step 2 keeps its marks after two waiting pieces are joined
-nudge.stet marking.tests
+nudge.stet page_tests/nudge_marks.tests
 largest_group(position.layout.laid()).size > 1
 largest_group(position.layout.laid()).size > 2
 
 Start over gives back a forfeited star
-stars.stet restarting.tests
+stars.stet page_tests/start_over.tests
 or @was_nudged(shape)
 or @nudge_step(shape) > 0
 
@@ -207,27 +207,27 @@ card.was_nudged(answer.shape)
 card.nudge_step(answer.shape) > 0
 
 Start over is disabled though a step shows
-game.stet restarting.tests
+game.stet page_tests/start_over.tests
 @latest_nudge is none
 @latest_nudge?.step != 2
 
 Start over leaves another tab's selection and free line
-commands.stet restarting.tests
+commands.stet page_tests/start_over.tests
 run while game.was_restarted_elsewhere
 run while game.was_restarted_elsewhere and game.is_stale
 
 Start over loses a moth that couldn't be saved
-merging.stet saving.tests
+merging.stet page_tests/two_tabs.tests
       save_what_is_missing()
       _ = @own
 
 A move doesn't save a wild puzzle that had no room
-progress.stet keeping.tests
+progress.stet page_tests/full_storage.tests
   @wild.retry()
   _ = @wild.value
 
 A late save overwrites another tab's
-merging.stet keeping.tests
+merging.stet page_tests/full_storage.tests
 if saved == @base { @own }
 if saved == @base or slot.has_failed { @own }
 
@@ -237,16 +237,16 @@ stars.stet stars.tests
     help_stamps: @help_stamps,
 
 A crash loses the forfeits
-progress.stet keeping.tests
+progress.stet page_tests/full_storage.tests
 @scorecards.restore(value)
 @scorecards.retry()
 
 Redo of freeing the line goes by how the mirror was last left
-game.stet undoing.tests
+game.stet page_tests/undo.tests
 return_to(stop, stop.had_free_line_on_arriving)
 return_to(stop, stop.had_free_line_on_leaving)
 
 Undoing a move shows or hides the free line
-game.stet undoing.tests
+game.stet page_tests/undo.tests
 if @pin is not none and stop.position.pin is none
 if stop.position.pin is none

@@ -1,5 +1,5 @@
 import test_tabs { css, open_tab }
-import ./player { nudge_times }
+import ./page_tests/support/player { nudge_times }
 
 with test_tabs
 

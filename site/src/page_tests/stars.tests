@@ -1,10 +1,10 @@
 // Which moths get a star, and where it shows.
 import test_tabs { css, open_tab, role, wait }
-import ./player {
+import ./support/player {
   eye_with_one_answer, json_for_eye, make_answer, open_cabinet, play, reopen_at, save_wild, set_out,
   solve_first,
 }
-import ./screen { framed_stars, pin_words, squares }
+import ./support/screen { framed_stars, pin_words, squares }
 
 with test_tabs
 

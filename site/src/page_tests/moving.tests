@@ -1,6 +1,6 @@
 import test_tabs { BrowserTab, css, open_tab, wait }
-import ./player { board, drop_at, pick_up, pixels, play, point }
-import ./screen { squares }
+import ./support/player { board, drop_at, pick_up, pixels, play, point }
+import ./support/screen { squares }
 
 with test_tabs
 

@@ -2,13 +2,13 @@
 import json
 import random
 import test_tabs { BrowserTab, css, open_blank_tab, open_tab, wait }
-import ./catalog
-import ./moth { Moth }
-import ./player {
+import ../catalog
+import ../moth { Moth }
+import ./support/player {
   build, eye_id, lay, open_cabinet, play, puzzle_named, save_wild, search_for_three, set_out,
   solve_unaided,
 }
-import ./screen { framed_stars, laid_on, line_of, named, open_name, squares }
+import ./support/screen { framed_stars, laid_on, line_of, named, open_name, squares }
 
 with test_tabs
 

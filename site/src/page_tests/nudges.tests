@@ -1,6 +1,6 @@
 import test_tabs { BrowserTab, css, open_tab, wait }
-import ./player { eye_id, make_answer, nudge_times, play, reopen_at, save_wild }
-import ./screen { board_of, framed_stars, line_of, nudge_words, pin_words, squares }
+import ./support/player { eye_id, make_answer, nudge_times, play, reopen_at, save_wild }
+import ./support/screen { board_of, framed_stars, line_of, nudge_words, pin_words, squares }
 
 with test_tabs
 

@@ -1,9 +1,11 @@
 // What's saved can change under an open page, and a save can fail.
 import random
 import test_tabs { BrowserTab, css, open_tab }
-import ./catalog
-import ./player { drop_at, pick_up, play, point, puzzle_named, reopen_at, save_wild, solve_first }
-import ./screen { line_of, nudge_words, open_name, position_on, squares }
+import ../catalog
+import ./support/player {
+  drop_at, pick_up, play, point, puzzle_named, reopen_at, save_wild, solve_first,
+}
+import ./support/screen { line_of, nudge_words, open_name, position_on, squares }
 
 with test_tabs
 

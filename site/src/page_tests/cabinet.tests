@@ -1,12 +1,12 @@
 import clock
 import json
 import test_tabs { BrowserTab, becomes_true, css, open_tab, wait }
-import ./notebook { Notebook }
-import ./player {
+import ../notebook { Notebook }
+import ./support/player {
   eye_id, eye_with_one_answer, nudge_times, open_cabinet, play, puzzle_named, reopen_at, save_wild,
   solve_first,
 }
-import ./screen { squares }
+import ./support/screen { squares }
 
 with test_tabs
 

@@ -1,6 +1,9 @@
 import test_tabs { css, open_tab, wait }
-import ./player { eye_id, puzzle_named, reopen_at, save_wild, search_for_three, solve_first }
-import ./screen { open_name }
+import ../puzzle { Puzzle }
+import ./support/player {
+  eye_id, puzzle_named, reopen_at, save_wild, search_for_three, solve_first,
+}
+import ./support/screen { open_name }
 
 with test_tabs
 

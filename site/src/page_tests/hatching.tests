@@ -1,9 +1,9 @@
 import json
 import test_tabs { BrowserTab, css, open_blank_tab, wait }
-import ./catalog
-import ./grid { Cell }
-import ./player { board, pixels, play }
-import ./pose { Facing, Pose }
+import ../catalog
+import ../grid { Cell }
+import ./support/player { board, pixels, play }
+import ../pose { Facing, Pose }
 
 with test_tabs
 

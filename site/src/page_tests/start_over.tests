@@ -1,11 +1,11 @@
 // Start over.
 import test_tabs { BrowserTab, css, open_blank_tab, open_tab, wait }
-import ./catalog
-import ./player {
+import ../catalog
+import ./support/player {
   drop_at, make_answer, nudge_times, open_cabinet, pick_up, play, point, puzzle_named, reopen_at,
   save_wild, solve_first,
 }
-import ./screen { board_of, framed_stars, line_of, nudge_words, pin_words, squares }
+import ./support/screen { board_of, framed_stars, line_of, nudge_words, pin_words, squares }
 
 with test_tabs
 

@@ -1,7 +1,7 @@
 // Which squares are marked at a nudge's step 2.
 import test_tabs { BrowserTab, css, open_tab }
-import ./player { drop_at, nudge_times, pick_up, play, point, reopen_at }
-import ./screen { expect_marks, named, pin_words, squares }
+import ./support/player { drop_at, nudge_times, pick_up, play, point, reopen_at }
+import ./support/screen { expect_marks, named, pin_words, squares }
 
 with test_tabs
 

@@ -1,13 +1,13 @@
 // What a player does, for the page tests. Columns and rows count from 0.
 import json
 import test_tabs { BrowserTab, becomes_true, css }
-import ./catalog
-import ./grid { Cell, board_squares, border, bounds, centered, origin, steps }
-import ./layout { Layout, is_on_board }
-import ./pose { Pose, facings, pose_onto, unmoved }
-import ./puzzle { Puzzle }
-import ./solver { solve }
-import ./tile { Tint }
+import ../../catalog
+import ../../grid { Cell, board_squares, border, bounds, centered, origin, steps }
+import ../../layout { Layout, is_on_board }
+import ../../pose { Pose, facings, pose_onto, unmoved }
+import ../../puzzle { Puzzle }
+import ../../solver { solve }
+import ../../tile { Tint }
 import ./screen { laid_on, named, squares }
 
 pub const board = css(".board")

@@ -1,6 +1,6 @@
 import test_tabs { css, open_tab, role, wait }
-import ./player { json_for_eye, play, solve_first }
-import ./screen { squares }
+import ./support/player { json_for_eye, play, solve_first }
+import ./support/screen { squares }
 
 with test_tabs
 

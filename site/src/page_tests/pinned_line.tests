@@ -1,6 +1,6 @@
 import test_tabs { BrowserTab, css, open_tab, wait }
-import ./player { board, drop_at, pick_up, pixels, play, point, set_out }
-import ./screen { expect_marks, line_of, pin_words, squares }
+import ./support/player { board, drop_at, pick_up, pixels, play, point, set_out }
+import ./support/screen { expect_marks, line_of, pin_words, squares }
 
 with test_tabs
 

@@ -1,7 +1,7 @@
 // What the page shows, for the page tests.
 import test_tabs { BrowserTab, css }
-import ./grid { Cell }
-import ./tile { Tint }
+import ../../grid { Cell }
+import ../../tile { Tint }
 
 // Reads squares as the page names them, such as "E4 F4".
 pub fn named(names: Str) -> List<Cell> {

@@ -1,10 +1,10 @@
 import test_tabs { BrowserTab, css, open_tab, wait }
-import ./player {
+import ./support/player {
   drop_at, eye_with_one_answer, make_answer, nudge_times, pick_up, play, point, reopen_at,
   save_wild, set_out, solve_first,
 }
-import ./sketch { drawing_of, sketched }
-import ./screen { framed_stars, squares }
+import ../sketch { drawing_of, sketched }
+import ./support/screen { framed_stars, squares }
 
 with test_tabs
 

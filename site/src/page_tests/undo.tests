@@ -1,9 +1,9 @@
 // What Undo and Redo do to the mirror.
 import random
 import test_tabs { BrowserTab, css, open_tab }
-import ./grid { Cell }
-import ./player { play }
-import ./screen { line_of, position_on, squares }
+import ../grid { Cell }
+import ./support/player { play }
+import ./support/screen { line_of, position_on, squares }
 
 with test_tabs
 
