@@ -217,7 +217,7 @@ run while game.was_restarted_elsewhere
 run while game.was_restarted_elsewhere and game.is_stale
 
 Start over loses a moth that couldn't be saved
-merging.stet page_tests/two_tabs.tests
+merging.stet page_tests/full_storage.tests
       save_what_is_missing()
       _ = @own
 
@@ -237,7 +237,7 @@ stars.stet stars.tests
     help_stamps: @help_stamps,
 
 A crash loses the forfeits
-progress.stet page_tests/full_storage.tests
+progress.stet page_tests/lost_saves.tests
 @scorecards.restore(value)
 @scorecards.retry()
 

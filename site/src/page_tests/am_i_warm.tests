@@ -1,9 +1,9 @@
 import test_tabs { BrowserTab, css, open_tab, wait }
-import ./support/player {
-  drop_at, eye_with_one_answer, make_answer, nudge_times, pick_up, play, point, reopen_at,
-  save_wild, set_out, solve_first,
-}
 import ../sketch { drawing_of, sketched }
+import ./support/player {
+  drop_at, make_answer, nudge_times, pick_up, play, point, reopen_at, set_out, solve_first,
+}
+import ./support/saves { eye_with_one_answer, save_wild }
 import ./support/screen { framed_stars, squares }
 
 with test_tabs

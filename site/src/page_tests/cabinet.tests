@@ -2,10 +2,8 @@ import clock
 import json
 import test_tabs { BrowserTab, becomes_true, css, open_tab, wait }
 import ../notebook { Notebook }
-import ./support/player {
-  eye_id, eye_with_one_answer, nudge_times, open_cabinet, play, puzzle_named, reopen_at, save_wild,
-  solve_first,
-}
+import ./support/player { nudge_times, open_cabinet, play, puzzle_named, reopen_at, solve_first }
+import ./support/saves { eye_with_one_answer, save_wild }
 import ./support/screen { squares }
 
 with test_tabs
@@ -90,14 +88,6 @@ test "Next puzzle passes over one that's finished" {
   expect tab.is_visible("Puzzle 3 of 24")
 }
 
-test "the page still opens if what was saved makes no sense" {
-  tab = open_tab("/")
-  tab.store(:local, "notebook", "[")
-  tab.store(:local, "desk", `{"open": -4, "poses": {"` + eye_id + `": []}}`)
-  tab.reload()
-  expect squares(tab, "Coral") == "C4 D4 D5 E5 F5"
-}
-
 test "a saved puzzle whose answer isn't a real one isn't offered" {
   apart = "##./.## ###/#.. ##/##/#.: aa..bbb.cc/.aa.b...cc/........c."
   tab = open_tab("/")
@@ -120,13 +110,6 @@ test "making an answer that a saved puzzle has lost counts, and brings back the 
   tab.reload()
   expect tab.is_visible("Wild 1") and tab.texts(css(".finds h3")) == ["1 of 3 answers found"]
   expect (tab.stored(:local, "wild") else "").contains(other)
-}
-
-test "a discovery still counts for this visit if it can't be saved" {
-  tab = open_tab("/")
-  tab.set_storage_full(true)
-  solve_first(tab)
-  expect tab.texts(css(".finds h3")) == ["1 of 3 answers found"]
 }
 
 test "a search in the page finds a new puzzle, which is kept" {

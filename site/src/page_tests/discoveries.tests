@@ -1,5 +1,6 @@
 import test_tabs { css, open_tab, role, wait }
-import ./support/player { json_for_eye, play, solve_first }
+import ./support/player { play, solve_first }
+import ./support/saves { json_for_eye }
 import ./support/screen { squares }
 
 with test_tabs

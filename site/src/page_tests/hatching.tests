@@ -2,8 +2,8 @@ import json
 import test_tabs { BrowserTab, css, open_blank_tab, wait }
 import ../catalog
 import ../grid { Cell }
-import ./support/player { board, pixels, play }
 import ../pose { Facing, Pose }
+import ./support/player { board, pixels, play }
 
 with test_tabs
 

@@ -1,5 +1,6 @@
 import test_tabs { BrowserTab, css, open_tab }
-import ./support/player { nudge_times, open_cabinet, pick_up, play, point, reopen_at, save_wild }
+import ./support/player { nudge_times, open_cabinet, pick_up, play, point, reopen_at }
+import ./support/saves { save_wild }
 import ./support/screen { expect_marks, squares }
 
 with test_tabs

@@ -1,5 +1,6 @@
-import test_tabs { BrowserTab, css, open_tab, wait }
-import ./support/player { eye_id, make_answer, nudge_times, play, reopen_at, save_wild }
+import test_tabs { css, open_tab, wait }
+import ./support/player { make_answer, nudge_times, play, reopen_at }
+import ./support/saves { eye_id, save_wild }
 import ./support/screen { board_of, framed_stars, line_of, nudge_words, pin_words, squares }
 
 with test_tabs

@@ -1,16 +1,10 @@
-import test_tabs { BrowserTab, css, open_tab, wait }
-import ./support/player { board, drop_at, pick_up, pixels, play, point, set_out }
+import test_tabs { css, open_tab, wait }
+import ./support/player { board, drop_at, pick_up, pixels, play, point, with_eye_begun }
 import ./support/screen { expect_marks, line_of, pin_words, squares }
 
 with test_tabs
 
 const through_row_5 = "M-2.00,4.00L14.00,4.00"
-
-fn with_eye_begun() -> BrowserTab {
-  tab = open_tab("/")
-  set_out(tab, "Eye", ["E4 F4 G4 D5 E5", "G5 E6 F6 G6 H6", "D13 A14 B14 C14 D14"])
-  tab
-}
 
 test "Pin line shows the most promising line, and holds it through moves, Scatter and a reload" {
   tab = with_eye_begun()
@@ -67,14 +61,6 @@ test "a pinned line belongs to its puzzle, and is the same in every tab" {
   expect line_of(tab) == "pinned {through_row_5}"
   other.click("Mirror line")
   expect line_of(tab) == "hidden"
-}
-
-test "a saved line that misses the board is ignored, and the pieces aren't" {
-  tab = with_eye_begun()
-  tab.click("Pin line")
-  desk = tab.stored(:local, "desk") else ""
-  tab.store(:local, "desk", desk.replace(`"offset":8`, `"offset":27`))
-  expect line_of(tab) == "hidden" and squares(tab, "Coral") == "E4 F4 G4 D5 E5"
 }
 
 type Means = mouse | touch | keyboard

@@ -1,9 +1,7 @@
 // Which moths get a star, and where it shows.
 import test_tabs { css, open_tab, role, wait }
-import ./support/player {
-  eye_with_one_answer, json_for_eye, make_answer, open_cabinet, play, reopen_at, save_wild, set_out,
-  solve_first,
-}
+import ./support/player { make_answer, open_cabinet, play, reopen_at, set_out, solve_first }
+import ./support/saves { eye_with_one_answer, json_for_eye, save_wild }
 import ./support/screen { framed_stars, pin_words, squares }
 
 with test_tabs
@@ -48,15 +46,6 @@ test "a nudge forfeits one star, despite Undo and a reload, and making it again 
   expect tab.is_visible("Eye, 3 of 3 found, 2 stars") and tab.count(css(".case .star")) == 2
 }
 
-test "a moth from before there were stars stays, and making it again earns none" {
-  tab = open_tab("/")
-  tab.store(:local, "notebook", json_for_eye("drawings", `[".####.../##.#####/.####..."]`))
-  tab.reload()
-  expect framed_stars(tab) == "-"
-  solve_first(tab)
-  expect tab.count(css(".hatching")) == 1 and tab.count(css(".star")) == 0
-}
-
 test "later help takes no star away, and help with one puzzle costs nothing in another" {
   tab = open_tab("/")
   solve_first(tab)
@@ -78,45 +67,6 @@ test "an answer that a saved wild puzzle had lost earns its star" {
   expect framed_stars(tab) == "*"
 }
 
-type Chance = no_room | next_move | leaving
-
-test "help that couldn't be saved still costs its star, and is saved once there's room" {
-  set_time_limit(2m)
-  tab = open_tab("/")
-  tab.set_storage_full(true)
-  tab.click("Nudge me")
-  chance = each(Chance.no_room, Chance.next_move, Chance.leaving)
-  tab.set_storage_full(chance == :no_room)
-  if chance == :next_move { play(tab, "Coral", "up down") }
-  if chance == :leaving { tab.reload() }
-  solver = if chance == :next_move { open_tab("/") } else { tab }
-  solve_first(solver)
-  expect framed_stars(solver) == "-"
-}
-
-test "a star comes back with its moth if the notebook is lost" {
-  tab = open_tab("/")
-  solve_first(tab)
-  tab.store(:local, "notebook", none, is_heard: false)
-  tab.reload()
-  expect framed_stars(tab) == "*"
-}
-
-test "saving a forfeit late doesn't wipe out a star that another tab has earned meanwhile" {
-  set_time_limit(2m)
-  (tab, other) = (open_tab("/"), open_tab("/"))
-  tab.click("Later puzzle")
-  tab.set_storage_full(true)
-  tab.click("Nudge me")
-  tab.set_storage_full(false)
-  solve_first(other)
-  play(tab, "Coral", "up")
-  tab.close()
-  other.reload()
-  if not other.is_visible("Eye") { other.click("Earlier puzzle") }
-  expect framed_stars(other) == "*"
-}
-
 test "help in another tab costs the star, even if this tab hasn't yet heard of it" {
   tab = open_tab("/")
   cards = json_for_eye("cards", `{"was_asked": true}`)
@@ -125,13 +75,4 @@ test "help in another tab costs the star, even if this tab hasn't yet heard of i
   tab.store(:local, "scorecards", cards, is_heard: false)
   play(tab, "Mint", "up")
   expect framed_stars(tab) == "-"
-}
-
-test "the page still plays if the scorecards make no sense" {
-  tab = open_tab("/")
-  far = json_for_eye("cards", `{"nudged": [[{"x": 9007199254740991, "y": 0}]]}`)
-  tab.store(:local, "scorecards", each("[", far))
-  tab.reload()
-  solve_first(tab)
-  expect framed_stars(tab) == "*"
 }

@@ -1,29 +1,15 @@
 // Start over.
-import test_tabs { BrowserTab, css, open_blank_tab, open_tab, wait }
-import ../catalog
+import test_tabs { BrowserTab, css, open_blank_tab, open_tab }
 import ./support/player {
   drop_at, make_answer, nudge_times, open_cabinet, pick_up, play, point, puzzle_named, reopen_at,
-  save_wild, solve_first,
+  solve_first,
 }
-import ./support/screen { board_of, framed_stars, line_of, nudge_words, pin_words, squares }
+import ./support/saves { save_wild }
+import ./support/screen {
+  eye_at_first, framed_stars, line_of, nudge_words, pin_words, squares, table_of,
+}
 
 with test_tabs
-
-// All that the board shows, and the words under it.
-fn table_of(tab: BrowserTab) -> List<Text> {
-  extras = [".selected", ".lifted", ".square", ".meant", ".not-meant", ".hatching"]
-  board_of(tab)
-    + extras.filter(extra => tab.count(css(extra)) > 0).map(extra => "{extra}")
-    + tab.texts(css(".standing span"))
-}
-
-const eye_at_first: List<Text> = [
-  "C4 D4 D5 E5 F5",
-  "I5 J5 K5 L5 K6",
-  "I10 F11 G11 H11 I11",
-  "hidden",
-  "Drag the pieces together, edge to edge.",
-]
 
 fn join_coral_and_gold(tab: BrowserTab) {
   play(tab, "Coral", "r r f up right")
@@ -197,19 +183,6 @@ test "starting over doesn't take back a question" {
   play(tab, "Gold", "up left left left left w o")
   solve_first(tab)
   expect framed_stars(tab) == "-"
-}
-
-test "a step that the last version saved still shows, and can be started over" {
-  tab = open_tab("/")
-  nudge_times(tab, 2)
-  saved = tab.stored(:local, "scorecards") else panic("the nudges are saved")
-  older = saved.replace(`,"restarts":0,"nudged_since_restart":[]`, "")
-  expect not older.contains("restart")
-  tab.store(:local, "scorecards", older)
-  tab.reload()
-  expect nudge_words(tab).starts_with("Step 2 of 3")
-  tab.click("Start over")
-  expect table_of(tab) == eye_at_first
 }
 
 test "the key drops a piece that's in the air, and takes the focus off it" {

@@ -1,10 +1,8 @@
 // What's saved can change under an open page, and a save can fail.
 import random
-import test_tabs { BrowserTab, css, open_tab }
-import ../catalog
-import ./support/player {
-  drop_at, pick_up, play, point, puzzle_named, reopen_at, save_wild, solve_first,
-}
+import test_tabs { css, open_tab }
+import ./support/player { drop_at, pick_up, play, point, puzzle_named, reopen_at }
+import ./support/saves { save_wild }
 import ./support/screen { line_of, nudge_words, open_name, position_on, squares }
 
 with test_tabs
@@ -108,45 +106,4 @@ test "whatever two tabs do, each shows its puzzle as it was last left in either"
       }
     }
   }
-}
-
-test "an answer that's left on the board counts, though its discovery couldn't be saved" {
-  tab = open_tab("/")
-  tab.set_storage_full(true)
-  solve_first(tab)
-  tab.set_storage_full(false)
-  tab.click("Later puzzle")
-  tab.reload()
-  tab.click("Earlier puzzle")
-  expect tab.is_visible("Both sides are twins!")
-  expect tab.texts(css(".finds h3")) == ["1 of 3 answers found"]
-}
-
-test "an answer that the notebook has lost counts again when Redo or a reload brings it back" {
-  set_time_limit(2m)
-  tab = open_tab("/")
-  solve_first(tab)
-  if each(true, false) {
-    tab.click("Undo")
-    tab.store(:local, "notebook", none)
-    expect tab.texts(css(".finds h3")) == ["0 of 3 answers found"]
-    tab.click("Redo")
-  } else {
-    tab.store(:local, "notebook", none, is_heard: false)
-    tab.reload()
-  }
-
-  expect tab.texts(css(".finds h3")) == ["1 of 3 answers found"]
-}
-
-test "Start over loses no moth whose discovery couldn't be saved at first" {
-  set_time_limit(2m)
-  tab = open_tab("/")
-  tab.set_storage_full(true)
-  solve_first(tab)
-  tab.set_storage_full(each(false, true))
-  tab.click("Start over")
-  tab.set_storage_full(false)
-  tab.reload()
-  expect tab.texts(css(".finds h3")) == ["1 of 3 answers found"]
 }

@@ -1,7 +1,6 @@
 // What Undo and Redo do to the mirror.
 import random
 import test_tabs { BrowserTab, css, open_tab }
-import ../grid { Cell }
 import ./support/player { play }
 import ./support/screen { line_of, position_on, squares }
 

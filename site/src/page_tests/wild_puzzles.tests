@@ -1,8 +1,7 @@
 import test_tabs { css, open_tab, wait }
 import ../puzzle { Puzzle }
-import ./support/player {
-  eye_id, puzzle_named, reopen_at, save_wild, search_for_three, solve_first,
-}
+import ./support/player { puzzle_named, reopen_at, search_for_three, solve_first }
+import ./support/saves { eye_id, save_wild }
 import ./support/screen { open_name }
 
 with test_tabs

@@ -1,6 +1,6 @@
 // What a player does, for the page tests. Columns and rows count from 0.
 import json
-import test_tabs { BrowserTab, becomes_true, css }
+import test_tabs { BrowserTab, becomes_true, css, open_tab }
 import ../../catalog
 import ../../grid { Cell, board_squares, border, bounds, centered, origin, steps }
 import ../../layout { Layout, is_on_board }
@@ -12,11 +12,9 @@ import ./screen { laid_on, named, squares }
 
 pub const board = css(".board")
 
-// Eye's progress is saved under this. It's written out, since old saves rely on it.
-pub const eye_id = "##../.### ####/..#. ...#/####"
-
-// A wild puzzle that has Eye's pieces, and has lost all but the last of its three answers.
-pub const eye_with_one_answer = "{eye_id}: .b.../bbbb./.cccc/.aa.c/..aaa"
+// Where Coral, Gold and Mint lie in two of Eye's answers.
+pub const amber_plume = ["D7 E7 E8 F8 G8", "E6 F6 G6 H6 G7", "H7 I7 J7 K7 H8"]
+pub const azure_plume = ["D7 E7 E8 F8 G8", "E6 F6 G6 H6 F7", "H7 I7 J7 K7 H8"]
 
 pub fn pixels(tab: BrowserTab, square: F64) -> F64 {
   (square + 0.5) * tab.bounding_box(board).width / 14.0
@@ -57,13 +55,19 @@ pub fn reopen_at(tab: BrowserTab, name: Str) {
 
 pub fn open_cabinet(tab: BrowserTab) { tab.click(css("footer button", showing: "Cabinet")) }
 
-pub fn nudge_times(tab: BrowserTab, presses: Int) {
-  for _ in 0..presses { tab.click("Nudge me") }
+pub fn go_to(tab: BrowserTab, name: Str) {
+  open_cabinet(tab)
+  tab.click(css(".case", showing: name))
 }
 
-// Replaces the saved wild puzzles, as another tab would.
-pub fn save_wild(tab: BrowserTab, lines: List<Text>) {
-  tab.store(:local, "wild", `{"lines": ` + json.encode(lines) + "}")
+pub fn eye_and_noon() -> (BrowserTab, BrowserTab) {
+  (eye, noon) = (open_tab("/"), open_tab("/"))
+  noon.click("Later puzzle")
+  (eye, noon)
+}
+
+pub fn nudge_times(tab: BrowserTab, presses: Int) {
+  for _ in 0..presses { tab.click("Nudge me") }
 }
 
 // From Eye's opening layout, this makes an answer whose line is level.
@@ -77,11 +81,6 @@ pub fn solve_first(tab: BrowserTab) {
 
 pub fn poses_on(pieces: [List<Cell>], laid: [List<Cell>]) -> List<Pose> {
   List.filled_by(pieces.size, i => pose_onto(pieces[i], laid[i]) else panic("that isn't piece {i}"))
-}
-
-// Saved text with an entry for Eye alone, as in `{"cards": {ID: ENTRY}}`.
-pub fn json_for_eye(field: Str, entry: Str) -> Text {
-  "\{{json.quote(field)}: \{{json.quote(eye_id)}: {entry}}}"
 }
 
 fn save_board(tab: BrowserTab, name: Str, poses: List<Pose>) {
@@ -186,4 +185,18 @@ pub fn search_for_three(tab: BrowserTab) {
   open_cabinet(tab)
   tab.click("Search for three pieces")
   expect becomes_true(30s, () => tab.count(css("dialog")) == 0)
+}
+
+// Mint is dealt where Coral has to go.
+pub fn find_azure_brocade(noon: BrowserTab) {
+  play(noon, "Mint", "down down")
+  lay(noon, ["G8 H8 F9 G9 H9", "H5 I5 H6 G7 H7", "E5 F5 F6 F7 F8"])
+  expect noon.texts(css(".frame .name")) == ["Azure Brocade"]
+}
+
+// Coral and Gold are joined as in one of Eye's answers, and Mint waits in a corner.
+pub fn with_eye_begun() -> BrowserTab {
+  tab = open_tab("/")
+  set_out(tab, "Eye", ["E4 F4 G4 D5 E5", "G5 E6 F6 G6 H6", "D13 A14 B14 C14 D14"])
+  tab
 }

@@ -40,6 +40,22 @@ pub fn position_on(tab: BrowserTab) -> List<Text> {
   board_of(tab).map(part => if part.starts_with("free") { "hidden" } else { part })
 }
 
+// All that the board shows, and the words under it.
+pub fn table_of(tab: BrowserTab) -> List<Text> {
+  extras = [".selected", ".lifted", ".square", ".meant", ".not-meant", ".hatching"]
+  board_of(tab)
+    + extras.filter(extra => tab.count(css(extra)) > 0).map(extra => "{extra}")
+    + tab.texts(css(".standing span"))
+}
+
+pub const eye_at_first: List<Text> = [
+  "C4 D4 D5 E5 F5",
+  "I5 J5 K5 L5 K6",
+  "I10 F11 G11 H11 I11",
+  "hidden",
+  "Drag the pieces together, edge to edge.",
+]
+
 pub fn nudge_words(tab: BrowserTab) -> Text { tab.texts(css(".nudge")).join("") }
 
 pub fn expect_marks(tab: BrowserTab, kind: Str, expected: [(Int, Int)]) {
@@ -56,4 +72,8 @@ pub fn framed_stars(tab: BrowserTab) -> Text {
       if tab.count(css(".finds li:nth-child({slot + 1}) .star")) == 1 { "*" } else { "-" }
     })
     .join("")
+}
+
+pub fn shows_notice(tab: BrowserTab) -> Bool {
+  tab.screen().contains("Your changes couldn't be saved on this device.")
 }
