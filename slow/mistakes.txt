@@ -42,7 +42,7 @@ piece_view.stet page_tests/moving.tests
 Point.of(piece.pose.at)
 
 Redo isn't saved
-game.stet page_tests/cabinet.tests
+game.stet page_tests/undo.tests
 { return_to(stop, stop.had_free_line_on_arriving) }
 { @position = stop.position }
 
@@ -57,12 +57,12 @@ if progress.is_finished(number)
 if not progress.is_finished(number)
 
 The search offers a set that's already there
-progress.stet page_tests/cabinet.tests
+progress.stet page_tests/wild_puzzles.tests
 if @puzzles.any(known
 if catalog.puzzles.any(known
 
 The search for four pieces finds three
-wild.stet page_tests/cabinet.tests
+wild.stet page_tests/wild_puzzles.tests
 [6, 6, 6, 6]
 [6, 6, 6]
 
@@ -82,7 +82,7 @@ finds.stet page_tests/discoveries.tests
 <Specimen shape={game.found.shapes[0]}
 
 A nudge leads to an answer that has been found
-nudge.stet page_tests/mirror_line.tests
+nudge.stet page_tests/nudges.tests
 puzzle.answers.filter(answer => not found.has(answer.shape))
 puzzle.answers.filter(answer => not found.has(answer.shape) or found.shapes.size == 1)
 

@@ -1,3 +1,4 @@
+// What Am I warm? replies, and what it costs.
 import test_tabs { BrowserTab, css, open_tab, wait }
 import ../sketch { drawing_of, sketched }
 import ./support/player {

@@ -1,3 +1,4 @@
+// How answers are counted, framed and put back on the board.
 import test_tabs { css, open_tab, role, wait }
 import ./support/player { play, solve_first }
 import ./support/saves { json_for_eye }
@@ -24,15 +25,6 @@ test "an answer is counted once, and another with its hole elsewhere is a second
   play(tab, "Gold", "f left")
   expect tab.texts(css(".finds h3")) == ["2 of 3 answers found"]
   expect tab.count(css(".unknown")) == 1
-}
-
-test "two tabs keep each other's discoveries, and so does a reload" {
-  set_time_limit(2m)
-  (tab, other) = (open_tab("/"), open_tab("/"))
-  solve_first(tab)
-  play(other, "Gold", "f left")
-  tab.reload()
-  expect tab.texts(css(".finds h3")) == ["2 of 3 answers found"]
 }
 
 test "a key that's still repeating doesn't break up a new moth, but Undo does" {

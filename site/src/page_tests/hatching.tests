@@ -1,3 +1,4 @@
+// The tap that makes an answer leaves its moth to be seen.
 import json
 import test_tabs { BrowserTab, css, open_blank_tab, wait }
 import ../catalog

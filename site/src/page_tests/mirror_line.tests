@@ -1,7 +1,7 @@
+// The free mirror line, and the squares that it shades and marks.
 import test_tabs { BrowserTab, css, open_tab }
-import ./support/player { nudge_times, open_cabinet, pick_up, play, point, reopen_at }
-import ./support/saves { save_wild }
-import ./support/screen { expect_marks, squares }
+import ./support/player { nudge_times, pick_up, play, point, reopen_at }
+import ./support/screen { expect_marks }
 
 with test_tabs
 
@@ -44,31 +44,6 @@ test "lifting a piece shows the squares that it was covering for" {
   expect tab.is_visible("8 shaded squares lack a twin.")
 }
 
-test "a nudge joins two pieces of a hidden answer, which the last piece completes" {
-  tab = open_tab("/")
-  nudge_times(tab, 4)
-  expect tab.is_visible("These 2 pieces belong together, just like this.")
-  expect squares(tab, "Coral") == "D7 E7 E8 F8 G8" and squares(tab, "Gold") == "E6 F6 G6 H6 G7"
-  play(tab, "Mint", "up r r" + " right".repeat(6) + " up".repeat(6))
-  expect tab.texts(css(".finds h3")) == ["1 of 3 answers found"]
-
-  nudge_times(tab, 3)
-  expect squares(tab, "Gold") == "E6 F6 G6 H6 F7"
-  play(tab, "Gold", "f")
-  expect not tab.is_visible("These 2 pieces belong together, just like this.")
-}
-
-test "with four pieces, a fourth nudge adds a third piece, and no nudge adds the last" {
-  tab = open_tab("/")
-  open_cabinet(tab)
-  tab.click("Wow, 0 of 3 found")
-  nudge_times(tab, 2)
-  for joined in [2, 3, 3] {
-    tab.click("Nudge me")
-    expect tab.is_visible("These {joined} pieces belong together, just like this.")
-  }
-}
-
 test "a fourth piece completes a discovery, and the mirror shows the gap when it's lifted" {
   tab = open_tab("/")
   reopen_at(tab, "Wow")
@@ -89,16 +64,4 @@ test "a fourth piece completes a discovery, and the mirror shows the gap when it
   point(tab, 11.0, 1.0)
   expect_marks(tab, ".unpaired", [(5, 4), (4, 5), (5, 5), (6, 6)])
   expect_marks(tab, ".wanted", [(8, 4), (9, 5), (8, 5), (7, 6)])
-}
-
-test "a nudge toward an answer that reaches a corner leaves the last piece clear of the others" {
-  pieces = "...##/####. ..##/###./#... ###./..##"
-  first = "......aa/...aaaa./..ccc.../.cc...../.bb...../.b....../bb....../b......."
-  second = "......aa/...aaaa./...cc.../.ccc..../.bb...../.b....../bb....../b......."
-  tab = open_tab("/")
-  save_wild(tab, ["{pieces}: {first} {second}"])
-  reopen_at(tab, "Wild 1")
-  nudge_times(tab, 3)
-  expect tab.texts(css(".standing span"))[..1]
-    == ["These 2 pieces belong together, just like this."]
 }

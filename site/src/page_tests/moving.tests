@@ -1,3 +1,4 @@
+// Moving the pieces by mouse, touch and keys.
 import test_tabs { BrowserTab, css, open_tab, wait }
 import ./support/player { board, drop_at, pick_up, pixels, play, point }
 import ./support/screen { squares }

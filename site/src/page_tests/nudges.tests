@@ -1,5 +1,6 @@
+// What each step of a nudge says and sets out.
 import test_tabs { css, open_tab, wait }
-import ./support/player { make_answer, nudge_times, play, reopen_at }
+import ./support/player { make_answer, nudge_times, open_cabinet, play, reopen_at }
 import ./support/saves { eye_id, save_wild }
 import ./support/screen { board_of, framed_stars, line_of, nudge_words, pin_words, squares }
 
@@ -123,4 +124,41 @@ test "a nudge stays with its answer when a wild puzzle gets its others back" {
   tab.click("Nudge me")
   expect tab.count(css(".unknown")) == 3
   expect nudge_words(tab) == "Step 2 of 3: a hidden answer’s line is diagonal."
+}
+
+test "a nudge joins two pieces of a hidden answer, which the last piece completes" {
+  tab = open_tab("/")
+  nudge_times(tab, 4)
+  expect tab.is_visible("These 2 pieces belong together, just like this.")
+  expect squares(tab, "Coral") == "D7 E7 E8 F8 G8" and squares(tab, "Gold") == "E6 F6 G6 H6 G7"
+  play(tab, "Mint", "up r r" + " right".repeat(6) + " up".repeat(6))
+  expect tab.texts(css(".finds h3")) == ["1 of 3 answers found"]
+
+  nudge_times(tab, 3)
+  expect squares(tab, "Gold") == "E6 F6 G6 H6 F7"
+  play(tab, "Gold", "f")
+  expect not tab.is_visible("These 2 pieces belong together, just like this.")
+}
+
+test "with four pieces, a fourth nudge adds a third piece, and no nudge adds the last" {
+  tab = open_tab("/")
+  open_cabinet(tab)
+  tab.click("Wow, 0 of 3 found")
+  nudge_times(tab, 2)
+  for joined in [2, 3, 3] {
+    tab.click("Nudge me")
+    expect tab.is_visible("These {joined} pieces belong together, just like this.")
+  }
+}
+
+test "a nudge toward an answer that reaches a corner leaves the last piece clear of the others" {
+  pieces = "...##/####. ..##/###./#... ###./..##"
+  first = "......aa/...aaaa./..ccc.../.cc...../.bb...../.b....../bb....../b......."
+  second = "......aa/...aaaa./...cc.../.ccc..../.bb...../.b....../bb....../b......."
+  tab = open_tab("/")
+  save_wild(tab, ["{pieces}: {first} {second}"])
+  reopen_at(tab, "Wild 1")
+  nudge_times(tab, 3)
+  expect tab.texts(css(".standing span"))[..1]
+    == ["These 2 pieces belong together, just like this."]
 }

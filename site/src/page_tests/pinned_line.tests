@@ -1,3 +1,4 @@
+// Pinning the mirror line, and sliding and turning it.
 import test_tabs { css, open_tab, wait }
 import ./support/player { board, drop_at, pick_up, pixels, play, point, with_eye_begun }
 import ./support/screen { expect_marks, line_of, pin_words, squares }

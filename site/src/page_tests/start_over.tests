@@ -1,4 +1,4 @@
-// Start over.
+// What Start over clears, and what it keeps.
 import test_tabs { BrowserTab, css, open_blank_tab, open_tab }
 import ./support/player {
   drop_at, make_answer, nudge_times, open_cabinet, pick_up, play, point, puzzle_named, reopen_at,

@@ -1,25 +1,10 @@
-// What's saved can change under an open page, and a save can fail.
+// Every tab shows the same boards and moths.
 import random
 import test_tabs { css, open_tab }
-import ./support/player { drop_at, pick_up, play, point, puzzle_named, reopen_at }
-import ./support/saves { save_wild }
+import ./support/player { play, solve_first }
 import ./support/screen { line_of, nudge_words, open_name, position_on, squares }
 
 with test_tabs
-
-test "a piece that's in the air when its puzzle vanishes is let go" {
-  tab = open_tab("/")
-  save_wild(tab, [puzzle_named("Wow").line()])
-  reopen_at(tab, "Wild 1")
-
-  // These are the first piece, and a fourth that the next puzzle lacks.
-  spot = each(3.0, 10.0)
-  pick_up(tab, spot, spot)
-  point(tab, 7.0, 7.0)
-  save_wild(tab, [])
-  drop_at(tab, 7.0, 7.0)
-  expect tab.is_visible("Puzzle 1 of 24") and squares(tab, "Coral") == "C4 D4 D5 E5 F5"
-}
 
 test "neither a move nor Undo in an old tab wipes out what was built in another" {
   (old_tab, tab) = (open_tab("/"), open_tab("/"))
@@ -37,28 +22,6 @@ test "play on another puzzle in another tab leaves Undo as it was" {
   play(other, "Coral", "down")
   tab.click("Undo")
   expect tab.is_visible("Eye") and squares(tab, "Coral") == "C4 D4 D5 E5 F5"
-}
-
-test "if another wild puzzle takes the open one's place, the board gets its pieces" {
-  tab = open_tab("/")
-  save_wild(tab, [puzzle_named("Noon").line()])
-  reopen_at(tab, "Wild 1")
-  save_wild(tab, [puzzle_named("Wow").line()])
-  expect tab.count(css(".piece")) == 4
-}
-
-test "a wild puzzle stays open, with its focus and Undo, when another is saved ahead of it" {
-  (open, other) = (puzzle_named("Eye").line(), puzzle_named("Wow").line())
-  tab = open_tab("/")
-  save_wild(tab, [open])
-  reopen_at(tab, "Wild 1")
-  play(tab, "Coral", "up")
-  save_wild(tab, [other, open])
-  expect open_name(tab) == "Wild 2" and tab.is_focused("Coral piece")
-  tab.click("Undo")
-  expect squares(tab, "Coral") == "C4 D4 D5 E5 F5"
-  tab.click("Earlier puzzle")
-  expect open_name(tab) == "Wild 1" and tab.count(css(".piece")) == 4
 }
 
 type Deed =
@@ -106,4 +69,13 @@ test "whatever two tabs do, each shows its puzzle as it was last left in either"
       }
     }
   }
+}
+
+test "two tabs keep each other's discoveries, and so does a reload" {
+  set_time_limit(2m)
+  (tab, other) = (open_tab("/"), open_tab("/"))
+  solve_first(tab)
+  play(other, "Gold", "f left")
+  tab.reload()
+  expect tab.texts(css(".finds h3")) == ["2 of 3 answers found"]
 }

@@ -1,4 +1,4 @@
-// What Undo and Redo do to the mirror.
+// What Undo and Redo save, and what they do to the mirror.
 import random
 import test_tabs { BrowserTab, css, open_tab }
 import ./support/player { play }
@@ -84,4 +84,13 @@ test "whatever comes between, only undoing a pin or redoing a freeing sets the f
       undone.clear()
     }
   }
+}
+
+test "a move that's redone is still there after a reload" {
+  tab = open_tab("/")
+  play(tab, "Coral", "up")
+  tab.click("Undo")
+  tab.click("Redo")
+  tab.reload()
+  expect squares(tab, "Coral") == "C3 D3 D4 E4 F4"
 }
