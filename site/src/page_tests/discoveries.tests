@@ -1,8 +1,8 @@
 // How answers are counted, framed and put back on the board.
 import test_tabs { css, open_tab, role, wait }
-import ./support/player { play, solve_first }
+import ./support/player { amber_plume, lay, play, solve_first }
 import ./support/saves { json_for_eye }
-import ./support/screen { squares }
+import ./support/screen { framed_stars, laid_on, named, squares }
 
 with test_tabs
 
@@ -59,6 +59,23 @@ test "each frame has its own moth, and puts that one back" {
   expect squares(tab, "Gold") == "E6 F6 G6 H6 F7"
   tab.click(css(".finds li:nth-child(1) button"))
   expect squares(tab, "Gold") == "E6 F6 G6 H6 G7"
+}
+
+test "putting a moth back hatches nothing and changes no star, and Undo takes it off again" {
+  set_time_limit(2m)
+  tab = open_tab("/")
+  lay(tab, amber_plume)
+  tab.click("Keep looking")
+  play(tab, "Gold", "f left")
+  expect tab.texts(css(".frame .name")) == ["Amber Plume", "Azure Plume"]
+  tab.click("Scatter")
+  scattered = laid_on(tab)
+  tab.click(css(".finds li:nth-child(1) button"))
+  expect laid_on(tab) == amber_plume.map(place => named(place)) and tab.count(css(".hatching")) == 0
+  expect tab.texts(css(".standing span")) == ["Both sides are twins!"]
+  expect tab.texts(css(".finds h3")) == ["2 of 3 answers found"] and framed_stars(tab) == "**"
+  tab.click("Undo")
+  expect laid_on(tab) == scattered
 }
 
 test "the last answer finishes the puzzle, and leaves nothing to nudge toward" {

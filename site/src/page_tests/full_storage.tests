@@ -192,3 +192,20 @@ test "saving a forfeit late doesn't wipe out a star that another tab has earned 
   if not other.is_visible("Eye") { other.click("Earlier puzzle") }
   expect framed_stars(other) == "*"
 }
+
+test "a star that another tab's unsaved help came before shows until there's room, and then goes" {
+  set_time_limit(2m)
+  finder = open_tab("/")
+  set_out(finder, "Eye", [amber_plume[0], amber_plume[1], "J7 K7 L7 M7 J8"])
+  asker = open_tab("/")
+  finder.set_storage_full(true)
+  asker.click("Am I warm?")
+  play(finder, "Mint", "left left")
+  expect framed_stars(finder) == "*"
+  finder.set_storage_full(false)
+  wait(5s)
+  for tab in [finder, asker] { expect framed_stars(tab) == "-" and not shows_notice(tab) }
+
+  finder.reload()
+  expect framed_stars(finder) == "-" and not shows_notice(finder)
+}

@@ -5,7 +5,7 @@ import ./support/player {
   solve_first,
 }
 import ./support/saves { all_stored, crash }
-import ./support/screen { framed_stars, laid_on }
+import ./support/screen { framed_stars, laid_on, open_name }
 
 with test_tabs
 
@@ -77,4 +77,23 @@ test "a star comes back with its moth if the notebook is lost" {
   tab.store(:local, "notebook", none, is_heard: false)
   tab.reload()
   expect framed_stars(tab) == "*"
+}
+
+test "clearing all of the site's data under an open page leaves nothing to come back" {
+  set_time_limit(2m)
+  tab = open_tab("/")
+  lay(tab, amber_plume)
+  search_for_three(tab)
+  wait(6s)
+  expect tab.texts(css("footer small"))[0].starts_with("1/") and open_name(tab) == "Wild 1"
+  for key in ["notebook", "scorecards", "wild"] {
+    expect tab.stored_file(key) is not none
+    tab.store_file(key, none)
+  }
+
+  for key in tab.stored_keys(:local) { tab.store(:local, key, none) }
+
+  tab.reload()
+  expect open_name(tab) == "Eye" and tab.is_visible("Puzzle 1 of 24")
+  expect tab.texts(css("footer small")) == ["0/48"]
 }

@@ -139,3 +139,18 @@ test "nothing that another pointer does on the board disturbs a finger's drag" {
     }
   }
 }
+
+test "an arrow hops a piece past another and stops at the edge, where it makes no Undo step" {
+  tab = open_tab("/")
+  play(tab, "Mint", "up up up up")
+  expect squares(tab, "Mint") == "I6 F7 G7 H7 I7"
+  tab.press("up")
+  expect squares(tab, "Mint") == "I3 F4 G4 H4 I4"
+  for keys in ["up up", "up"] {
+    play(tab, "Mint", keys)
+    expect squares(tab, "Mint") == "I1 F2 G2 H2 I2"
+  }
+
+  tab.click("Undo")
+  expect squares(tab, "Mint") == "I2 F3 G3 H3 I3"
+}

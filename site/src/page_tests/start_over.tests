@@ -1,8 +1,8 @@
 // What Start over clears, and what it keeps.
 import test_tabs { BrowserTab, css, open_blank_tab, open_tab }
 import ./support/player {
-  drop_at, make_answer, nudge_times, open_cabinet, pick_up, play, point, puzzle_named, reopen_at,
-  solve_first,
+  amber_plume, azure_plume, drop_at, lay, make_answer, nudge_times, open_cabinet, pick_up, play,
+  point, puzzle_named, reopen_at, solve_first,
 }
 import ./support/saves { save_wild }
 import ./support/screen {
@@ -175,6 +175,26 @@ test "starting over keeps a star, gives none back, and costs no other" {
   make_answer(tab, "Eye", 0)
   make_answer(tab, "Eye", 1)
   expect framed_stars(tab) == "*-*"
+}
+
+test "steps count from the latest start over, and the forfeit from the first nudge" {
+  set_time_limit(2m)
+  tab = open_tab("/")
+  for presses in [2, 1] {
+    nudge_times(tab, presses)
+    tab.click("Start over")
+  }
+
+  nudge_times(tab, 2)
+  tab.reload()
+  expect nudge_words(tab).starts_with("Step 2 of 3") and squares(tab, "Coral") == amber_plume[0]
+  tab.click("Nudge me")
+  lay(tab, amber_plume)
+  expect tab.texts(css(".frame .name")) == ["Amber Plume"] and framed_stars(tab) == "-"
+  tab.click("Nudge me")
+  expect nudge_words(tab).starts_with("Step 1 of 3")
+  nudge_times(tab, 2)
+  expect squares(tab, "Gold") == azure_plume[1]
 }
 
 test "starting over doesn't take back a question" {
