@@ -88,8 +88,8 @@ puzzle.answers.filter(answer => not found.has(answer.shape) or found.shapes.size
 
 The mirror leaves out the fourth piece
 hand.stet page_tests/mirror_line.tests
-hint_for(game.layout.laid(),
-hint_for(game.layout.laid()[..3],
+shading_for(game.layout.laid(),
+shading_for(game.layout.laid()[..3],
 
 The judge isn't shown the fourth piece
 game.stet page_tests/mirror_line.tests
@@ -98,8 +98,8 @@ judge(@layout.laid()[..3])
 
 A discovery is saved without its fourth piece
 game.stet page_tests/mirror_line.tests
-merged(@layout.laid())
-merged(@layout.laid()[..3])
+squares_of(@layout.laid())
+squares_of(@layout.laid()[..3])
 
 The solver drops the answers that it finds last, for four large pieces
 solver.stet solver.tests
@@ -233,7 +233,7 @@ if saved == @base or slot.has_failed { @own }
 
 A late star beats help that was saved late too
 stars.stet stars.tests
-    help_stamps: joined(@help_stamps, other.help_stamps),
+    help_stamps: union(@help_stamps, other.help_stamps),
     help_stamps: @help_stamps,
 
 A crash loses the forfeits

@@ -4,7 +4,7 @@ import ./joins { is_joined, stays_joined }
 import ./mirror { Mirror, Slant, are_twins, has_twin, is_symmetric_about, line_of_symmetry }
 import ./polyomino { is_polyomino }
 import ./pose { Facing, Pose, are_congruent, carries, covers_exactly, lays, unmoved }
-import ./verdict { judge, merged }
+import ./verdict { judge, squares_of }
 
 part proofs/answer
 
@@ -68,7 +68,7 @@ pub fn Answer.of(pieces: [List<Cell>], poses: [Pose]) -> Answer? {
 
   posed = lay_all(pieces, poses)
   if any_overlap(posed) or judge(posed) is not :twins(_) { return none }
-  Answer { poses, laid: posed, shape: merged(posed) }
+  Answer { poses, laid: posed, shape: squares_of(posed) }
 }
 
 pub fn Answer.is_made_of(self, pieces: [List<Cell>]) -> Bool {
@@ -97,7 +97,7 @@ pub fn Answer.moved(self, step: Cell) -> Answer {
   // It's still symmetric, about the line that has moved with it.
   line = @line()
   moved_line = Mirror { ..line, offset: line.offset + line.slant.measure(step) }
-  shape = merged(laid)
+  shape = squares_of(laid)
   prove every cell in shape { has_twin(moved_line, cell, shape) }
 
   Answer { poses: @poses.map(pose => pose.moved(step)), laid, shape }

@@ -30,8 +30,8 @@ pub view Board() {
       }
     </Layer>
     for index, piece in game.layout.pieces key index { <PieceOnBoard index={index} piece={piece}/> }
-    if hand.hint is some(hint) {
-      <MirrorOverlay hint={hint} is_pinned={game.pin is not none}/>
+    if hand.shading is some(shading) {
+      <MirrorOverlay shading={shading} is_pinned={game.pin is not none}/>
     }
     if hand.line is some(line) { <PinHandle line={line}/> }
   </div>

@@ -5,7 +5,7 @@ import ./joins { group_of, holds_together }
 import ./layout { Layout, is_on_board }
 import ./pose { Pose, are_congruent, unmoved }
 import ./puzzle { Puzzle }
-import ./verdict { merged }
+import ./verdict { squares_of }
 
 const three_spots = [Cell { x: 3, y: 4 }, Cell { x: 10, y: 4 }, Cell { x: 7, y: 10 }]
 
@@ -57,7 +57,7 @@ pub fn HeadStart.layout(self, puzzle: Puzzle) -> Layout {
   claim result.pieces.size == puzzle.pieces.size
   claim every index in @shown { result.pieces[index].cells == @goal.laid[index] }
 
-  var taken = merged(@shown.map(index => @goal.laid[index]))
+  var taken = squares_of(@shown.map(index => @goal.laid[index]))
   var poses = List<Pose>()
   for index, piece in puzzle.pieces {
     invariant poses.size == index
@@ -74,7 +74,7 @@ pub fn HeadStart.layout(self, puzzle: Puzzle) -> Layout {
   layout
 }
 
-// A piece that touched another would look like part of the hint, so that comes before being near
+// A piece that touched another would look like part of the nudge, so that comes before being near
 // its corner.
 fn set_aside(piece: [Cell], corner: Cell, taken: [Cell]) -> Pose {
   beside = border(taken)

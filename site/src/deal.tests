@@ -6,7 +6,7 @@ import ./mirror { Mirror }
 import ./pose { facings, is_same_shape }
 import ./search { mismatched_pieces, sift }
 import ./sketch { drawing_of, sketch_of }
-import ./verdict { merged }
+import ./verdict { squares_of }
 
 test "no two pieces touch at the start" {
   for puzzle in puzzles { expect largest_group(scattered(puzzle).laid()).size == 1 }
@@ -21,7 +21,8 @@ test "every head start joins just the pieces that it says, and all of them make 
         start = HeadStart(answer, count)
         layout = start.layout(puzzle)
         expect start.is_intact(layout) and largest_group(layout.laid()).size == count
-        expect is_same_shape(merged(layout.laid()), answer.shape) == (count == puzzle.pieces.size)
+        expect is_same_shape(squares_of(layout.laid()), answer.shape)
+          == (count == puzzle.pieces.size)
       }
     }
   }

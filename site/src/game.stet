@@ -2,7 +2,7 @@
 import extra/undo { History }
 import ./deal { HeadStart }
 import ./grid { Cell }
-import ./hint { hint_for }
+import ./shading { shading_for }
 import ./layout { Layout }
 import ./nudge
 import ./pin { Pin }
@@ -10,7 +10,7 @@ import ./point { Point }
 import ./pose { Facing }
 import ./position { Position }
 import ./progress
-import ./verdict { judge, merged }
+import ./verdict { judge, squares_of }
 import ./warmth { Reply, Warmth, group_to_ask_about, reply_for }
 import ./wild
 
@@ -40,7 +40,7 @@ pub live layout = @position.layout
 pub live pin = @position.pin
 pub live shows_mirror = @shows_free_line or @pin is not none
 pub live verdict = judge(@layout.laid())
-pub live squares = merged(@layout.laid())
+pub live squares = squares_of(@layout.laid())
 
 // The judge sees the open puzzle's pieces, and all of them.
 tested claim @layout.pieces.map(piece => piece.shape) == @puzzle.pieces
@@ -182,7 +182,7 @@ pub fn toggle_mirror() {
 
 pub fn toggle_pin() {
   if @pin is none {
-    set_pin(hint_for(@layout.laid()).mirror)
+    set_pin(shading_for(@layout.laid()).mirror)
   } else {
     @shows_free_line = true
     set_pin(none)

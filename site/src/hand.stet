@@ -2,7 +2,7 @@
 // the board until it ends, so one that's interrupted leaves no trace.
 import ./game
 import ./grid { Cell }
-import ./hint { Hint, hint_for }
+import ./shading { Shading, shading_for }
 import ./layout { Piece }
 import ./mirror { Slant }
 import ./pin { Pin, board_middle, foot_on, heads, nearest_line }
@@ -84,8 +84,8 @@ live singled_out: List<Cell>? = if game.singled_out is some(squares)
   none
 }
 
-pub live hint: Hint? = if game.shows_mirror {
-  hint_for(game.layout.laid(), lifted: @carried?.index, pinned: @line, singled_out: @singled_out)
+pub live shading: Shading? = if game.shows_mirror {
+  shading_for(game.layout.laid(), lifted: @carried?.index, pinned: @line, singled_out: @singled_out)
 } else {
   none
 }

@@ -1,11 +1,11 @@
 // The mirror line and its shading, drawn over the pieces.
 import ./grid { board_size }
-import ./hint { Hint }
+import ./shading { Shading }
 import ./layer { Layer }
 import ./mirror { Mirror }
 import ./point { Point }
 
-pub view MirrorOverlay(hint: Hint, is_pinned: Bool) {
+pub view MirrorOverlay(shading: Shading, is_pinned: Bool) {
   <div class="overlay" class.pinned={is_pinned}>
     <Layer aria-hidden="true">
       <pattern
@@ -18,7 +18,7 @@ pub view MirrorOverlay(hint: Hint, is_pinned: Bool) {
         <rect width="0.2" height="0.2" fill="#0b1619" opacity="0.3"/>
         <rect width="0.08" height="0.2" fill="#0b1619" opacity="0.5"/>
       </pattern>
-      for i, cell in hint.unpaired key i {
+      for i, cell in shading.unpaired key i {
         <rect
           class="square unpaired"
           x={cell.x}
@@ -29,10 +29,10 @@ pub view MirrorOverlay(hint: Hint, is_pinned: Bool) {
           fill="url(#hatch)"
         />
       }
-      for i, cell in hint.wanted key i {
+      for i, cell in shading.wanted key i {
         <rect class="square wanted" x={cell.x} y={cell.y} width="0.82" height="0.82" rx="0.1"/>
       }
-      <MirrorLine mirror={hint.mirror}/>
+      <MirrorLine mirror={shading.mirror}/>
     </Layer>
   </div>
 }

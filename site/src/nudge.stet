@@ -4,14 +4,14 @@ import ./answer { Answer }
 import ./deal { HeadStart }
 import ./discoveries { Discoveries }
 import ./grid { Cell }
-import ./hint { hint_for }
+import ./shading { shading_for }
 import ./joins { largest_group }
 import ./mirror { is_symmetric_about }
 import ./pin { Pin }
 import ./position { Position }
 import ./puzzle { Puzzle }
 import ./stars { Scorecard }
-import ./verdict { merged }
+import ./verdict { squares_of }
 
 // The line is the mirror of the whole answer, as that lies under the pieces that are set out.
 pub type Nudge { pub readonly step: Int, pub readonly start: HeadStart, pub readonly line: Pin }
@@ -45,7 +45,7 @@ pub fn Nudge.set_out(self, puzzle: Puzzle, position: Position) -> Position {
 }
 
 // The squares that this step set out, while theirs are the only twins to mark. Those of a waiting
-// piece would look like part of the hint.
+// piece would look like part of the nudge.
 pub fn Nudge.singled_out(self, puzzle: Puzzle, position: Position) -> List<Cell>? {
   require @start.goal.is_made_of(puzzle.pieces)
   claim if result is some(squares) {
@@ -58,7 +58,7 @@ pub fn Nudge.singled_out(self, puzzle: Puzzle, position: Position) -> List<Cell>
   // wait apart, and that's no join of the player's.
   are_any_joined = largest_group(position.layout.laid()).size > 1
   if are_any_joined and position.layout != @start.layout(puzzle) { return none }
-  merged(@start.shown.map(index => @start.goal.laid[index]))
+  squares_of(@start.shown.map(index => @start.goal.laid[index]))
 }
 
 // Every square that's marked as a step is set out belongs to its answer.
@@ -66,8 +66,12 @@ pub proof fn marks_belong_to_the_answer(nudge: Nudge, puzzle: Puzzle, before: Po
   require nudge.step > 1, nudge.start.goal.is_made_of(puzzle.pieces)
   claim if nudge.set_out(puzzle, before) returns after
       and nudge.singled_out(puzzle, after) returns squares
-      and hint_for(after.layout.laid(), pinned: after.pin, singled_out: squares) returns hint {
-    every spot in hint.wanted { nudge.start.goal.shape.has(spot) }
+      and shading_for(
+        after.layout.laid(),
+        pinned: after.pin,
+        singled_out: squares,
+      ) returns shading {
+    every spot in shading.wanted { nudge.start.goal.shape.has(spot) }
   }
 }
 

@@ -1,7 +1,7 @@
 import random
 import ./catalog { puzzles }
 import ./deal { scattered }
-import ./hint { hint_for }
+import ./shading { shading_for }
 import ./joins { largest_group }
 import ./layout { is_on_board }
 import ./pose { is_same_shape }
@@ -34,13 +34,15 @@ test "each press goes a step toward one answer, which can be finished about the 
         expect laid.count(piece => goal.laid.has(piece)) == given.step - 1
 
         // The marks are the twins that the set-out pieces lack, and the shading is as ever.
-        plain = hint_for(laid, pinned: given.line)
-        hint = hint_for(laid, pinned: given.line, singled_out: given.singled_out(puzzle, position))
-        set_out = merged(laid.filter(piece => goal.laid.has(piece)))
-        gaps = goal.shape.filter(cell => not merged(laid).has(cell))
+        plain = shading_for(laid, pinned: given.line)
+        shading =
+          shading_for(laid, pinned: given.line, singled_out: given.singled_out(puzzle, position))
+        set_out = squares_of(laid.filter(piece => goal.laid.has(piece)))
+        gaps = goal.shape.filter(cell => not squares_of(laid).has(cell))
         expected = gaps.filter(cell => set_out.has(given.line.twin(cell)))
-        expect Set.of(hint.wanted).same_as(Set.of(expected)) and hint.unpaired == plain.unpaired
-        if press > 2 { expect hint == plain }
+        expect Set.of(shading.wanted).same_as(Set.of(expected))
+          and shading.unpaired == plain.unpaired
+        if press > 2 { expect shading == plain }
       }
 
       found.add(answer.shape)
@@ -75,8 +77,9 @@ test "a huge piece that has to wait against the others gets no marks" {
   laid = position.layout.laid()
   expect largest_group(laid).size == 4
 
-  hint = hint_for(laid, pinned: given.line, singled_out: given.singled_out(puzzle, position))
-  expect not hint.wanted.is_empty() and hint.wanted.all(cell => given.start.goal.shape.has(cell))
+  shading = shading_for(laid, pinned: given.line, singled_out: given.singled_out(puzzle, position))
+  expect not shading.wanted.is_empty()
+    and shading.wanted.all(cell => given.start.goal.shape.has(cell))
 }
 
 test "after each start over, the steps begin again with the same answer, which gets no star" {

@@ -87,13 +87,13 @@ live scorecards =
   merging_slot(@scorecards_slot, "scorecards", Scorecards {}, (saved, own, _) => saved.merged(own))
 
 // The lines that this tab's searches have found.
-var finds = List<Text>()
+var searched_lines = List<Text>()
 
 live wild = merging_slot(
   @wild_slot,
   "wild",
   WildPuzzles {},
-  (saved, own, base) => saved.merged(own, base, @finds),
+  (saved, own, base) => saved.merged(own, base, @searched_lines),
 )
 
 // A crash may take the boards' latest moves, but nothing that has been found or forfeited.
@@ -131,7 +131,7 @@ pub fn add_wild(puzzle: Puzzle) -> Int? {
   proved require lists_every_answer(puzzle.pieces, puzzle.answers)
 
   if @puzzles.any(known => known.has_all(puzzle.pieces)) { return none }
-  @finds.push(puzzle.line())
+  @searched_lines.push(puzzle.line())
   @wild.change(it => it.lines.push(puzzle.line()))
   @puzzles.size - 1
 }

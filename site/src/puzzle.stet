@@ -6,7 +6,7 @@ import ./mirror { Mirror, is_symmetric_about, line_of_symmetry }
 import ./polyomino { can_be_piece, is_polyomino }
 import ./pose { Pose, any_alike, are_congruent, are_unlike, is_same_shape, pose_onto }
 import ./sketch { drawing_of, drawn, sketch_of, sketched }
-import ./verdict { judge, merged }
+import ./verdict { judge, squares_of }
 
 pub const most_answers = 3
 
@@ -65,10 +65,10 @@ pub proof fn no_discovery_is_unlisted(puzzle: Puzzle, layout: Layout) {
   require lists_every_answer(puzzle.pieces, puzzle.answers)
   require layout.pieces.map(piece => piece.shape) == puzzle.pieces
   claim if judge(layout.laid()) is :twins(_) {
-    is_listed(merged(layout.laid()), puzzle.answers)
+    is_listed(squares_of(layout.laid()), puzzle.answers)
   } by {
     laid = layout.laid()
-    laid_answer_is_listed(puzzle.pieces, puzzle.answers, layout.poses(), laid, merged(laid))
+    laid_answer_is_listed(puzzle.pieces, puzzle.answers, layout.poses(), laid, squares_of(laid))
   }
 }
 

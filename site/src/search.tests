@@ -1,5 +1,5 @@
 import ./brute_force
-import ./verdict { judge, merged }
+import ./verdict { judge, squares_of }
 
 test "a set that's kept has lopsided, mismatched pieces, and answers that use them all" {
   var rng = random.new(7)
@@ -16,7 +16,7 @@ test "a set that's kept has lopsided, mismatched pieces, and answers that use th
     for answer in puzzle.answers {
       laid = answer.laid
       expect judge(laid) is :twins(_)
-      expect Set.of(merged(laid)).size == 17
+      expect Set.of(squares_of(laid)).size == 17
     }
   }
 

@@ -1,7 +1,7 @@
 // Shapes as text, in which a dot is an empty square and a slash begins the next row. A drawing such
 // as "##./.##" is one shape. A sketch such as "aab/.bb" has a letter for each of several pieces.
 import ./grid { Cell, bounds }
-import ./verdict { merged }
+import ./verdict { squares_of }
 
 const letters = "abcd"
 
@@ -25,7 +25,7 @@ fn marked(mark: u8, text: Str) -> List<Cell> {
 pub fn drawing_of(cells: [Cell]) -> Text { sketch_of([cells]).replace("a", "#") }
 
 pub fn sketch_of(pieces: [List<Cell>]) -> Text {
-  box = bounds(merged(pieces))
+  box = bounds(squares_of(pieces))
   var sketch = ""
   for y in 0..box.height {
     if y > 0 { sketch.push('/') }

@@ -138,14 +138,14 @@ pub fn Scorecard.merged(self, other: Scorecard) -> Scorecard {
 
   restarts = max(@restarts, other.restarts)
   Scorecard {
-    starred: joined(@starred, other.starred)
+    starred: union(@starred, other.starred)
       .filter(moth => @keeps_star(moth, other) or other.keeps_star(moth, self)),
-    nudged: joined(@nudged, other.nudged),
+    nudged: union(@nudged, other.nudged),
     was_asked: @was_asked or other.was_asked,
     restarts,
-    nudged_since_restart: joined(@steps_since(restarts), other.steps_since(restarts)),
-    star_stamps: joined(@star_stamps, other.star_stamps),
-    help_stamps: joined(@help_stamps, other.help_stamps),
+    nudged_since_restart: union(@steps_since(restarts), other.steps_since(restarts)),
+    star_stamps: union(@star_stamps, other.star_stamps),
+    help_stamps: union(@help_stamps, other.help_stamps),
   }
 }
 
@@ -180,7 +180,7 @@ fn Scorecard.steps_since(self, restarts: Size) -> List<Shape> {
 }
 
 // Each item is there as often as in the list that has more of it.
-fn joined<T: Equal + Copy>(first: [T], second: [T]) -> List<T> {
+fn union<T: Equal + Copy>(first: [T], second: [T]) -> List<T> {
   claim every item: T { result.has(item) == (first.has(item) or second.has(item)) }
 
   var all: List<T> = first

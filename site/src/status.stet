@@ -15,7 +15,9 @@ pub view Status() {
     } else {
       <span>{standing()}</span>
     }
-    if hand.hint is some(hint) { <span class="count">{shortfall(hint.unpaired.size)}</span> }
+    if hand.shading is some(shading) {
+      <span class="count">{shortfall(shading.unpaired.size)}</span>
+    }
     if game.latest_nudge is some(nudge) { <span class="nudge">{step_reached(nudge)}</span> }
   </p>
 }

@@ -2,7 +2,7 @@ import icons { Icon }
 import ./figure { Figure }
 import ./moth_view { Specimen }
 import ./sketch { sketched }
-import ./verdict { merged }
+import ./verdict { squares_of }
 
 const joined = "aabbbb/.aaab."
 
@@ -17,6 +17,6 @@ pub view Teaser() {
     <Icon name={icons.arrow_right}/>
     <Figure sketch={joined}/>
     <Icon name={icons.arrow_right}/>
-    <Specimen shape={merged(sketched(joined))}/>
+    <Specimen shape={squares_of(sketched(joined))}/>
   </div>
 }

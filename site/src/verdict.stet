@@ -6,7 +6,7 @@ import ./mirror { Mirror, is_symmetric_about, line_of_symmetry }
 pub type Verdict = apart | lopsided | twins(Mirror)
 
 // All the squares of the pieces, with the seams forgotten.
-pub fn merged(pieces: [List<Cell>]) -> List<Cell> { pieces.flat_map(piece => piece) }
+pub fn squares_of(pieces: [List<Cell>]) -> List<Cell> { pieces.flat_map(piece => piece) }
 
 pub fn judge(pieces: [List<Cell>]) -> Verdict {
   require pieces.size > 0
@@ -26,5 +26,5 @@ pub fn judge(pieces: [List<Cell>]) -> Verdict {
   }
 
   if not are_joined(pieces) { return :apart }
-  if line_of_symmetry(merged(pieces)) is some(mirror) { :twins(mirror) } else { :lopsided }
+  if line_of_symmetry(squares_of(pieces)) is some(mirror) { :twins(mirror) } else { :lopsided }
 }

@@ -6,14 +6,14 @@ import ./layout { is_on_board }
 import ./pose { pose_onto, unmoved }
 import ./puzzle { Puzzle }
 import ./search { mismatched_pieces, sift }
-import ./verdict { merged }
+import ./verdict { squares_of }
 
 // The joined pieces are turned at random and pushed into a corner, where there's seldom room to
 // finish. The others go as far off as they can, and touch nothing.
 fn layout_with(puzzle: Puzzle, joined: Map<Int, List<Cell>>, edit rng: Rng) -> Layout {
   turn = Pose { facing: facings[rng.below(8)], at: origin }
-  placing = turn.moved(origin.minus(bounds(turn.lay(merged(joined.values()))).corner))
-  var taken = placing.lay(merged(joined.values())), poses = List<Pose>()
+  placing = turn.moved(origin.minus(bounds(turn.lay(squares_of(joined.values()))).corner))
+  var taken = placing.lay(squares_of(joined.values())), poses = List<Pose>()
   for index, piece in puzzle.pieces {
     if joined.get(index) is some(cells) {
       poses.push(pose_onto(piece, placing.lay(cells)) else panic("it's the same piece"))
@@ -37,7 +37,7 @@ fn expect_as_brute_force(puzzle: Puzzle, joined: Map<Int, List<Cell>>, edit rng:
   layout = layout_with(puzzle, joined, edit rng)
   loose = List.filled_by(puzzle.pieces.size, i => i).filter(i => not joined.has(i))
   shapes = puzzle.answers.map(answer => answer.shape)
-  reaches = can_reach(merged(joined.values()), loose.map(i => puzzle.pieces[i]), shapes)
+  reaches = can_reach(squares_of(joined.values()), loose.map(i => puzzle.pieces[i]), shapes)
   is_any = reaches.has(true)
   for mask in 0..if is_any { 2.pow(shapes.size) } else { 1 } {
     var found = Discoveries(), expected = if is_any { Warmth.already_found } else { Warmth.cold }
@@ -96,7 +96,7 @@ test "so do two or three pieces out of four, as they lie in an answer or with on
 
       rest = group[1..].map(i => answer.laid[i])
       if largest_group(rest).size < rest.size { continue }
-      ways = ways_to_join(merged(rest), puzzle.pieces[group[0]])
+      ways = ways_to_join(squares_of(rest), puzzle.pieces[group[0]])
       joined[group[0]] = ways[rng.below(ways.size)]
       _ = expect_as_brute_force(puzzle, joined, edit rng)
     }

@@ -3,9 +3,9 @@ import ./grid { Cell, board_size }
 import ./joins { is_largest_group, largest_group }
 import ./layout { is_on_board }
 import ./mirror { Mirror, are_twins, has_twin, most_promising, twinless_count }
-import ./verdict { merged }
+import ./verdict { squares_of }
 
-pub data Hint {
+pub data Shading {
   mirror: Mirror,
   unpaired: List<Cell>,
   // The empty squares where the attempt's missing twins belong.
@@ -37,12 +37,12 @@ spec fn resting_squares(pieces: [List<Cell>], lifted: Int?) -> [Cell] {
 // A piece that's `lifted` isn't shaded and is nobody's twin. But it still counts in choosing the
 // line, so that the line holds still while the player aims at it. If some squares are
 // `singled_out`, their twins are marked in place of the attempt's.
-pub fn hint_for(
+pub fn shading_for(
   pieces: [List<Cell>],
   lifted: Int? = none,
   pinned: Mirror? = none,
   singled_out: List<Cell>? = none,
-) -> Hint {
+) -> Shading {
   spec on_board = resting_squares(pieces, lifted)
   claim if pinned is some(line) {
     result.mirror == line
@@ -63,13 +63,13 @@ pub fn hint_for(
 
   attempt = attempt_in(pieces)
   mirror = pinned else most_promising(attempt)
-  var resting = merged(pieces)
+  var resting = squares_of(pieces)
   if lifted is some(index) { resting.retain(cell => not pieces[index].has(cell)) }
 
   prove resting == on_board
   unpaired = mirror.unpaired(resting)
   asking = singled_out else attempt
-  Hint {
+  Shading {
     mirror,
     unpaired,
     wanted: twins_on_board(mirror, unpaired.filter(cell => asking.has(cell))),
@@ -88,5 +88,5 @@ fn attempt_in(pieces: [List<Cell>]) -> List<Cell> {
   claim is_attempt(result, pieces)
 
   group = largest_group(pieces)
-  if group.size > 1 { group.flat_map(index => pieces[index]) } else { merged(pieces) }
+  if group.size > 1 { group.flat_map(index => pieces[index]) } else { squares_of(pieces) }
 }
