@@ -127,7 +127,7 @@ pinned: @line,
 pinned: none,
 
 A freed line stays saved
-progress.stet page_tests/pinned_line.tests
+desk.stet page_tests/pinned_line.tests
 _ = @pins.swap_remove(id)
 _ = @pins.get(id)
 

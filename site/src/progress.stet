@@ -1,76 +1,18 @@
 // What the browser keeps between visits: the discoveries and stars, and the boards as they were
 // left.
-import json { Json }
 import storage
 import ./answer { lists_every_answer }
 import ./backup
 import ./catalog
-import ./deal
+import ./desk { Desk }
 import ./grid { Cell }
-import ./layout { Layout }
 import ./merging { merging_slot }
-import ./mirror { Mirror }
 import ./notebook { Notebook }
-import ./pin { Pin }
-import ./pose { Pose }
 import ./position { Position }
 import ./puzzle { Puzzle }
-import ./stars { Scorecard, Shape }
-
-// The number of the open puzzle, and by each puzzle's id, its pieces' poses and any pinned line.
-data Desk { open: Int = 0, poses: Map<Text, List<Pose>> = Map(), pins: Map<Text, Mirror> = Map() }
-Desk is Json
-
-// What another tab has changed since `base` stands, since that's the later move.
-fn Desk.merged(self, own: Desk, base: Desk) -> Desk {
-  var both = self
-  if @open == base.open { both.open = own.open }
-  for id, poses in own.poses {
-    if @poses.get(id) == base.poses.get(id) and @pins.get(id) == base.pins.get(id) {
-      both.set_board(id, poses, own.pins.get(id))
-    }
-  }
-
-  both
-}
-
-fn Desk.set_board(edit self, id: Str, take poses: List<Pose>, pin: Mirror?) {
-  @poses[id] = poses
-  if pin is some(line) { @pins[id] = line } else { _ = @pins.swap_remove(id) }
-}
-
-// The line of each puzzle that a search in this browser has found.
-data WildPuzzles { lines: List<Text> = [] }
-WildPuzzles is Json
-
-// The saved puzzles keep their numbers, and one that both have is listed once. One that has gone
-// since `base` was withdrawn, unless it's a search's find, which never is.
-fn WildPuzzles.merged(self, own: WildPuzzles, base: WildPuzzles, searched: [Text]) -> WildPuzzles {
-  unsaved = own.lines
-    .filter(line => searched.has(line) or not base.lines.has(line))
-    .filter(line => not @lines.any(saved => have_same_pieces(saved, line)))
-  WildPuzzles { lines: @lines + unsaved }
-}
-
-fn have_same_pieces(line: Str, other: Str) -> Bool { line.cut(':').0 == other.cut(':').0 }
-
-// Each puzzle's scorecard by its id. These aren't in the notebook, where a tab that's still running
-// an older page would drop them.
-data Scorecards { cards: Map<Text, Scorecard> = Map() }
-Scorecards is Json
-
-fn Scorecards.card_for(edit self, puzzle: Puzzle) -> edit Scorecard {
-  @cards.get_or_insert(puzzle.id(), Scorecard())
-}
-
-fn Scorecards.merged(self, own: Scorecards) -> Scorecards {
-  var both = @cards
-  for id, card in own.cards {
-    if @cards.get(id) != card { both[id] = @cards.get(id)?.merged(card) else card }
-  }
-
-  Scorecards { cards: both }
-}
+import ./scorecards { Scorecards }
+import ./stars { Shape }
+import ./wild_puzzles { WildPuzzles }
 
 // Each slot is named here, where Stet can check that it's still read under the same key.
 live desk_slot = storage.slot("desk", Desk {})
@@ -104,13 +46,13 @@ live scorecards_backup =
 
 live wild_backup = backup.of(@wild_slot, "wild", on.read: @wild.restore(value))
 
-live wild_puzzles = @wild.value.lines.filter_map(line => Puzzle.from_line(line))
+live wild_puzzles = @wild.value.puzzles()
 pub live puzzles = catalog.puzzles + @wild_puzzles
 pub live found = @puzzles.map(puzzle => @notebook.value.discoveries(puzzle))
 pub live found_count = @found.sum(discoveries => discoveries.shapes.size)
 pub live answer_count = @puzzles.sum(puzzle => puzzle.answers.size)
 
-pub live cards = @puzzles.map(puzzle => @scorecards.value.cards.get(puzzle.id()) else Scorecard())
+pub live cards = @puzzles.map(puzzle => @scorecards.value.card_of(puzzle))
 
 pub live star_counts = List.filled_by(@puzzles.size, number => {
   @found[number].shapes.count(shape => @cards[number].has_star(shape))
@@ -139,16 +81,10 @@ pub fn add_wild(puzzle: Puzzle) -> Int? {
 pub fn mend_wild(whole: Puzzle) {
   proved require lists_every_answer(whole.pieces, whole.answers)
 
-  @wild.change(it => {
-    for edit line in it.lines {
-      if Puzzle.from_line(line)?.id() == whole.id() { line = whole.line() }
-    }
-  })
+  @wild.change(it => it.mend(whole))
 }
 
-pub fn withdraw_wild(puzzle: Puzzle) {
-  @wild.change(it => it.lines.retain(line => Puzzle.from_line(line)?.id() != puzzle.id()))
-}
+pub fn withdraw_wild(puzzle: Puzzle) { @wild.change(it => it.withdraw(puzzle)) }
 
 pub fn is_wild(number: Int) -> Bool { number >= catalog.puzzles.size }
 
@@ -184,20 +120,7 @@ pub fn note_restart(puzzle: Puzzle) { @scorecards.change(it => it.card_for(puzzl
 
 pub fn last_open() -> Int { @desk.value.open.clamp(0, @puzzles.size - 1) }
 
-pub fn position_of(number: Int) -> Position {
-  puzzle = @puzzles[number]
-  Position { layout: layout_of(puzzle), pin: pin_of(puzzle) }
-}
-
-fn pin_of(puzzle: Puzzle) -> Pin? { Pin.of(try @desk.value.pins.get(puzzle.id())) }
-
-fn layout_of(puzzle: Puzzle) -> Layout {
-  if @desk.value.poses.get(puzzle.id()) is some(poses) and poses.size == puzzle.pieces.size {
-    return Layout(puzzle.pieces, poses)
-  }
-
-  deal.scattered(puzzle)
-}
+pub fn position_of(number: Int) -> Position { @desk.value.position_of(@puzzles[number]) }
 
 pub fn keep_position(number: Int, position: Position) {
   id = @puzzles[number].id()
