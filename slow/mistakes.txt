@@ -57,9 +57,9 @@ if progress.is_finished(number)
 if not progress.is_finished(number)
 
 The search offers a set that's already there
-progress.stet page_tests/wild_puzzles.tests
-if @puzzles.any(known
-if catalog.puzzles.any(known
+wild.stet page_tests/wild_puzzles.tests
+if progress.puzzles.any(known
+if progress.puzzles[..24].any(known
 
 The search for four pieces finds three
 wild.stet page_tests/wild_puzzles.tests
@@ -163,13 +163,13 @@ game.stet page_tests/am_i_warm.tests
 
 Am I warm? costs nothing
 game.stet page_tests/am_i_warm.tests
-  progress.note_question(@puzzle)
+  saves.note_question(@puzzle)
   _ = @puzzle
 
 Making an old moth again earns a star
 game.stet page_tests/stars.tests
-if is_new { progress.note_discovery(@puzzle, @squares) }
-progress.note_discovery(@puzzle, @squares)
+if is_new { saves.note_discovery(@puzzle, @squares) }
+saves.note_discovery(@puzzle, @squares)
 
 The first nudge costs nothing
 stars.stet prove
@@ -222,7 +222,7 @@ merging.stet page_tests/full_storage.tests
       _ = @own
 
 A move doesn't save a wild puzzle that had no room
-progress.stet page_tests/full_storage.tests
+saves.stet page_tests/full_storage.tests
   @wild.retry()
   _ = @wild.value
 
@@ -237,9 +237,9 @@ stars.stet stars.tests
     help_stamps: @help_stamps,
 
 A crash loses the forfeits
-progress.stet page_tests/lost_saves.tests
-@scorecards.restore(value)
-@scorecards.retry()
+saves.stet page_tests/lost_saves.tests
+@cards.restore(value)
+@cards.retry()
 
 Redo of freeing the line goes by how the mirror was last left
 game.stet page_tests/undo.tests

@@ -10,6 +10,7 @@ import ./point { Point }
 import ./pose { Facing }
 import ./position { Position }
 import ./progress
+import ./saves
 import ./verdict { judge, squares_of }
 import ./warmth { Reply, Warmth, group_to_ask_about, reply_for }
 import ./wild
@@ -84,7 +85,7 @@ pub live was_restarted_elsewhere = @restarts_seen != @card.restarts
 task count_missed_answer {
   run while @puzzle.answer_like(@squares) is not none and not @found.has(@squares)
 
-  _ = progress.record(@puzzle, @squares)
+  _ = saves.record(@puzzle, @squares)
 }
 
 pub fn open(wanted: Int) {
@@ -118,7 +119,7 @@ pub fn slide(index: Int, step: Cell) {
 pub fn scatter() { move_to(deal.scattered(@puzzle)) }
 
 pub fn start_over() {
-  progress.note_restart(@puzzle)
+  saves.note_restart(@puzzle)
   follow_restart()
   step_to(@first_position)
 }
@@ -134,12 +135,12 @@ pub fn follow_restart() {
 // The forfeit is saved before the help is shown.
 pub fn give_nudge() {
   given = nudge.next(@puzzle, @found, @card, @position) else return
-  progress.note_nudge(@puzzle, given.start.goal.shape, given.step)
+  saves.note_nudge(@puzzle, given.start.goal.shape, given.step)
   step_to(given.set_out(@puzzle, @position))
 }
 
 pub fn ask() {
-  progress.note_question(@puzzle)
+  saves.note_question(@puzzle)
   @asked_about = @layout
 }
 
@@ -197,8 +198,8 @@ fn move_to(take next: Layout) {
   if next == @layout { return }
   lay_out(next)
   if @verdict is :twins(_) {
-    is_new = progress.record(@puzzle, @squares)
-    if is_new { progress.note_discovery(@puzzle, @squares) }
+    is_new = saves.record(@puzzle, @squares)
+    if is_new { saves.note_discovery(@puzzle, @squares) }
     @hatchling = Hatchling { shape: @squares, is_new }
   }
 }
@@ -218,11 +219,8 @@ fn step_to(take next: Position) {
 // This follows every change of position.
 fn settle() {
   clear_news()
-
-  // A board that was built with help mustn't outlast the record of that help. And the board that
-  // this replaces may be the only saved trace of a moth.
-  progress.retry_failed_saves()
-  progress.keep_position(@number, @position)
+  saves.retry_failed_saves()
+  saves.keep_position(@number, @puzzle, @position)
 }
 
 // A reply outlasts a move of the line, but doesn't come back if a piece does.

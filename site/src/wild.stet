@@ -5,6 +5,7 @@ import ./game
 import ./grid { Cell }
 import ./progress
 import ./puzzle { Puzzle, most_answers }
+import ./saves
 import ./search { mismatched_pieces }
 import ./solver { Solver }
 
@@ -20,7 +21,9 @@ pub view WildSearch(on.found: Int) {
       @tried += 1
       pieces = mismatched_pieces(@sizes, edit rng)
       puzzle = await sift_with_pauses(pieces) else continue
-      if progress.add_wild(puzzle) is some(number) { return number }
+      if progress.puzzles.any(known => known.has_all(puzzle.pieces)) { continue }
+      saves.add_wild(puzzle)
+      return progress.puzzles.size - 1
     }
   }
 
@@ -52,8 +55,8 @@ pub task solve_again {
 
   saved = game.puzzle
   match await sift_with_pauses(saved.pieces) {
-    some(whole) => if whole.answers.size > saved.answers.size { progress.mend_wild(whole) }
-    none => progress.withdraw_wild(saved)
+    some(whole) => if whole.answers.size > saved.answers.size { saves.mend_wild(whole) }
+    none => saves.withdraw_wild(saved)
   }
 }
 
