@@ -218,18 +218,18 @@ run while game.was_restarted_elsewhere and game.is_stale
 
 Start over loses a moth that couldn't be saved
 merging.stet page_tests/full_storage.tests
-      save_what_is_missing()
-      _ = @own
+["pagehide"])
+["online"])
 
 A move doesn't save a wild puzzle that had no room
 saves.stet page_tests/full_storage.tests
-  @wild.retry()
-  _ = @wild.value
+if @wild_slot.has_failed { @wild.save_again() }
+_ = @wild.value
 
 A late save overwrites another tab's
 merging.stet page_tests/full_storage.tests
-if saved == @base { @own }
-if saved == @base or slot.has_failed { @own }
+if saved_now == @saved_then { @last_tried }
+if saved_now == @saved_then or slot.has_failed { @last_tried }
 
 A late star beats help that was saved late too
 stars.stet stars.tests
@@ -238,8 +238,8 @@ stars.stet stars.tests
 
 A crash loses the forfeits
 saves.stet page_tests/lost_saves.tests
-@cards.restore(value)
-@cards.retry()
+@cards.merge_in(value)
+_ = value
 
 Redo of freeing the line goes by how the mirror was last left
 game.stet page_tests/undo.tests

@@ -36,13 +36,14 @@ pub fn Desk.set_board(edit self, id: Str, take poses: List<Pose>, pin: Mirror?) 
   if pin is some(line) { @pins[id] = line } else { _ = @pins.swap_remove(id) }
 }
 
-// What another tab has changed since `base` stands, since that's the later move.
-pub fn Desk.merged(self, own: Desk, base: Desk) -> Desk {
+// Adds the boards that this tab last tried to save. One that another tab has changed since then
+// stands, because that's the later move.
+pub fn Desk.merged(self, last_tried: Desk, saved_then: Desk) -> Desk {
   var both = self
-  if @open == base.open { both.open = own.open }
-  for id, poses in own.poses {
-    if @poses.get(id) == base.poses.get(id) and @pins.get(id) == base.pins.get(id) {
-      both.set_board(id, poses, own.pins.get(id))
+  if @open == saved_then.open { both.open = last_tried.open }
+  for id, poses in last_tried.poses {
+    if @poses.get(id) == saved_then.poses.get(id) and @pins.get(id) == saved_then.pins.get(id) {
+      both.set_board(id, poses, last_tried.pins.get(id))
     }
   }
 

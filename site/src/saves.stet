@@ -18,24 +18,23 @@ import ./wild_puzzles { WildPuzzles }
 const desk_key = "desk"
 live desk_slot = storage.slot(desk_key, Desk {})
 
-live desk =
-  merging_slot(@desk_slot, desk_key, Desk {}, (saved, own, base) => saved.merged(own, base))
+live desk = merging_slot(@desk_slot, desk_key, Desk {}, Desk.merged)
 
 const notebook_key = "notebook"
 live notebook_slot = storage.slot(notebook_key, Notebook {})
 
 live notebook =
-  merging_slot(@notebook_slot, notebook_key, Notebook {}, (saved, own, _) => saved.merged(own))
+  merging_slot(@notebook_slot, notebook_key, Notebook {}, (saved, tried, _) => saved.merged(tried))
 
-live notebook_backup = backup.of(@notebook_slot, notebook_key, on.read: @notebook.restore(value))
+live notebook_backup = backup.of(@notebook_slot, notebook_key, on.read: @notebook.merge_in(value))
 
 const cards_key = "scorecards"
 live cards_slot = storage.slot(cards_key, Scorecards {})
 
 live cards =
-  merging_slot(@cards_slot, cards_key, Scorecards {}, (saved, own, _) => saved.merged(own))
+  merging_slot(@cards_slot, cards_key, Scorecards {}, (saved, tried, _) => saved.merged(tried))
 
-live cards_backup = backup.of(@cards_slot, cards_key, on.read: @cards.restore(value))
+live cards_backup = backup.of(@cards_slot, cards_key, on.read: @cards.merge_in(value))
 
 // The wild puzzles that this tab's searches have found.
 var searched_lines = List<Text>()
@@ -47,18 +46,18 @@ live wild = merging_slot(
   @wild_slot,
   wild_key,
   WildPuzzles {},
-  (saved, own, base) => saved.merged(own, base, @searched_lines),
+  (saved, tried, saved_then) => saved.merged(tried, saved_then, @searched_lines),
 )
 
-live wild_backup = backup.of(@wild_slot, wild_key, on.read: @wild.restore(value))
+live wild_backup = backup.of(@wild_slot, wild_key, on.read: @wild.merge_in(value))
 
 // This comes just before `keep_position`, which saves all that the desk has failed to. So the desk
 // is left out. It has to be last, since a board that was built with help mustn't outlast the record
 // of that help, and the board that it replaces may be the only saved trace of a moth.
 pub fn retry_failed_saves() {
-  @wild.retry()
-  @cards.retry()
-  @notebook.retry()
+  if @wild_slot.has_failed { @wild.save_again() }
+  if @cards_slot.has_failed { @cards.save_again() }
+  if @notebook_slot.has_failed { @notebook.save_again() }
 }
 
 pub fn open_number() -> Int { @desk.value.open }

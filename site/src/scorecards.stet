@@ -15,9 +15,9 @@ pub fn Scorecards.card_for(edit self, puzzle: Puzzle) -> edit Scorecard {
   @cards.get_or_insert(puzzle.id(), Scorecard())
 }
 
-pub fn Scorecards.merged(self, own: Scorecards) -> Scorecards {
+pub fn Scorecards.merged(self, other: Scorecards) -> Scorecards {
   var both = @cards
-  for id, card in own.cards {
+  for id, card in other.cards {
     if @cards.get(id) != card { both[id] = @cards.get(id)?.merged(card) else card }
   }
 

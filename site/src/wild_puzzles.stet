@@ -19,16 +19,17 @@ pub fn WildPuzzles.withdraw(edit self, puzzle: Puzzle) {
   @lines.retain(line => Puzzle.from_line(line)?.id() != puzzle.id())
 }
 
-// The saved puzzles keep their numbers, and one that both have is listed once. One that has gone
-// since `base` was withdrawn, unless this tab searched it out, since such a one never is.
+// Adds the puzzles that this tab last tried to save, after the others, which keep their numbers.
+// One that was saved then and is gone now has been withdrawn, unless this tab's own search found
+// it.
 pub fn WildPuzzles.merged(
   self,
-  own: WildPuzzles,
-  base: WildPuzzles,
+  last_tried: WildPuzzles,
+  saved_then: WildPuzzles,
   searched: [Text],
 ) -> WildPuzzles {
-  unsaved = own.lines
-    .filter(line => searched.has(line) or not base.lines.has(line))
+  unsaved = last_tried.lines
+    .filter(line => searched.has(line) or not saved_then.lines.has(line))
     .filter(line => not @lines.any(saved => have_same_pieces(saved, line)))
   WildPuzzles { lines: @lines + unsaved }
 }
