@@ -173,8 +173,8 @@ saves.note_discovery(@puzzle, @squares)
 
 The first nudge costs nothing
 stars.stet prove
-count_like(shape, @nudged) > 0
-count_like(shape, @nudged) > 1
+count_like(shape, @nudges) > 0
+count_like(shape, @nudges) > 1
 
 The cabinet counts every moth as a star
 progress.stet page_tests/stars.tests
@@ -193,13 +193,13 @@ largest_group(position.layout.laid()).size > 2
 
 Start over gives back a forfeited star
 stars.stet page_tests/start_over.tests
-or @was_nudged(shape)
-or @nudge_step(shape) > 0
+if not @forfeits.has(shape) {
+if not (@forfeits.was_asked or @nudge_step(shape) > 0) {
 
 Start over only works once on the nudges
 stars.stet nudge.tests
-  @nudged_since_restart.clear()
-  _ = @nudged_since_restart
+@steps.restarts + 1, taken: []
+@steps.restarts + 1, taken: if @steps.restarts == 0 { [] } else { @steps.taken }
 
 Start over turns the nudges to another answer
 nudge.stet nudge.tests
@@ -233,8 +233,8 @@ if saved_now == @saved_then or slot.has_failed { @last_tried }
 
 A late star beats help that was saved late too
 stars.stet stars.tests
-    help_stamps: union(@help_stamps, other.help_stamps),
-    help_stamps: @help_stamps,
+forfeits: @forfeits.merged(other.forfeits),
+forfeits: Forfeits { ..@forfeits.merged(other.forfeits), stamps: @forfeits.stamps },
 
 A crash loses the forfeits
 saves.stet page_tests/lost_saves.tests

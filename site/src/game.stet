@@ -30,7 +30,7 @@ var shows_free_line = false
 var had_free_line_on_arriving = false
 pub var hatchling: Hatchling? = none
 var asked_about: Layout? = none
-var restarts_seen = progress.cards[progress.last_open()].restarts
+var restarts_seen = progress.cards[progress.last_open()].steps.restarts
 
 live place_of_chosen = progress.number_now(@chosen, @chosen_id)
 pub live number = @place_of_chosen else if @chosen < progress.puzzles.size { @chosen } else { 0 }
@@ -79,7 +79,7 @@ pub live is_as_at_first = @layout.looks_like(@first_position.layout)
 // Another tab can move the pieces, and a wild puzzle vanishes if the browser's storage is cleared.
 pub live is_stale = @place_of_chosen is none or @position != progress.position_of(@number)
 
-pub live was_restarted_elsewhere = @restarts_seen != @card.restarts
+pub live was_restarted_elsewhere = @restarts_seen != @card.steps.restarts
 
 // A saved board can outlast its discovery, since they're saved apart and either save can fail.
 task count_missed_answer {
@@ -91,7 +91,7 @@ task count_missed_answer {
 pub fn open(wanted: Int) {
   if wanted == @number { return }
   load(wanted)
-  @restarts_seen = @card.restarts
+  @restarts_seen = @card.steps.restarts
   settle()
 }
 
@@ -126,7 +126,7 @@ pub fn start_over() {
 
 // Each tab has to clear these for itself, since they aren't saved.
 pub fn follow_restart() {
-  @restarts_seen = @card.restarts
+  @restarts_seen = @card.steps.restarts
   @shows_free_line = false
   @asked_about = none
   dismiss_moth()

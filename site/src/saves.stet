@@ -81,18 +81,20 @@ pub fn record(puzzle: Puzzle, shape: [Cell]) -> Bool {
 pub fn card_of(puzzle: Puzzle) -> Scorecard { @cards.value.card_of(puzzle) }
 
 pub fn note_discovery(puzzle: Puzzle, shape: Shape) {
-  @cards.change(it => it.card_for(puzzle).note_discovery(shape, Clock.now()))
+  @cards.change(it => it.change(puzzle, card => card.note_discovery(shape, Clock.now())))
 }
 
 pub fn note_nudge(puzzle: Puzzle, take shape: Shape, step: Int) {
-  @cards.change(it => it.card_for(puzzle).note_nudge(shape, step, Clock.now()))
+  @cards.change(it => it.change(puzzle, card => card.note_nudge(shape, step, Clock.now())))
 }
 
 pub fn note_question(puzzle: Puzzle) {
-  @cards.change(it => it.card_for(puzzle).note_question(Clock.now()))
+  @cards.change(it => it.change(puzzle, card => card.note_question(Clock.now())))
 }
 
-pub fn note_restart(puzzle: Puzzle) { @cards.change(it => it.card_for(puzzle).start_over()) }
+pub fn note_restart(puzzle: Puzzle) {
+  @cards.change(it => it.change(puzzle, card => card.start_over()))
+}
 
 pub live wild_puzzles = @wild.value.puzzles()
 

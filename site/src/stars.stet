@@ -1,4 +1,6 @@
-// The help that the player has had with one puzzle, and the stars that were earned without any.
+// A puzzle's scorecard, which has three parts: the steps that its nudges are at, the stars that
+// help has forfeited, and the stars that were earned. scorecards.stet has the form that it's saved
+// in.
 import json { Json }
 import ./answer { alike_through }
 import ./grid { Cell }
@@ -8,175 +10,8 @@ import ./pose { are_congruent, is_same_shape }
 // An answer, as it lay on the board.
 pub type Shape = List<Cell> where it.all(is_on_board)
 
-// When a moth got its star, or first had help. Am I warm? names none, since it's about them all.
-data Stamp { at: Moment, moth: Shape? }
-Stamp is Json
-
-spec fn Stamp.concerns(self, shape: [Cell]) -> Bool {
-  if @moth is some(moth) { are_congruent(moth, shape) }
-}
-
-fn Stamp.is_about(self, shape: [Cell]) -> Bool {
-  claim result == @concerns(shape)
-
-  if @moth is some(moth) { is_same_shape(moth, shape) } else { true }
-}
-
-pub type Scorecard {
-  starred: List<Shape> = [],
-  // An answer is here once for each step that its nudge has ever reached.
-  nudged: List<Shape> = [],
-  // Whether Am I warm? has been asked.
-  was_asked: Bool = false,
-  // How often the puzzle has been started over, and the steps that were taken since the last time.
-  pub readonly restarts: Size = 0,
-  nudged_since_restart: List<Shape> = [],
-  // These say which came first, if two tabs couldn't see each other's play. Older pages made none.
-  star_stamps: List<Stamp> = [],
-  help_stamps: List<Stamp> = [],
-}
-  // No star is ever taken away, and no help is ever forgotten.
-  claim every method {
-    (old @starred).is_prefix_of(@starred)
-      and (old @nudged).is_prefix_of(@nudged)
-      and if old @was_asked { @was_asked }
-  }
-
-pub Scorecard is Json
-
-spec fn Scorecard.has_helped_with(self, shape: [Cell]) -> Bool {
-  @was_asked or any known in @nudged { are_congruent(known, shape) }
-}
-
-spec fn Scorecard.is_starred(self, shape: [Cell]) -> Bool {
-  any known in @starred { are_congruent(known, shape) }
-}
-
-pub fn Scorecard.new() -> Scorecard { Scorecard {} }
-
-pub fn Scorecard.has_star(self, shape: [Cell]) -> Bool {
-  claim result == @is_starred(shape)
-
-  @starred.any(known => is_same_shape(known, shape))
-}
-
 fn count_like(shape: [Cell], shapes: [Shape]) -> Int {
   shapes.count(known => is_same_shape(known, shape))
-}
-
-pub fn Scorecard.was_nudged(self, shape: [Cell]) -> Bool { count_like(shape, @nudged) > 0 }
-
-pub fn Scorecard.nudge_step(self, shape: [Cell]) -> Int {
-  if @restarts == 0 { count_like(shape, @nudged) } else { count_like(shape, @nudged_since_restart) }
-}
-
-pub fn Scorecard.note_nudge(edit self, shape: Shape, step: Int, now: Moment) {
-  require step > 0
-  claim @has_helped_with(shape)
-  claim @starred == old @starred and @was_asked == old @was_asked
-  claim @nudged == old @nudged or @nudged == old @nudged + [shape]
-  claim (old self).has_helped_with(shape)
-    or @help_stamps == old @help_stamps + [Stamp { at: now, moth: shape }]
-
-  if not @was_nudged(shape) { @help_stamps.push(Stamp { at: now, moth: shape }) }
-  if count_like(shape, @nudged) < step { @nudged.push(shape) }
-  if @restarts > 0 and @nudge_step(shape) < step { @nudged_since_restart.push(shape) }
-}
-
-// The nudges begin again, but the stars that they've cost stay forfeited.
-pub fn Scorecard.start_over(edit self) {
-  claim every shape: List<Cell> { @nudge_step(shape) == 0 }
-  claim @starred == old @starred and @nudged == old @nudged and @was_asked == old @was_asked
-
-  @restarts += 1
-  @nudged_since_restart.clear()
-}
-
-pub fn Scorecard.note_question(edit self, now: Moment) {
-  claim @was_asked and @starred == old @starred
-  claim old @was_asked or @help_stamps == old @help_stamps + [Stamp { at: now, moth: none }]
-
-  if not @was_asked { @help_stamps.push(Stamp { at: now, moth: none }) }
-  @was_asked = true
-}
-
-// This is for an answer that has just been made for the first time.
-pub fn Scorecard.note_discovery(edit self, shape: Shape, now: Moment) {
-  claim @starred
-    == if (old self).has_helped_with(shape) { old @starred } else { old @starred + [shape] }
-  claim @nudged == old @nudged and @was_asked == old @was_asked
-  claim @starred == old @starred
-    or @star_stamps == old @star_stamps + [Stamp { at: now, moth: shape }]
-
-  // However it's turned, a moth that the player had help with never comes to show a star.
-  claim every moth: Shape {
-    if @has_helped_with(moth) and not (old self).is_starred(moth) { not @is_starred(moth) }
-  }
-
-  prove every moth: Shape {
-    every known in @nudged {
-      if are_congruent(known, moth) and are_congruent(shape, moth) { are_congruent(known, shape) }
-    }
-  } by {
-    alike_through(known, moth, shape)
-  }
-
-  if @was_asked or @was_nudged(shape) { return }
-  @starred.push(shape)
-  @star_stamps.push(Stamp { at: now, moth: shape })
-}
-
-// One card for all that two tabs have noted, when neither could see the other's.
-pub fn Scorecard.merged(self, other: Scorecard) -> Scorecard {
-  claim every moth: Shape {
-    result.has_helped_with(moth) == (@has_helped_with(moth) or other.has_helped_with(moth))
-  }
-
-  claim every moth: Shape {
-    result.starred.has(moth) == (@star_stands(moth, other) or other.star_stands(moth, self))
-  }
-
-  restarts = max(@restarts, other.restarts)
-  Scorecard {
-    starred: union(@starred, other.starred)
-      .filter(moth => @keeps_star(moth, other) or other.keeps_star(moth, self)),
-    nudged: union(@nudged, other.nudged),
-    was_asked: @was_asked or other.was_asked,
-    restarts,
-    nudged_since_restart: union(@steps_since(restarts), other.steps_since(restarts)),
-    star_stamps: union(@star_stamps, other.star_stamps),
-    help_stamps: union(@help_stamps, other.help_stamps),
-  }
-}
-
-// A star only goes if the other card has help from before it was earned. A card that shows the star
-// too had its help later, whatever the clock said.
-spec fn Scorecard.star_stands(self, moth: Shape, other: Scorecard) -> Bool {
-  @starred.has(moth) and (other.is_starred(moth) or not other.had_help_first(moth, self))
-}
-
-spec fn Scorecard.had_help_first(self, moth: Shape, finder: Scorecard) -> Bool {
-  any help in @help_stamps {
-    help.concerns(moth) and every star in finder.star_stamps {
-      if star.concerns(moth) { help.at <= star.at }
-    }
-  }
-}
-
-fn Scorecard.keeps_star(self, moth: Shape, other: Scorecard) -> Bool {
-  claim result == @star_stands(moth, other)
-
-  if not @starred.has(moth) { return false }
-  other.has_star(moth)
-    or other.help_stamps.all(help => not help.is_about(moth) or @was_starred_before(moth, help.at))
-}
-
-fn Scorecard.was_starred_before(self, moth: Shape, time: Moment) -> Bool {
-  @star_stamps.any(star => star.at < time and star.is_about(moth))
-}
-
-fn Scorecard.steps_since(self, restarts: Size) -> List<Shape> {
-  if @restarts == restarts { @nudged_since_restart } else { [] }
 }
 
 // Each item is there as often as in the list that has more of it.
@@ -189,6 +24,222 @@ fn union<T: Equal + Copy>(first: [T], second: [T]) -> List<T> {
   }
 
   all
+}
+
+// When a moth was forfeited or starred. This only says which came first, if two tabs couldn't see
+// each other's play. Am I warm? names no moth, since it's about them all.
+pub data Stamp { at: Moment, moth: Shape? }
+Stamp is Json
+
+spec fn Stamp.concerns(self, shape: [Cell]) -> Bool {
+  if @moth is some(moth) { are_congruent(moth, shape) }
+}
+
+fn Stamp.is_about(self, shape: [Cell]) -> Bool {
+  claim result == @concerns(shape)
+
+  if @moth is some(moth) { is_same_shape(moth, shape) } else { true }
+}
+
+// Where the nudges stand. An answer is in `taken` once for each step that its nudge has reached
+// since the puzzle was last started over.
+pub data NudgeSteps { restarts: Size = 0, taken: List<Shape> = [] }
+
+fn NudgeSteps.reach(edit self, shape: Shape, step: Int) {
+  if count_like(shape, @taken) < step { @taken.push(shape) }
+}
+
+fn NudgeSteps.merged(self, other: NudgeSteps) -> NudgeSteps {
+  if @restarts > other.restarts { return self }
+  if @restarts < other.restarts { return other }
+  NudgeSteps { ..self, taken: union(@taken, other.taken) }
+}
+
+// All the help that has ever been given: each step that a nudge has given away, and whether
+// Am I warm? has been asked.
+pub data Forfeits { nudges: List<Shape> = [], was_asked: Bool = false, stamps: List<Stamp> = [] }
+
+fn Forfeits.has_nudge(self, shape: [Cell]) -> Bool { count_like(shape, @nudges) > 0 }
+
+fn Forfeits.has(self, shape: [Cell]) -> Bool { @was_asked or @has_nudge(shape) }
+
+fn Forfeits.add_nudge(edit self, shape: Shape, step: Int, now: Moment) {
+  if not @has_nudge(shape) { @stamps.push(Stamp { at: now, moth: shape }) }
+  if count_like(shape, @nudges) < step { @nudges.push(shape) }
+}
+
+fn Forfeits.add_question(edit self, now: Moment) {
+  if not @was_asked { @stamps.push(Stamp { at: now, moth: none }) }
+  @was_asked = true
+}
+
+fn Forfeits.all_came_after(self, stars: Stars, moth: Shape) -> Bool {
+  @stamps.all(help => not help.is_about(moth) or stars.had_before(moth, help.at))
+}
+
+fn Forfeits.merged(self, other: Forfeits) -> Forfeits {
+  Forfeits {
+    nudges: union(@nudges, other.nudges),
+    was_asked: @was_asked or other.was_asked,
+    stamps: union(@stamps, other.stamps),
+  }
+}
+
+// The moths that were found without help.
+pub data Stars { moths: List<Shape> = [], stamps: List<Stamp> = [] }
+
+fn Stars.has(self, shape: [Cell]) -> Bool { @moths.any(known => is_same_shape(known, shape)) }
+
+fn Stars.had_before(self, moth: Shape, time: Moment) -> Bool {
+  @stamps.any(star => star.at < time and star.is_about(moth))
+}
+
+fn Stars.add(edit self, shape: Shape, now: Moment) {
+  @moths.push(shape)
+  @stamps.push(Stamp { at: now, moth: shape })
+}
+
+fn Stars.merged(self, other: Stars, is_kept: fn(Shape) -> Bool) -> Stars {
+  Stars {
+    moths: union(@moths, other.moths).filter(moth => is_kept(moth)),
+    stamps: union(@stamps, other.stamps),
+  }
+}
+
+pub type Scorecard {
+  pub readonly steps: NudgeSteps,
+  pub readonly forfeits: Forfeits,
+  pub readonly stars: Stars,
+}
+  // Until the first start over, the nudges stand at all that they've given away.
+  claim @steps.restarts > 0 or @steps.taken == @forfeits.nudges
+  // No star is ever taken away, and no help is ever forgotten.
+  claim every method {
+    (old @stars.moths).is_prefix_of(@stars.moths)
+      and (old @forfeits.nudges).is_prefix_of(@forfeits.nudges)
+      and if old @forfeits.was_asked { @forfeits.was_asked }
+  }
+
+spec fn Scorecard.has_helped_with(self, shape: [Cell]) -> Bool {
+  @forfeits.was_asked or any known in @forfeits.nudges { are_congruent(known, shape) }
+}
+
+spec fn Scorecard.is_starred(self, shape: [Cell]) -> Bool {
+  any known in @stars.moths { are_congruent(known, shape) }
+}
+
+pub fn Scorecard.new(
+  take steps: NudgeSteps = NudgeSteps {},
+  take forfeits: Forfeits = Forfeits {},
+  take stars: Stars = Stars {},
+) -> Scorecard {
+  proved require steps.restarts > 0 or steps.taken == forfeits.nudges
+
+  Scorecard { steps, forfeits, stars }
+}
+
+pub fn Scorecard.nudge_step(self, shape: [Cell]) -> Int { count_like(shape, @steps.taken) }
+
+pub fn Scorecard.was_nudged(self, shape: [Cell]) -> Bool { @forfeits.has_nudge(shape) }
+
+pub fn Scorecard.has_star(self, shape: [Cell]) -> Bool {
+  claim result == @is_starred(shape)
+
+  @stars.has(shape)
+}
+
+pub fn Scorecard.note_nudge(edit self, shape: Shape, step: Int, now: Moment) {
+  require step > 0
+  spec before = old @forfeits
+  claim @has_helped_with(shape)
+  claim @stars == old @stars and @forfeits.was_asked == before.was_asked
+  claim @forfeits.nudges == before.nudges or @forfeits.nudges == before.nudges + [shape]
+  claim (old self).has_helped_with(shape)
+    or @forfeits.stamps == before.stamps + [Stamp { at: now, moth: shape }]
+
+  @forfeits.add_nudge(shape, step, now)
+  @steps.reach(shape, step)
+}
+
+// The nudges begin again, but the stars that they've cost stay forfeited.
+pub fn Scorecard.start_over(edit self) {
+  claim every shape: List<Cell> { @nudge_step(shape) == 0 }
+  claim @stars == old @stars and @forfeits == old @forfeits
+
+  @steps = NudgeSteps { restarts: @steps.restarts + 1, taken: [] }
+}
+
+pub fn Scorecard.note_question(edit self, now: Moment) {
+  claim @forfeits.was_asked and @stars == old @stars
+  claim old @forfeits.was_asked
+    or @forfeits.stamps == old @forfeits.stamps + [Stamp { at: now, moth: none }]
+
+  @forfeits.add_question(now)
+}
+
+// This is for an answer that has just been made for the first time.
+pub fn Scorecard.note_discovery(edit self, shape: Shape, now: Moment) {
+  spec before = old @stars
+  claim @stars.moths
+    == if (old self).has_helped_with(shape) { before.moths } else { before.moths + [shape] }
+  claim @forfeits == old @forfeits
+  claim @stars.moths == before.moths
+    or @stars.stamps == before.stamps + [Stamp { at: now, moth: shape }]
+
+  // However it's turned, a moth that the player had help with never comes to show a star.
+  claim every moth: Shape {
+    if @has_helped_with(moth) and not (old self).is_starred(moth) { not @is_starred(moth) }
+  }
+
+  prove every moth: Shape {
+    every known in @forfeits.nudges {
+      if are_congruent(known, moth) and are_congruent(shape, moth) { are_congruent(known, shape) }
+    }
+  } by {
+    alike_through(known, moth, shape)
+  }
+
+  if not @forfeits.has(shape) { @stars.add(shape, now) }
+}
+
+// One card for all that two tabs have noted, when neither could see the other's.
+pub fn Scorecard.merged(self, other: Scorecard) -> Scorecard {
+  claim every moth: Shape {
+    result.has_helped_with(moth) == (@has_helped_with(moth) or other.has_helped_with(moth))
+  }
+
+  claim every moth: Shape {
+    result.stars.moths.has(moth) == (@star_stands(moth, other) or other.star_stands(moth, self))
+  }
+
+  Scorecard {
+    steps: @steps.merged(other.steps),
+    forfeits: @forfeits.merged(other.forfeits),
+    stars: @stars.merged(
+      other.stars,
+      moth => @keeps_star(moth, other) or other.keeps_star(moth, self),
+    ),
+  }
+}
+
+// A star only goes if the other card has help from before it was earned. A card that shows the star
+// too had its help later, whatever the clock said.
+spec fn Scorecard.star_stands(self, moth: Shape, other: Scorecard) -> Bool {
+  @stars.moths.has(moth) and (other.is_starred(moth) or not other.had_help_first(moth, self))
+}
+
+spec fn Scorecard.had_help_first(self, moth: Shape, finder: Scorecard) -> Bool {
+  any help in @forfeits.stamps {
+    help.concerns(moth) and every star in finder.stars.stamps {
+      if star.concerns(moth) { help.at <= star.at }
+    }
+  }
+}
+
+fn Scorecard.keeps_star(self, moth: Shape, other: Scorecard) -> Bool {
+  claim result == @star_stands(moth, other)
+
+  @stars.moths.has(moth) and (other.has_star(moth) or other.forfeits.all_came_after(@stars, moth))
 }
 
 // However late help is saved, and however its moth is turned, a find that came after it has no

@@ -33,7 +33,7 @@ test "however three tabs hear of each other, they end with the stars that one ta
   saved = cards[0].merged(cards[1]).merged(cards[2])
   for which, moth in moths {
     expect saved.has_star(moth) == has_star[which]
-    expect (saved.was_asked or saved.was_nudged(moth)) == was_helped[which]
+    expect (saved.forfeits.was_asked or saved.was_nudged(moth)) == was_helped[which]
   }
 
   // No tab has anything more to save.
