@@ -8,8 +8,8 @@ links.stet page_tests/cabinet.tests
 
 Undo isn't saved
 game.stet page_tests/cabinet.tests
-{ return_to(stop, stop.had_free_line_on_leaving) }
-{ @position = stop.position }
+if @timeline.go(way) { settle() }
+if @timeline.go(way) and way == :redo { settle() }
 
 Next puzzle offers one that's finished
 progress.stet page_tests/cabinet.tests
@@ -43,8 +43,8 @@ Point.of(piece.pose.at)
 
 Redo isn't saved
 game.stet page_tests/undo.tests
-{ return_to(stop, stop.had_free_line_on_arriving) }
-{ @position = stop.position }
+if @timeline.go(way) { settle() }
+if @timeline.go(way) and way == :undo { settle() }
 
 Next puzzle doesn't go round from the last to the first
 progress.stet page_tests/cabinet.tests
@@ -242,11 +242,11 @@ saves.stet page_tests/lost_saves.tests
 _ = value
 
 Redo of freeing the line goes by how the mirror was last left
-game.stet page_tests/undo.tests
-return_to(stop, stop.had_free_line_on_arriving)
-return_to(stop, stop.had_free_line_on_leaving)
+timeline.stet page_tests/undo.tests
+=> @here.arrived_with_free_line
+=> @here.shows_free_line
 
 Undoing a move shows or hides the free line
-game.stet page_tests/undo.tests
-if @pin is not none and stop.position.pin is none
-if stop.position.pin is none
+timeline.stet page_tests/undo.tests
+had_pin and @here.position.pin is none
+(had_pin or has_gone) and @here.position.pin is none

@@ -33,8 +33,8 @@ pub fn shortcut(command: Command) -> shortcuts.Command<Command> {
 
 pub fn can_run(command: Command) -> Bool {
   match command {
-    :undo => game.history.can_undo()
-    :redo => game.history.can_redo()
+    :undo => game.timeline.can_go(:undo)
+    :redo => game.timeline.can_go(:redo)
     :ask => game.can_ask
     :nudge => not progress.is_finished(game.number)
     :start_over => hand.selected is not none or not game.is_as_at_first
@@ -68,8 +68,8 @@ pub fn run(command: Command) {
     }
     :ask => game.ask()
     :nudge => game.give_nudge()
-    :undo => game.undo()
-    :redo => game.redo()
+    :undo => game.retrace(:undo)
+    :redo => game.retrace(:redo)
     :scatter => game.scatter()
     :start_over => {
       deselect()

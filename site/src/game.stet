@@ -1,5 +1,4 @@
 // The puzzle that's open, and everything that the player can do to it.
-import extra/undo { History }
 import ./deal { HeadStart }
 import ./grid { Cell }
 import ./shading { shading_for }
@@ -11,6 +10,7 @@ import ./pose { Facing }
 import ./position { Position }
 import ./progress
 import ./saves
+import ./timeline { Timeline, Way }
 import ./verdict { judge, squares_of }
 import ./warmth { Reply, Warmth, group_to_ask_about, reply_for }
 import ./wild
@@ -18,16 +18,9 @@ import ./wild
 // An answer that has just been made, as it lies on the board.
 pub data Hatchling { shape: List<Cell>, is_new: Bool }
 
-// A position in the history. Showing or hiding the free line is no step, so that can differ between
-// the step that led here and the step that led away.
-data Stop { position: Position, had_free_line_on_arriving: Bool, had_free_line_on_leaving: Bool }
-
 var chosen = progress.last_open()
 var chosen_id = progress.puzzles[progress.last_open()].id()
-var position = progress.position_of(progress.last_open())
-pub var history = History<Stop>.new()
-var shows_free_line = false
-var had_free_line_on_arriving = false
+pub var timeline = Timeline(progress.position_of(progress.last_open()))
 pub var hatchling: Hatchling? = none
 var asked_about: Layout? = none
 var restarts_seen = progress.cards[progress.last_open()].steps.restarts
@@ -37,9 +30,10 @@ pub live number = @place_of_chosen else if @chosen < progress.puzzles.size { @ch
 pub live puzzle = progress.puzzles[@number]
 pub live found = progress.found[@number]
 pub live card = progress.cards[@number]
+live position = @timeline.position()
 pub live layout = @position.layout
 pub live pin = @position.pin
-pub live shows_mirror = @shows_free_line or @pin is not none
+pub live shows_mirror = @timeline.shows_free_line() or @pin is not none
 pub live verdict = judge(@layout.laid())
 pub live squares = squares_of(@layout.laid())
 
@@ -99,8 +93,7 @@ pub fn open(wanted: Int) {
 pub fn load(wanted: Int) {
   @chosen = wanted
   @chosen_id = progress.puzzles[wanted].id()
-  @position = progress.position_of(wanted)
-  @history.clear()
+  @timeline = Timeline(progress.position_of(wanted), shows_free_line: @timeline.shows_free_line())
   clear_news()
 }
 
@@ -127,7 +120,7 @@ pub fn start_over() {
 // Each tab has to clear these for itself, since they aren't saved.
 pub fn follow_restart() {
   @restarts_seen = @card.steps.restarts
-  @shows_free_line = false
+  @timeline.set_free_line(false)
   @asked_about = none
   dismiss_moth()
 }
@@ -150,34 +143,12 @@ pub fn rebuild(shape: [Cell]) {
   lay_out(HeadStart(answer, @puzzle.pieces.size).layout(@puzzle))
 }
 
-pub fn undo() {
-  var stop = this_stop()
-  if @history.undo(edit stop) { return_to(stop, stop.had_free_line_on_leaving) }
-}
-
-pub fn redo() {
-  var stop = this_stop()
-  if @history.redo(edit stop) { return_to(stop, stop.had_free_line_on_arriving) }
-}
-
-fn this_stop() -> Stop {
-  Stop {
-    position: @position,
-    had_free_line_on_arriving: @had_free_line_on_arriving,
-    had_free_line_on_leaving: @shows_free_line,
-  }
-}
-
-// Only a step that takes the pin away has a say in the free line.
-fn return_to(stop: Stop, had_free_line: Bool) {
-  if @pin is not none and stop.position.pin is none { @shows_free_line = had_free_line }
-  @had_free_line_on_arriving = stop.had_free_line_on_arriving
-  @position = stop.position
-  settle()
+pub fn retrace(way: Way) {
+  if @timeline.go(way) { settle() }
 }
 
 pub fn toggle_mirror() {
-  @shows_free_line = not @shows_mirror
+  @timeline.set_free_line(not @shows_mirror)
   if @pin is not none { set_pin(none) }
 }
 
@@ -185,7 +156,7 @@ pub fn toggle_pin() {
   if @pin is none {
     set_pin(shading_for(@layout.laid()).mirror)
   } else {
-    @shows_free_line = true
+    @timeline.set_free_line(true)
     set_pin(none)
   }
 }
@@ -207,12 +178,7 @@ fn move_to(take next: Layout) {
 fn lay_out(take next: Layout) { step_to(Position { ..@position, layout: next }) }
 
 fn step_to(take next: Position) {
-  if next != @position {
-    @history.record(this_stop())
-    @had_free_line_on_arriving = @shows_free_line
-  }
-
-  @position = next
+  @timeline.step_to(next)
   settle()
 }
 
