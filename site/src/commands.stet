@@ -104,10 +104,10 @@ task catch_up {
   game.load(game.number)
 }
 
-task follow_restart {
+task follow_restart_elsewhere {
   run while game.was_restarted_elsewhere
 
   hand.let_go()
   deselect()
-  game.follow_restart()
+  game.tidy_after_restart()
 }

@@ -1,7 +1,7 @@
 // The puzzle that's open, and everything that the player can do to it.
+import ./bookmark
 import ./deal { HeadStart }
 import ./grid { Cell }
-import ./shading { shading_for }
 import ./layout { Layout }
 import ./nudge
 import ./pin { Pin }
@@ -10,6 +10,7 @@ import ./pose { Facing }
 import ./position { Position }
 import ./progress
 import ./saves
+import ./shading { shading_for }
 import ./timeline { Timeline, Way }
 import ./verdict { judge, squares_of }
 import ./warmth { Reply, Warmth, group_to_ask_about, reply_for }
@@ -18,15 +19,12 @@ import ./wild
 // An answer that has just been made, as it lies on the board.
 pub data Hatchling { shape: List<Cell>, is_new: Bool }
 
-var chosen = progress.last_open()
-var chosen_id = progress.puzzles[progress.last_open()].id()
-pub var timeline = Timeline(progress.position_of(progress.last_open()))
+pub var timeline = Timeline(progress.position_of(bookmark.number))
 pub var hatchling: Hatchling? = none
 var asked_about: Layout? = none
-var restarts_seen = progress.cards[progress.last_open()].steps.restarts
+var restarts_seen = progress.cards[bookmark.number].steps.restarts
 
-live place_of_chosen = progress.number_now(@chosen, @chosen_id)
-pub live number = @place_of_chosen else if @chosen < progress.puzzles.size { @chosen } else { 0 }
+pub live number = bookmark.number
 pub live puzzle = progress.puzzles[@number]
 pub live found = progress.found[@number]
 pub live card = progress.cards[@number]
@@ -71,7 +69,7 @@ pub live is_as_at_first = @layout.looks_like(@first_position.layout)
   and @hatchling is none
 
 // Another tab can move the pieces, and a wild puzzle vanishes if the browser's storage is cleared.
-pub live is_stale = @place_of_chosen is none or @position != progress.position_of(@number)
+pub live is_stale = bookmark.has_lost_its_puzzle or @position != progress.position_of(@number)
 
 pub live was_restarted_elsewhere = @restarts_seen != @card.steps.restarts
 
@@ -91,8 +89,7 @@ pub fn open(wanted: Int) {
 
 // Sets out a puzzle as it's saved. The history goes, or Undo would bring back some other board.
 pub fn load(wanted: Int) {
-  @chosen = wanted
-  @chosen_id = progress.puzzles[wanted].id()
+  bookmark.move_to(wanted)
   @timeline = Timeline(progress.position_of(wanted), shows_free_line: @timeline.shows_free_line())
   clear_news()
 }
@@ -113,12 +110,12 @@ pub fn scatter() { move_to(deal.scattered(@puzzle)) }
 
 pub fn start_over() {
   saves.note_restart(@puzzle)
-  follow_restart()
+  tidy_after_restart()
   step_to(@first_position)
 }
 
-// Each tab has to clear these for itself, since they aren't saved.
-pub fn follow_restart() {
+// When a puzzle is started over, each tab that has it open has to clear these for itself.
+pub fn tidy_after_restart() {
   @restarts_seen = @card.steps.restarts
   @timeline.set_free_line(false)
   @asked_about = none

@@ -17,12 +17,6 @@ pub fn name_of(number: Int) -> Text {
   catalog.names.get(number) else "Wild {number - catalog.names.size + 1}"
 }
 
-// A wild puzzle's number changes when another is saved ahead of it. This is none if it has gone.
-pub fn number_now(earlier_number: Int, id: Str) -> Int? {
-  if @puzzles.get(earlier_number)?.id() == id { return earlier_number }
-  catalog.puzzles.size + try saves.wild_puzzles.find_where(puzzle => puzzle.id() == id)
-}
-
 pub fn is_wild(number: Int) -> Bool { number >= catalog.puzzles.size }
 
 pub fn is_finished(number: Int) -> Bool {
@@ -35,7 +29,5 @@ pub fn next_unfinished(number: Int) -> Int? {
   later = List.filled_by(@puzzles.size - 1, step => (number + step + 1) % @puzzles.size)
   later.first_where(other => not is_finished(other))
 }
-
-pub fn last_open() -> Int { saves.open_number().clamp(0, @puzzles.size - 1) }
 
 pub fn position_of(number: Int) -> Position { saves.position_of(@puzzles[number]) }
