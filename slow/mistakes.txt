@@ -28,17 +28,17 @@ rotate(0)
 
 The landing place doesn't follow the drag
 board.stet page_tests/moving.tests
-grip.facing, grip.piece_at)
-grip.facing, grip.pressed_at)
+carried.facing, carried.at)
+carried.facing, Point.of(game.layout.pieces[carried.index].pose.at))
 
 The landing place doesn't turn with the piece
 board.stet page_tests/moving.tests
-grip.index, grip.facing,
-grip.index, game.layout.pieces[grip.index].pose.facing,
+carried.index, carried.facing,
+carried.index, game.layout.pieces[carried.index].pose.facing,
 
 A carried piece is drawn where it was picked up
 piece_view.stet page_tests/moving.tests
-@grip?.piece_at else Point.of(piece.pose.at)
+@carried?.at else Point.of(piece.pose.at)
 Point.of(piece.pose.at)
 
 Redo isn't saved

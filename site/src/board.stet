@@ -24,8 +24,8 @@ pub view Board() {
   >
     <Layer aria-hidden="true">
       <path class="grid" d={grid_lines()}/>
-      if hand.carried is some(grip) {
-        landing = game.layout.landing(grip.index, grip.facing, grip.piece_at)
+      if hand.carried is some(carried) {
+        landing = game.layout.landing(carried.index, carried.facing, carried.at)
         <path class="landing" d={outline(landing.cells)}/>
       }
     </Layer>

@@ -1,9 +1,9 @@
 // The mirror line and its shading, drawn over the pieces.
 import ./grid { board_size }
-import ./shading { Shading }
 import ./layer { Layer }
 import ./mirror { Mirror }
 import ./point { Point }
+import ./shading { Shading }
 
 pub view MirrorOverlay(shading: Shading, is_pinned: Bool) {
   <div class="overlay" class.pinned={is_pinned}>

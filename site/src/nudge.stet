@@ -4,12 +4,12 @@ import ./answer { Answer }
 import ./deal { HeadStart }
 import ./discoveries { Discoveries }
 import ./grid { Cell }
-import ./shading { shading_for }
 import ./joins { largest_group }
 import ./mirror { is_symmetric_about }
 import ./pin { Pin }
 import ./position { Position }
 import ./puzzle { Puzzle }
+import ./shading { shading_for }
 import ./stars { Scorecard }
 import ./verdict { squares_of }
 

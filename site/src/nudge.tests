@@ -1,11 +1,11 @@
 import random
 import ./catalog { puzzles }
 import ./deal { scattered }
-import ./shading { shading_for }
 import ./joins { largest_group }
 import ./layout { is_on_board }
 import ./pose { is_same_shape }
 import ./search { mismatched_pieces, sift }
+import ./shading { shading_for }
 import ./verdict { judge }
 
 test "each press goes a step toward one answer, which can be finished about the pinned line" {

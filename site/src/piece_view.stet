@@ -1,14 +1,14 @@
 // A piece on the board, which glides from each pose to the next.
-import ./hand { Grip }
+import ./hand { Carried }
 import ./layer { Layer }
 import ./layout { Piece }
 import ./point { Point }
 import ./tile { Tile, Tint }
 
 pub view PieceOnBoard(index: Int, piece: Piece) {
-  live grip: Grip? = if hand.carried?.index == index { hand.carried } else { none }
-  live facing = @grip?.facing else piece.pose.facing
-  live at = @grip?.piece_at else Point.of(piece.pose.at)
+  live carried: Carried? = if hand.carried?.index == index { hand.carried } else { none }
+  live facing = @carried?.facing else piece.pose.facing
+  live at = @carried?.at else Point.of(piece.pose.at)
 
   // This counts on past a whole turn, or else the fourth quarter turn would spin three back.
   var quarters: Int = piece.pose.facing.turns
@@ -25,7 +25,7 @@ pub view PieceOnBoard(index: Int, piece: Piece) {
   <div
     class="piece"
     class.selected={hand.selected == index}
-    class.lifted={@grip is not none}
+    class.lifted={@carried is not none}
     class.meant={hand.reply?.group.has(index) == true}
     class.not-meant={hand.reply?.group.has(index) == false}
   >
