@@ -167,7 +167,7 @@ game.stet page_tests/am_i_warm.tests
   _ = @puzzle
 
 Making an old moth again earns a star
-game.stet page_tests/stars.tests
+game.stet page_tests/old_saves.tests
 if is_new { saves.note_discovery(@puzzle, @squares) }
 saves.note_discovery(@puzzle, @squares)
 
